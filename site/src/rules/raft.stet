@@ -1,0 +1,80 @@
+// The raft: the bubbles that are joined to the snail, and what happens when one of them pops.
+import ./circle { Circle, grip }
+
+// `wear` counts up toward the bubble's lifespan, in milliseconds of sheltered life.
+pub data Bubble { key id: Int, circle: Circle, wear: Int = 0 }
+
+// Each bubble touches the snail's grip or a bubble before it in the list. So from any bubble, a
+// chain of touching bubbles leads back to the snail.
+pub type Raft { pub readonly bubbles: List<Bubble> }
+  claim is_rooted(@bubbles)
+
+// What a pop took from the raft.
+pub data Loss { popped: Bubble, adrift: List<Bubble> }
+
+pub spec fn is_rooted(bubbles: [Bubble]) -> Bool {
+  every at in 0..bubbles.size {
+    bubbles[at].circle.touches(grip)
+      or any earlier in 0..at { bubbles[at].circle.touches(bubbles[earlier].circle) }
+  }
+}
+
+// Whether the circle touches neither the snail nor any of these bubbles.
+pub spec fn is_clear_of(circle: Circle, bubbles: [Bubble]) -> Bool {
+  not circle.touches(grip) and every other in bubbles { not circle.touches(other.circle) }
+}
+
+pub fn Raft.new() -> Raft {
+  claim result.bubbles.is_empty()
+
+  Raft { bubbles: [] }
+}
+
+// Returns false, and changes nothing, if the bubble has nothing to stick to.
+pub fn Raft.attach(edit self, bubble: Bubble) -> Bool {
+  claim result == not is_clear_of(bubble.circle, old @bubbles)
+  claim @bubbles == if result { old @bubbles + [bubble] } else { old @bubbles }
+
+  if not sticks_to(bubble.circle, @bubbles) { return false }
+  @bubbles.push(bubble)
+  true
+}
+
+pub fn Raft.pop(edit self, at: Size) -> Loss {
+  require at < @bubbles.size
+  claim result.popped == (old @bubbles)[at]
+
+  // Every other bubble either stays or drifts away, just as it was.
+  claim is_permutation(@bubbles + result.adrift, (old @bubbles)[..at] + (old @bubbles)[at + 1..])
+
+  // Those that drift away have no connection left. Those that stay have one, as in any Raft.
+  claim every bubble in result.adrift { is_clear_of(bubble.circle, @bubbles) }
+
+  var loose = copy @bubbles
+  popped = loose.remove(at)
+  @bubbles = gather_joined(edit loose)
+  Loss { popped, adrift: loose }
+}
+
+// Works outward from the snail, taking from `loose` every bubble that can be reached.
+fn gather_joined(edit loose: List<Bubble>) -> List<Bubble> {
+  claim is_rooted(result)
+  claim is_permutation(result + loose, old loose)
+  claim every bubble in loose { is_clear_of(bubble.circle, result) }
+
+  var joined = List<Bubble>()
+  while loose.find_where(bubble => sticks_to(bubble.circle, joined)) is some(at) {
+    invariant is_rooted(joined)
+    invariant is_permutation(joined + loose, old loose)
+
+    joined.push(loose.remove(at))
+  }
+
+  joined
+}
+
+fn sticks_to(circle: Circle, bubbles: [Bubble]) -> Bool {
+  circle.touches(grip) or bubbles.any(other => circle.touches(other.circle))
+}
+
+pub fn Raft.circles(self) -> List<Circle> { @bubbles.map(bubble => bubble.circle) }
