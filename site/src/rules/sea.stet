@@ -1,0 +1,48 @@
+// The waves. They come from ahead and keep their shape, so a player can see what's on its way.
+import math { tau }
+import ./weather { weather_at }
+
+// How far a wave travels toward the snail in a millisecond.
+pub const wave_speed = 2.0
+
+const wave_ms = 2700.0
+
+// Seas that have different seeds have different runs of high and low waves.
+pub data Sea { seed: u16 }
+
+// The swell at a place, from about -1 in a trough to about 1 on a crest, whatever the weather. x is
+// how far the place is ahead of the snail.
+pub fn Sea.swell_at(self, x: F64, ms: Int) -> F64 {
+  // Counted in waves. The voyage begins in a trough.
+  count = arrival(x, ms) / wave_ms
+  shift = F64(@seed)
+
+  // Some waves are longer than others, and some are higher.
+  phase = tau * count + 0.9 * ((count * 1.9 + shift).sin() - shift.sin())
+  size = 0.95 + 0.17 * (count * 1.3 + shift * 2.0).sin() + 0.12 * (count * 2.9 + shift * 3.0).sin()
+  -phase.cos() * size
+}
+
+// The height of the water above its mean level.
+pub fn Sea.height_at(self, x: F64, ms: Int) -> F64 {
+  @swell_at(x, ms) * weather_at(arrival(x, ms).to_int_clamped()).swell
+}
+
+// How much the water rises for each unit ahead.
+pub fn Sea.slope_at(self, x: F64, ms: Int) -> F64 {
+  (@height_at(x + 100.0, ms) - @height_at(x - 100.0, ms)) / 200.0
+}
+
+// When the water that's now at x will reach the snail.
+fn arrival(x: F64, ms: Int) -> F64 { F64(ms) + x / wave_speed }
+
+test "the wave that's seen ahead is the one that arrives" (seed: u16, ms: u16) {
+  sea = Sea { seed }
+  expect sea.height_at(4000.0, ms).is_near(sea.height_at(0.0, Int(ms) + 2000), 0.001)
+}
+
+test "every sea starts in a trough, and brings a crest within two and a half seconds" (seed: u16) {
+  sea = Sea { seed }
+  expect sea.swell_at(0.0, 0) < -0.6
+  expect any tenths in 0..25 { sea.swell_at(0.0, tenths * 100) > 0.6 }
+}
