@@ -10,7 +10,7 @@ const squeeze = 4
 const lowest = -30
 
 // A bubble would rather roll this much further than turn a radian from its heading.
-const straying_cost = 1100.0
+const straying_cost = 650.0
 
 // `heading` is in radians from straight up, and positive toward the front, up to a quarter turn.
 pub fn find_berth(circles: [Circle], radius: Radius, heading: F64) -> Circle {

@@ -1,13 +1,13 @@
 import math { pi }
 
 test "the first bubble sticks to the grip, on the side that it rolls to" {
-  expect find_berth([], 134, 0.0) == Circle { x: 0, y: 300, radius: 134 }
-  expect find_berth([], 134, pi / 2.0) == Circle { x: 300, y: 0, radius: 134 }
-  expect find_berth([], 134, -pi / 6.0) == Circle { x: -150, y: 260, radius: 134 }
+  expect find_berth([], 84, 0.0) == Circle { x: 0, y: 300, radius: 84 }
+  expect find_berth([], 84, pi / 2.0) == Circle { x: 300, y: 0, radius: 84 }
+  expect find_berth([], 84, -pi / 6.0) == Circle { x: -150, y: 260, radius: 84 }
 }
 
 test "a small bubble plugs a gap that a large one passes by" {
-  walls = [Circle { x: -330, y: 220, radius: 230 }, Circle { x: 330, y: 220, radius: 230 }]
+  walls = [Circle { x: -330, y: 300, radius: 230 }, Circle { x: 330, y: 300, radius: 230 }]
   expect find_berth(walls, 95, 0.0).touches(grip)
   large = find_berth(walls, 300, 0.0)
   expect not large.touches(grip) and walls.all(wall => large.touches(wall))

@@ -11,7 +11,7 @@ pub type Radius = Int where 0 <= it <= 1000
 pub data Circle { x: Coordinate, y: Coordinate, radius: Radius }
 
 // The pad of mucus by which the snail holds on to its raft.
-pub const grip = Circle { x: 0, y: 0, radius: 170 }
+pub const grip = Circle { x: 0, y: 0, radius: 220 }
 
 pub fn Circle.touches(self, other: Circle) -> Bool { @is_within(other, mucus_reach) }
 

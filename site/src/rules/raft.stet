@@ -1,7 +1,8 @@
 // The raft: the bubbles that are joined to the snail, and what happens when one of them pops.
 import ./circle { Circle, grip }
+import ./hull { lift_of }
 
-// `wear` counts up toward the bubble's lifespan, in milliseconds of sheltered life.
+// A bubble pops when its `wear` reaches its lifespan.
 pub data Bubble { key id: Int, circle: Circle, wear: Int = 0 }
 
 // Each bubble touches the snail's grip or a bubble before it in the list. So from any bubble, a
@@ -50,6 +51,9 @@ pub fn Raft.pop(edit self, at: Size) -> Loss {
   // Those that drift away have no connection left. Those that stay have one, as in any Raft.
   claim every bubble in result.adrift { is_clear_of(bubble.circle, @bubbles) }
 
+  // Neither the popped bubble nor those adrift go on holding the snail up.
+  claim @lift() == old @lift() - lift_of(result.popped.circle) - total_lift(result.adrift)
+
   var loose = copy @bubbles
   popped = loose.remove(at)
   @bubbles = gather_joined(edit loose)
@@ -78,3 +82,22 @@ fn sticks_to(circle: Circle, bubbles: [Bubble]) -> Bool {
 }
 
 pub fn Raft.circles(self) -> List<Circle> { @bubbles.map(bubble => bubble.circle) }
+
+// The most weight that the raft can bear.
+pub fn Raft.lift(self) -> Int { total_lift(@bubbles) }
+
+fn total_lift(bubbles: [Bubble]) -> Int { bubbles.sum(bubble => lift_of(bubble.circle)) }
+
+pub fn Raft.weather(edit self, wear_of: pure fn(Circle) -> Size) {
+  claim @circles() == old @circles()
+
+  @bubbles = @bubbles.map(bubble => Bubble { ..bubble, wear: bubble.wear + wear_of(bubble.circle) })
+}
+
+// The bubbles that would drift away if this one popped now.
+pub fn Raft.held_only_by(self, at: Size) -> List<Bubble> {
+  require at < @bubbles.size
+
+  var trial = copy self
+  trial.pop(at).adrift
+}

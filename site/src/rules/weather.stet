@@ -9,12 +9,12 @@ const change_ms = 5000
 // `swell` is a typical wave's height. `wind` is 1 for a steady breeze, and `harshness` is how many
 // times faster a bubble wears when it's right out of the water.
 pub table Watch | title: Str   | swell: F64 | wind: F64 | harshness: F64 {
-  dawn          | "Dawn"       | 330.0      | 0.5       | 1.0
-  trades        | "Trade wind" | 430.0      | 1.2       | 1.2
-  noon          | "Noon calm"  | 250.0      | 0.3       | 1.8
-  squall        | "Squall"     | 600.0      | 2.0       | 2.6
-  dusk          | "Dusk"       | 420.0      | 1.0       | 1.2
-  night         | "Night"      | 360.0      | 1.3       | 1.4
+  dawn          | "Dawn"       | 330.0      | 0.5       | 1.6
+  trades        | "Trade wind" | 430.0      | 1.2       | 1.8
+  noon          | "Noon calm"  | 250.0      | 0.3       | 2.5
+  squall        | "Squall"     | 600.0      | 2.0       | 3.5
+  dusk          | "Dusk"       | 420.0      | 1.0       | 1.6
+  night         | "Night"      | 360.0      | 1.3       | 1.8
 }
 
 pub data Weather { swell: F64, wind: F64, harshness: F64 }

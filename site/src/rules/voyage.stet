@@ -1,0 +1,136 @@
+// One voyage, from its launch to the next dawn or the bottom of the sea.
+import ./berth { find_berth }
+import ./circle { Circle }
+import ./foot { Foot, least_air }
+import ./hull { Trim, trim_of }
+import ./point { Point }
+import ./pose { Pose, foot_x }
+import ./raft { Bubble, Loss, Raft }
+import ./sea { Sea }
+import ./wear { lifespan, wear_rate }
+import ./weather { voyage_ms, weather_at }
+
+// The snail is lost once its raft has been too small for this long.
+pub const sinking_ms = 8000
+
+const longest_step_ms = 20
+
+// In meters a millisecond: what the current gives, and what each unit of sail adds in a breeze.
+const current = 0.03
+const sail_speed = 0.016
+
+pub type Ending = sank | saw_dawn
+
+pub type Voyage {
+  pub readonly sea: Sea,
+  pub readonly ms: Size,
+  pub readonly meters: F64,
+  pub readonly raft: Raft,
+  pub readonly foot: Foot,
+  pub readonly pose: Pose,
+  pub readonly trim: Trim,
+  pub readonly sunk_ms: Size,
+  next_id: Int,
+}
+
+// The snail grows as it goes, to twice its weight.
+pub fn weight_at(ms: Int) -> Int { 72_000 + ms * 2 / 5 }
+
+pub fn Voyage.new(sea: Sea) -> Voyage {
+  var raft = Raft()
+  for id, (radius, heading) in [(190, -1.3), (150, 1.4), (170, 0.1), (215, -1.5), (200, 1.1)] {
+    _ = raft.attach(Bubble { id, circle: find_berth(raft.circles(), radius, heading) })
+  }
+
+  trim = trim_of(raft.circles(), weight_at(0))
+  pose = Pose { depth: trim.draft, tilt: trim.lean }
+  next_id = raft.bubbles.size
+  Voyage { sea, ms: 0, meters: 0.0, raft, foot: Foot(), pose, trim, sunk_ms: 0, next_id }
+}
+
+pub fn Voyage.ending(self) -> Ending? {
+  if @sunk_ms >= sinking_ms { return :sank }
+  if @ms >= voyage_ms { :saw_dawn } else { none }
+}
+
+pub fn Voyage.is_sinking(self) -> Bool { @raft.lift() < weight_at(@ms) }
+
+// In meters a millisecond.
+pub fn Voyage.speed(self) -> F64 { current + sail_speed * weather_at(@ms).wind * @trim.sail }
+
+pub fn Voyage.cup_at(self) -> Point { @pose.cup_at(@sea, @ms, @foot.stretch()) }
+
+pub fn Voyage.is_foot_exposed(self) -> Bool { @cup_at().y > @sea.height_at(foot_x, @ms) }
+
+// How long the bubble will last if the weather and the raft stay as they are.
+pub fn Voyage.ms_left(self, bubble: Bubble) -> Int {
+  rate = wear_rate(@trim.dry_share(bubble.circle), weather_at(@ms).harshness)
+  (lifespan(bubble.circle.radius) - bubble.wear) / rate
+}
+
+// Where the air in the foot would stick if it were sealed now.
+pub fn Voyage.next_berth(self) -> Circle? {
+  if @foot.air < least_air { return none }
+  find_berth(@raft.circles(), @foot.pocket_radius(), @pose.heading())
+}
+
+pub fn Voyage.hold(edit self) {
+  if @ending() is none { @foot.cup() }
+}
+
+// Seals the air in the foot, and returns the bubble that it made.
+pub fn Voyage.release(edit self) -> Bubble? {
+  claim (result is none) == (old @foot.air < least_air or old @ending() is not none)
+  claim if result is some(bubble) { bubble.circle.radius == old @foot.pocket_radius() }
+  claim if result is some(bubble) { bubble.circle == old @next_berth() }
+  claim if result is some(bubble) { @raft.bubbles == old @raft.bubbles + [bubble] }
+  claim if result is none { @raft.bubbles == old @raft.bubbles }
+
+  if @ending() is not none { return none }
+  radius = try @foot.seal()
+  bubble = Bubble { id: @next_id, circle: find_berth(@raft.circles(), radius, @pose.heading()) }
+  if not @raft.attach(bubble) { panic("a berth always touches the raft") }
+  @next_id += 1
+  bubble
+}
+
+// Lets time pass, and returns what popped.
+pub fn Voyage.advance(edit self, ms: Size) -> List<Loss> {
+  var losses = List<Loss>()
+  until = min(@ms + ms, voyage_ms)
+  while @ms < until and @ending() is none {
+    @step(min(until - @ms, longest_step_ms))
+    if @pop_worn_bubble() is some(loss) { losses.push(loss) }
+  }
+
+  losses
+}
+
+fn Voyage.step(edit self, ms: Size) {
+  // The snail only goes down when the bubbles that are joined to it can't bear its weight.
+  claim (@sunk_ms > old @sunk_ms) == (ms > 0 and old @raft.lift() < weight_at(old @ms))
+
+  // The foot only gains air if the picture of it, just before, showed it above the water.
+  claim if @foot.air > old @foot.air { old @foot.is_cupped and old @is_foot_exposed() }
+  claim @foot.air <= old @foot.air + ms
+
+  is_exposed = @is_foot_exposed()
+  @foot.advance(ms, is_exposed)
+  @sunk_ms = if @is_sinking() { @sunk_ms + ms } else { @sunk_ms - min(2 * ms, @sunk_ms) }
+  @meters += @speed() * F64(ms)
+  @ms += ms
+
+  trim = trim_of(@raft.circles(), weight_at(@ms))
+  harshness = weather_at(@ms).harshness
+  @raft.weather(circle => ms * wear_rate(trim.dry_share(circle), harshness))
+  @pose.follow(trim, sunk_depth(@sunk_ms), @sea.slope_at(0.0, @ms), ms)
+  @trim = trim
+}
+
+// The snail goes down slowly at first, which leaves a wave or two in which to save it.
+fn sunk_depth(sunk_ms: Int) -> F64 { 1500.0 * (F64(sunk_ms) / F64(sinking_ms)).powi(3) }
+
+fn Voyage.pop_worn_bubble(edit self) -> Loss? {
+  at = try @raft.bubbles.find_where(bubble => bubble.wear >= lifespan(bubble.circle.radius))
+  @raft.pop(at)
+}
