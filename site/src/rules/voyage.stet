@@ -3,6 +3,7 @@ import ./berth { find_berth }
 import ./circle { Circle }
 import ./foot { Foot, least_air }
 import ./hull { Trim, trim_of }
+import ./logbook { Change, Entry }
 import ./point { Point }
 import ./pose { Pose, foot_x }
 import ./raft { Bubble, Loss, Raft }
@@ -30,8 +31,11 @@ pub type Voyage {
   pub readonly pose: Pose,
   pub readonly trim: Trim,
   pub readonly sunk_ms: Size,
+  pub readonly log: List<Entry>,
   next_id: Int,
 }
+  // The raft never changes without an entry in the log.
+  claim @log.size > 0 and @log[@log.size - 1].circles == @raft.circles()
 
 // The snail grows as it goes, to twice its weight.
 pub fn weight_at(ms: Int) -> Int { 72_000 + ms * 2 / 5 }
@@ -45,7 +49,8 @@ pub fn Voyage.new(sea: Sea) -> Voyage {
   trim = trim_of(raft.circles(), weight_at(0))
   pose = Pose { depth: trim.draft, tilt: trim.lean }
   next_id = raft.bubbles.size
-  Voyage { sea, ms: 0, meters: 0.0, raft, foot: Foot(), pose, trim, sunk_ms: 0, next_id }
+  log: List<Entry> = [Entry { ms: 0, meters: 0.0, change: :launched, circles: raft.circles() }]
+  Voyage { sea, ms: 0, meters: 0.0, raft, foot: Foot(), pose, trim, sunk_ms: 0, log, next_id }
 }
 
 pub fn Voyage.ending(self) -> Ending? {
@@ -85,20 +90,32 @@ pub fn Voyage.release(edit self) -> Bubble? {
   claim if result is some(bubble) { bubble.circle == old @next_berth() }
   claim if result is some(bubble) { @raft.bubbles == old @raft.bubbles + [bubble] }
   claim if result is none { @raft.bubbles == old @raft.bubbles }
+  claim keeps_entries(old @log, @log)
 
   if @ending() is not none { return none }
   radius = try @foot.seal()
   bubble = Bubble { id: @next_id, circle: find_berth(@raft.circles(), radius, @pose.heading()) }
   if not @raft.attach(bubble) { panic("a berth always touches the raft") }
   @next_id += 1
+  @log.push(Entry {
+    ms: @ms,
+    meters: @meters,
+    change: :sealed(bubble.circle),
+    circles: @raft.circles(),
+  })
+
   bubble
 }
 
 // Lets time pass, and returns what popped.
 pub fn Voyage.advance(edit self, ms: Size) -> List<Loss> {
+  claim keeps_entries(old @log, @log) and @log.size == old @log.size + result.size
+
   var losses = List<Loss>()
   until = min(@ms + ms, voyage_ms)
   while @ms < until and @ending() is none {
+    invariant keeps_entries(old @log, @log) and @log.size == old @log.size + losses.size
+
     @step(min(until - @ms, longest_step_ms))
     if @pop_worn_bubble() is some(loss) { losses.push(loss) }
   }
@@ -132,5 +149,12 @@ fn sunk_depth(sunk_ms: Int) -> F64 { 1500.0 * (F64(sunk_ms) / F64(sinking_ms)).p
 
 fn Voyage.pop_worn_bubble(edit self) -> Loss? {
   at = try @raft.bubbles.find_where(bubble => bubble.wear >= lifespan(bubble.circle.radius))
-  @raft.pop(at)
+  loss = @raft.pop(at)
+  change = Change.popped(loss.popped.circle, loss.adrift.map(bubble => bubble.circle))
+  @log.push(Entry { ms: @ms, meters: @meters, change, circles: @raft.circles() })
+  loss
+}
+
+spec fn keeps_entries(before: [Entry], after: [Entry]) -> Bool {
+  before.size <= after.size and every at in 0..before.size { identical(after[at], before[at]) }
 }

@@ -1,0 +1,49 @@
+import ./logbook { totals_of }
+import ./sea { Sea }
+
+fn sail(seed: u16, is_ready: fn(Voyage) -> Bool) -> Voyage {
+  var voyage = Voyage(Sea { seed })
+  while voyage.ending() is none {
+    voyage.hold()
+    _ = voyage.advance(40)
+    if is_ready(voyage) { _ = voyage.release() }
+  }
+
+  voyage
+}
+
+test "the pilot usually sees the dawn" {
+  var survived = 0
+  for seed in 0..40 {
+    if sail(u16(seed), should_seal).ending() == :saw_dawn { survived += 1 }
+  }
+
+  expect survived >= 28
+}
+
+test "a raft of small bubbles lasts, but is slow" {
+  seed = each(1, 2, 3)
+  careful = sail(u16(seed), voyage => voyage.foot.air >= 150)
+  expect careful.ending() == :saw_dawn
+  expect careful.meters < 25_000.0
+}
+
+test "each entry of the log follows from the one before" {
+  seed = each(1, 2, 3)
+  voyage = sail(u16(seed), should_seal)
+  log = voyage.log
+  expect log[0].change == :launched and totals_of(log).popped > 10
+  for at in 1..log.size {
+    (before, entry) = (log[at - 1], log[at])
+    expect before.ms <= entry.ms and before.meters <= entry.meters <= voyage.meters
+    match entry.change {
+      :launched => panic("a voyage is launched once")
+      :sealed(circle) => expect entry.circles == before.circles + [circle]
+      :popped(circle, adrift) => {
+        kept = before.circles.filter(other => other != circle and not adrift.has(other))
+        expect kept.size == entry.circles.size and kept.all(other => entry.circles.has(other))
+        expect kept.size + 1 + adrift.size == before.circles.size
+      }
+    }
+  }
+}
