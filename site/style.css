@@ -2,8 +2,77 @@
 
 @palette { color: #7a4fd6 }
 
+:root {
+  --font-heading: "Iowan Old Style", "Palatino Linotype", Palatino, Georgia, serif;
+  --glass: rgb(18 16 58 / 0.62);
+  --lilac: #d9c8ff;
+  --gold: #ffd76a;
+  --coral: #ff6f61;
+}
+
+/* Each watch has one color, in the day's gauge and on the chart. */
+.watch-dawn { --watch: #ffb391 }
+.watch-trades { --watch: #7cc4f2 }
+.watch-noon { --watch: #ffe48a }
+.watch-squall { --watch: #93a0b4 }
+.watch-dusk { --watch: #e88fb4 }
+.watch-night { --watch: #8a8ce8 }
+
 body { margin: 0; background: #101c4a }
 
-main { position: fixed; inset: 0; overflow: hidden }
+main { position: fixed; inset: 0; overflow: hidden; color: white }
 
-canvas { display: block; width: 100%; height: 100%; touch-action: none }
+canvas {
+  display: block;
+  width: 100%;
+  height: 100%;
+  cursor: pointer;
+  touch-action: none;
+  -webkit-tap-highlight-color: transparent;
+}
+
+/* A long press is the whole game, so it mustn't select anything. */
+canvas, .deck { -webkit-user-select: none; user-select: none; -webkit-touch-callout: none }
+
+.deck {
+  position: absolute;
+  inset: 0.9rem 0.9rem auto;
+  display: grid;
+  grid-template-columns: 1fr minmax(0, 22rem) 1fr;
+  gap: 0.5rem;
+  align-items: start;
+  justify-items: start;
+  pointer-events: none;
+}
+
+.controls { display: flex; gap: 0.5rem; justify-self: end; pointer-events: auto }
+
+.controls button {
+  width: 2.75rem;
+  height: 2.75rem;
+  padding: 0;
+  border: 0;
+  border-radius: 50%;
+  background: var(--glass);
+  color: white;
+}
+
+.launch {
+  height: auto;
+  padding: 0.75rem 2.2rem;
+  border: 0;
+  border-radius: 2rem;
+  background: var(--gold);
+  color: #2a1560;
+  font-size: 1.15rem;
+  font-weight: 700;
+}
+
+.launch:hover { background: #ffe59b }
+
+dialog li { margin-block: 0.4rem }
+dialog b { color: var(--gold) }
+
+@media (max-width: 40rem) {
+  .deck { inset: 0.5rem 0.5rem auto; grid-template-columns: auto 1fr }
+}

@@ -1,7 +1,42 @@
 // The Bubble Raft: a game in which a violet sea snail builds the raft that it sails on.
 import browser
+import icons { Icon }
+import widgets/shortcuts
+import widgets/tooltips
 import ./game
 import ./paint/scene
+import ./views/gauges { Gauges }
+import ./views/pause { Pause }
+import ./views/title { Title }
+
+type Command = pause
+
+const commands = [
+  shortcuts.Command { id: Command.pause, label: "Pause", keys: "p" },
+  shortcuts.Command { id: Command.pause, label: "Pause", keys: "escape" },
+]
+
+var listener = shortcuts.Listener()
+
+fn key_down(event: KeyEvent) {
+  if is_for_foot(event) {
+    event.prevent_default()
+    game.press(:space_bar)
+  } else if not event.repeat and @listener.press(event, commands) is some(command) {
+    match command {
+      :pause => game.pause()
+    }
+  }
+}
+
+fn key_up(event: KeyEvent) {
+  if not is_for_foot(event) { return }
+  event.prevent_default()
+  game.let_go(:space_bar)
+}
+
+// At sea, the space bar works the foot even if a button has the focus.
+fn is_for_foot(event: KeyEvent) -> Bool { event.key == " " and game.phase == :sailing }
 
 fn keep_painting(canvas: HTMLCanvasElement) {
   pen = canvas.get_context("2d") else return
@@ -12,11 +47,36 @@ fn keep_painting(canvas: HTMLCanvasElement) {
 }
 
 view Page() {
-  <main>
+  <main class="dark" on.keydown={key_down(event)} on.keyup={key_up(event)}>
+    // With a handler for moves, the canvas hears a pointer let go even outside the window.
     <canvas
       role="img"
-      aria-label="The snail and its raft at sea"
+      aria-label="A snail under a raft of {game.voyage.raft.bubbles.size.with_noun("bubble", "bubbles")}"
       on.mount={await keep_painting(element)}
+      on.pointerdown={if event.button == 0 { game.press(:pointer(event.id)) }}
+      on.pointermove={}
+      on.pointerup={game.let_go(:pointer(event.id))}
+      on.pointercancel={game.let_go(:pointer(event.id))}
+      on.contextmenu.prevent={}
     ></canvas>
+    if game.phase == :title { <Title/> } else { <Deck/> }
+    if game.phase == :paused { <Pause/> }
+    <tooltips.Tooltips/>
   </main>
+}
+
+view Deck() {
+  <header class="deck">
+    <Gauges/>
+    <div class="controls">
+      <button
+        aria-label="Pause"
+        data-tip="Pause, and how to sail"
+        data-tip-keys="P"
+        on.click={game.pause()}
+      >
+        <Icon name={icons.pause}/>
+      </button>
+    </div>
+  </header>
 }

@@ -1,12 +1,109 @@
-// These read the canvas's pixels back.
-import test_tabs { css, open_tab, wait }
+import test_tabs { css, open_blank_tab, open_tab, role, wait }
+import ./helpers { raft_size, set_sail, wait_for_first_crest }
 
 with test_tabs
 
 test "the sky is above, and the deep sea below" {
-  tab = open_tab("/")
-  tab.resize(800, 600)
+  tab = set_sail()
   wait(100ms)
-  (sky, deep) = (tab.color_at(css("canvas"), 5.0, 280.0), tab.color_at(css("canvas"), 5.0, 595.0))
+  (sky, deep) = (tab.color_at(css("canvas"), 5.0, 440.0), tab.color_at(css("canvas"), 5.0, 895.0))
   expect sky.r > 180 and deep.r < 40 and deep.b > deep.r
+}
+
+test "the pilot builds a raft behind the title, but the player starts afresh" {
+  tab = open_tab("/")
+  tab.set_frame_rate(10)
+  wait(6s)
+  expect raft_size(tab) > 5
+  tab.press("space")
+  expect raft_size(tab) == 5
+  expect tab.texts(css(".distance")) == ["0.0 km"] and tab.is_visible("3:00 to go")
+}
+
+test "the gauges read the first raft, and follow the day" {
+  tab = set_sail(frames_a_second: 10)
+
+  // The squares of the five radii come to 173,725, and the snail weighs 72,000.
+  expect tab.texts(css(".gauge b"))[0] == "2.4×"
+  expect tab.texts(css(".day b")) == ["Dawn"]
+  wait(30_500ms)
+  expect tab.texts(css(".gauge b"))[0] == "2.0×"
+  expect tab.texts(css(".day b")) == ["Trade wind"] and tab.is_visible("2:30 to go")
+}
+
+test "the space bar cups the foot, and letting go seals one bubble" {
+  tab = set_sail()
+  tab.key_down("space")
+  wait_for_first_crest()
+  tab.key_repeat("space")
+  expect raft_size(tab) == 5
+  tab.key_up("space")
+  expect raft_size(tab) == 6
+}
+
+test "the mouse does the same, even if it's let go over a button" {
+  tab = set_sail()
+  tab.point_at(css("canvas"), 300.0, 700.0)
+  tab.pointer_down()
+  wait_for_first_crest()
+  tab.point_at("Pause", 10.0, 10.0)
+  tab.pointer_up()
+  expect raft_size(tab) == 6 and not tab.is_visible(role(:dialog))
+}
+
+test "a press that ends under water makes nothing" {
+  tab = set_sail()
+  tab.key_down("space")
+  wait(300ms)
+  tab.key_up("space")
+  wait_for_first_crest()
+  expect raft_size(tab) == 5
+}
+
+test "with two fingers down, the foot stays cupped until both have gone" {
+  tab = open_blank_tab()
+  tab.add_touch_screen()
+  tab.visit("/")
+  tab.tap("Set sail")
+  tab.finger_down(css("canvas"), 100.0, 400.0)
+  tab.finger_down(css("canvas"), 200.0, 400.0, finger: 2)
+  wait_for_first_crest()
+  tab.finger_up()
+  expect raft_size(tab) == 5
+  tab.cancel_touch()
+  expect raft_size(tab) == 6
+}
+
+test "a pause seals the air that was caught, and stops the clock" {
+  tab = set_sail()
+  tab.key_down("space")
+  wait_for_first_crest()
+  tab.press("p")
+  expect tab.is_visible(role(:dialog)) and raft_size(tab) == 6
+  wait(5s)
+  expect tab.is_visible("2:59 to go")
+  tab.press("p")
+  wait(2s)
+  tab.key_up("space")
+  expect tab.is_visible("2:57 to go") and raft_size(tab) == 6
+}
+
+test "leaving the tab pauses, and Start over begins again" {
+  tab = set_sail()
+  wait(2500ms)
+  tab.hide()
+  tab.show()
+  expect tab.is_visible(role(:dialog)) and tab.is_visible("2:58 to go")
+  tab.click("Start over")
+  expect tab.is_visible("3:00 to go") and not tab.is_visible(role(:dialog))
+}
+
+test "the space bar still works the foot after the Pause button has had the focus" {
+  tab = set_sail()
+  tab.click("Pause")
+  tab.press("escape")
+  tab.key_down("space")
+  wait_for_first_crest()
+  tab.key_up("space")
+  expect raft_size(tab) == 6 and not tab.is_visible(role(:dialog))
 }

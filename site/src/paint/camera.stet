@@ -7,7 +7,7 @@ pub data Camera { scale: F64, left: F64, right: F64, top: F64, bottom: F64 }
 
 // The view is at least this large. The snail is left of center, to show the waves that are coming.
 const least_width = 3900.0
-const least_height = 4100.0
+const least_height = 4500.0
 
 pub fn camera_for(voyage: Voyage, width: F64, height: F64) -> Camera {
   scale = min(width / least_width, height / least_height)
@@ -19,8 +19,8 @@ pub fn camera_for(voyage: Voyage, width: F64, height: F64) -> Camera {
     scale,
     left: -0.43 * across,
     right: 0.57 * across,
-    top: eye + 0.55 * up,
-    bottom: eye - 0.45 * up,
+    top: eye + 0.53 * up,
+    bottom: eye - 0.47 * up,
   }
 }
 

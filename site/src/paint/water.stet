@@ -21,6 +21,7 @@ pub fn surface_of(voyage: Voyage, camera: Camera) -> List<Point> {
 // Distant water shows in the troughs. It stays low, so that a lifted foot is seen against the sky.
 pub fn paint_far_water(pen: Pen, frame: Frame) {
   (camera, palette) = (frame.camera, frame.palette)
+  haze = palette.horizon.mixed(palette.zenith, 0.4)
   for layer in 0..4 {
     nearness = F64(layer)
     line = List.filled_by(81, index => {
@@ -35,7 +36,7 @@ pub fn paint_far_water(pen: Pen, frame: Frame) {
     })
 
     trace_below(pen, line, camera)
-    pen.fill_style = palette.horizon.mixed(palette.shallows, 0.3 + 0.13 * nearness).css()
+    pen.fill_style = haze.mixed(palette.shallows, 0.25 + 0.14 * nearness).css()
     pen.fill()
   }
 }

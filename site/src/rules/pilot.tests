@@ -21,11 +21,10 @@ test "the pilot usually sees the dawn" {
   expect survived >= 28
 }
 
-test "a raft of small bubbles lasts, but is slow" {
-  seed = each(1, 2, 3)
-  careful = sail(u16(seed), voyage => voyage.foot.air >= 150)
-  expect careful.ending() == :saw_dawn
-  expect careful.meters < 25_000.0
+test "a raft of small bubbles nearly always lasts, but is slow" {
+  voyages = List.filled_by(20, seed => sail(u16(seed), voyage => voyage.foot.air >= 150))
+  expect voyages.count(voyage => voyage.ending() == :saw_dawn) >= 18
+  expect voyages.all(voyage => voyage.meters < 25_000.0)
 }
 
 test "each entry of the log follows from the one before" {

@@ -33,7 +33,7 @@ pub fn Pose.clearance(self, wave_height: F64) -> F64 {
   max(0.6 * wave_height - 20.0 - 0.22 * @depth, @curled_clearance() + 70.0)
 }
 
-fn Pose.curled_clearance(self) -> F64 { -max(@depth + 260.0, 200.0) }
+fn Pose.curled_clearance(self) -> F64 { -max(@depth + 110.0, 160.0) }
 
 // The mouth of the cupped foot.
 pub fn Pose.cup_at(self, sea: Sea, ms: Int, stretch: F64) -> Point {

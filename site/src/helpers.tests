@@ -1,0 +1,19 @@
+// What the page tests share.
+import test_tabs { BrowserTab, css, open_tab, wait }
+
+pub fn set_sail(frames_a_second: Int = 20) -> BrowserTab {
+  tab = open_tab("/")
+  tab.resize(780, 900)
+  tab.set_frame_rate(frames_a_second)
+  tab.click("Set sail")
+  tab
+}
+
+// In every sea, the first wave has lifted the foot for a good while by now.
+pub fn wait_for_first_crest() { wait(1500ms) }
+
+pub fn raft_size(tab: BrowserTab) -> Int {
+  label = tab.attribute(css("canvas"), "aria-label") else panic("the canvas has no label")
+  label.words().list().filter_map(word => word.to_int()).first()
+    else panic("the label has no count")
+}

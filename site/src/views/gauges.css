@@ -1,0 +1,33 @@
+p { margin: 0 }
+
+.readings, .day {
+  padding: 0.6rem 0.9rem 0.75rem;
+  border-radius: 0.9rem;
+  background: var(--glass);
+  font-size: 0.85rem;
+  font-variant-numeric: tabular-nums;
+}
+
+.distance { font: 2rem/1.15 var(--font-heading) }
+
+.gauge { display: grid; grid-template-columns: 2.4rem 6rem 2.3rem; gap: 0.4rem; align-items: center }
+.gauge b { text-align: end }
+
+.bar { height: 0.4rem; border-radius: 1rem; background: rgb(255 255 255 / 0.22); overflow: hidden }
+.bar > span { display: block; height: 100%; background: var(--lilac) }
+.gauge .bar > span { transition: width 0.3s }
+.low { color: #ffb4aa }
+.low .bar > span { background: var(--coral) }
+
+.day { width: min(22rem, 100%); justify-self: center }
+.day p { display: flex; justify-content: space-between; gap: 0.5rem; white-space: nowrap }
+
+.watches { display: grid; grid-auto-flow: column; grid-auto-columns: 1fr; gap: 3px; margin-top: 0.35rem }
+.watches .bar > span { background: var(--watch) }
+
+@media (max-width: 40rem) {
+  .readings { grid-row: span 2 }
+  .distance { font-size: 1.6rem }
+  .gauge { grid-template-columns: 2.2rem 2.6rem 2.1rem }
+  .day { width: 100% }
+}

@@ -1,0 +1,30 @@
+// The pause dialog, which is also where the rules are explained.
+import widgets/dialog
+import ../game
+
+pub view Pause() {
+  <dialog.Dialog
+    aria-label="Paused"
+    on.close={game.resume()}
+    on.keydown={if event.key is "p" | "P" and not event.repeat { game.resume() }}
+  >
+    <h2>"Paused"</h2>
+    <ul>
+      <li>
+        <b>"Catch."</b>" Your foot fills while it's held above the water, and spills below it."
+      </li>
+      <li>
+        <b>"Place."</b>" A bubble rolls the way that the raft tips. Small ones fit into gaps."
+      </li>
+      <li><b>"Sail."</b>" Large, high bubbles catch the wind. Small, wet ones last longest."</li>
+      <li>
+        <b>"Float."</b>" A wide raft rides high. With less than 1× your weight in air, you sink."
+      </li>
+      <li><b>"Mend."</b>" When a bubble pops, any that have no other way to you drift off."</li>
+    </ul>
+    <footer>
+      <button on.click={game.set_sail()}>"Start over"</button>
+      <button class="primary" autofocus on.click={game.resume()}>"Sail on"</button>
+    </footer>
+  </dialog.Dialog>
+}
