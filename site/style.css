@@ -70,6 +70,9 @@ canvas, .deck { -webkit-user-select: none; user-select: none; -webkit-touch-call
 
 .launch:hover { background: #ffe59b }
 
+dialog { background: #1d1a4e; color: white }
+dialog h2 { font: italic 2rem var(--font-heading) }
+dialog ul { padding: 0; list-style: none }
 dialog li { margin-block: 0.4rem }
 dialog b { color: var(--gold) }
 

@@ -38,13 +38,19 @@ fn key_up(event: KeyEvent) {
 // At sea, the space bar works the foot even if a button has the focus.
 fn is_for_foot(event: KeyEvent) -> Bool { event.key == " " and game.phase == :sailing }
 
-fn keep_painting(canvas: HTMLCanvasElement) {
+// Time only passes just before a frame is painted, so a release always seals the air on the screen.
+fn animate(canvas: HTMLCanvasElement) {
   pen = canvas.get_context("2d") else return
+  var last_frame = await next_frame_ms()
   loop {
-    _ = await Window.next_frame()
-    scene.paint(canvas, pen, game.voyage)
+    now = await next_frame_ms()
+    game.pass_time(now - last_frame)
+    scene.paint(canvas, pen, game.voyage, game.wake)
+    last_frame = now
   }
 }
+
+fn next_frame_ms() -> Int { (await Window.next_frame()).round().to_int_clamped() }
 
 view Page() {
   <main class="dark" on.keydown={key_down(event)} on.keyup={key_up(event)}>
@@ -52,7 +58,7 @@ view Page() {
     <canvas
       role="img"
       aria-label="A snail under a raft of {game.voyage.raft.bubbles.size.with_noun("bubble", "bubbles")}"
-      on.mount={await keep_painting(element)}
+      on.mount={await animate(element)}
       on.pointerdown={if event.button == 0 { game.press(:pointer(event.id)) }}
       on.pointermove={}
       on.pointerup={game.let_go(:pointer(event.id))}

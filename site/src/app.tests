@@ -3,13 +3,6 @@ import ./helpers { raft_size, set_sail, wait_for_first_crest }
 
 with test_tabs
 
-test "the sky is above, and the deep sea below" {
-  tab = set_sail()
-  wait(100ms)
-  (sky, deep) = (tab.color_at(css("canvas"), 5.0, 440.0), tab.color_at(css("canvas"), 5.0, 895.0))
-  expect sky.r > 180 and deep.r < 40 and deep.b > deep.r
-}
-
 test "the pilot builds a raft behind the title, but the player starts afresh" {
   tab = open_tab("/")
   tab.set_frame_rate(10)

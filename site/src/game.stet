@@ -1,4 +1,6 @@
-// The page's state: the voyage that's under way, what the player is holding, and the clock.
+// The page's state: the voyage that's under way, and what the player is holding.
+import router
+import ./paint/wake { Wake }
 import ./rules/pilot
 import ./rules/sea { Sea }
 import ./rules/voyage { Voyage }
@@ -14,15 +16,26 @@ pub type Holder = space_bar | pointer(id: Int)
 
 pub var phase = Phase.title
 pub var voyage = new_voyage()
+pub var wake = Wake()
 
 // The foot stays cupped until the last of these lets go.
 var holders = List<Holder>()
 
-fn new_voyage() -> Voyage { Voyage(Sea { seed: u16(Random.below(65_536)) }) }
+// An address such as /?sea=42 gives everyone who opens it the same waves.
+fn new_voyage() -> Voyage {
+  Voyage(Sea { seed: chosen_seed() else u16(Random.below(65_536)) })
+}
+
+fn chosen_seed() -> u16? { u16.of(try (try router.query("sea")).to_int()) }
+
+fn launch() {
+  @voyage = new_voyage()
+  @wake = Wake()
+  @holders = []
+}
 
 pub fn set_sail() {
-  @voyage = new_voyage()
-  @holders = []
+  launch()
   @phase = :sailing
 }
 
@@ -38,7 +51,10 @@ pub fn let_go(holder: Holder) {
   if @holders.is_empty() { seal() }
 }
 
-fn seal() { _ = @voyage.release() }
+fn seal() {
+  bubble = @voyage.release() else return
+  @wake.add_arrival(bubble, @voyage)
+}
 
 // The page may never hear a key or a finger let go while it's paused, so this lets go for them.
 pub fn pause() {
@@ -59,26 +75,16 @@ task pause_when_away {
   }
 }
 
-task keep_time {
-  run while @phase is :title | :sailing
-
-  var last_frame = await next_frame_ms()
-  loop {
-    now = await next_frame_ms()
-    pass_time((now - last_frame).clamp(0, longest_frame_ms))
-    last_frame = now
-  }
-}
-
-fn next_frame_ms() -> Int { (await Window.next_frame()).to_int_clamped() }
-
-fn pass_time(ms: Size) {
-  _ = @voyage.advance(ms)
+pub fn pass_time(frame_ms: Int) {
+  if @phase is not :title | :sailing { return }
+  ms = frame_ms.clamp(0, longest_frame_ms)
+  for loss in @voyage.advance(ms) { @wake.add_loss(loss, @voyage) }
+  @wake.advance(@voyage, ms)
   if @phase == :title { let_pilot_steer() } else if @voyage.ending() is not none { @phase = :over }
 }
 
 fn let_pilot_steer() {
-  if @voyage.ending() is not none { @voyage = new_voyage() }
+  if @voyage.ending() is not none { launch() }
   if pilot.should_seal(@voyage) { seal() }
   @voyage.hold()
 }

@@ -1,10 +1,16 @@
 // What the page tests share.
 import test_tabs { BrowserTab, css, open_tab, wait }
 
+// The sea that the page tests sail on.
+pub const seed: u16 = 7
+
 pub fn set_sail(frames_a_second: Int = 20) -> BrowserTab {
-  tab = open_tab("/")
+  tab = open_tab("/?sea={seed}")
   tab.resize(780, 900)
   tab.set_frame_rate(frames_a_second)
+
+  // This lets the frames settle at their new rate.
+  wait(210ms)
   tab.click("Set sail")
   tab
 }

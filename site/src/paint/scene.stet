@@ -1,20 +1,21 @@
 // Paints one frame, from the back to the front.
 import browser
-import ../rules/point { center_of }
 import ../rules/voyage { Voyage }
 import ../rules/weather { weather_at }
 import ./brush { Pen }
 import ./bubbles
 import ./camera { Camera, camera_for }
 import ./frame { Frame }
+import ./guides
 import ./sky
 import ./snail
+import ./wake { Wake }
 import ./water
 
 // More pixels than this cost time, and hardly show.
 const sharpest_ratio = 2.0
 
-pub fn paint(canvas: HTMLCanvasElement, pen: Pen, voyage: Voyage) {
+pub fn paint(canvas: HTMLCanvasElement, pen: Pen, voyage: Voyage, wake: Wake) {
   (width, height) = (F64(canvas.client_width), F64(canvas.client_height))
   if width == 0.0 or height == 0.0 { return }
   frame = Frame(voyage, camera_for(voyage, width, height))
@@ -26,25 +27,38 @@ pub fn paint(canvas: HTMLCanvasElement, pen: Pen, voyage: Voyage) {
   sky.paint_wind(pen, frame, weather_at(voyage.ms).wind)
   sky.paint_rain(pen, frame)
   water.paint_depths(pen, frame, surface)
-  paint_snail_and_raft(pen, voyage)
+  wake.paint(pen, voyage.ms)
+  in_raft_frame(pen, voyage, () => paint_snail_and_raft(pen, voyage, wake))
   snail.paint_foot(pen, voyage)
   water.paint_surface(pen, frame, surface)
+
+  // These go over the water, which would dull them.
+  guides.paint_crests(pen, voyage, surface)
+  in_raft_frame(pen, voyage, () => paint_marks(pen, voyage, wake))
   snail.paint_cup(pen, voyage)
 }
 
-fn paint_snail_and_raft(pen: Pen, voyage: Voyage) {
-  grip = voyage.pose.grip_at(voyage.sea, voyage.ms)
+fn in_raft_frame(pen: Pen, voyage: Voyage, paint_part: fn()) {
+  grip = voyage.grip_at()
   pen.save()
   pen.translate(grip.x, grip.y)
   pen.rotate(voyage.pose.tilt)
-  circles = voyage.raft.circles()
-  for circle in circles {
-    bubbles.paint_bubble(pen, center_of(circle), F64(circle.radius))
-  }
-
-  snail.paint_body(pen, F64(voyage.ms))
-  bubbles.paint_joins(pen, circles)
+  paint_part()
   pen.restore()
+}
+
+fn paint_snail_and_raft(pen: Pen, voyage: Voyage, wake: Wake) {
+  snail.paint_body(pen, F64(voyage.ms))
+  for bubble in voyage.raft.bubbles {
+    bubbles.paint_bubble(pen, wake.place_of(bubble, voyage.ms), F64(bubble.circle.radius))
+  }
+}
+
+fn paint_marks(pen: Pen, voyage: Voyage, wake: Wake) {
+  guides.paint_warnings(pen, voyage)
+  settled = voyage.raft.bubbles.filter(bubble => not wake.is_rolling(bubble, voyage.ms))
+  bubbles.paint_joins(pen, settled.map(bubble => bubble.circle))
+  guides.paint_berth(pen, voyage)
 }
 
 // Gives the canvas the screen's resolution, and has the pen draw in the world's units, with y up.

@@ -135,7 +135,7 @@ fn cup_radius(voyage: Voyage) -> F64 {
 
 // The foot and its cup are painted in the world's frame.
 pub fn paint_foot(pen: Pen, voyage: Voyage) {
-  root = voyage.pose.grip_at(voyage.sea, voyage.ms) + at(130.0, -170.0).turned(voyage.pose.tilt)
+  root = voyage.grip_at() + at(130.0, -170.0).turned(voyage.pose.tilt)
   tip = voyage.cup_at() - at(0.0, cup_radius(voyage) + 15.0)
   paint_stalk(pen, root, at(tip.x - 40.0, min(root.y, tip.y) - 70.0), tip)
 }
@@ -145,6 +145,7 @@ pub fn paint_cup(pen: Pen, voyage: Voyage) {
   (mouth, cup, pocket) = (voyage.cup_at(), cup_radius(voyage), F64(voyage.foot.pocket_radius()))
   is_filling = voyage.foot.is_cupped and voyage.is_foot_exposed()
   if is_filling { glow(pen, mouth, cup + 330.0, gold, 0.75) }
+  if pocket > 0.0 and not is_filling { paint_spill(pen, mouth + at(0.0, pocket), F64(voyage.ms)) }
   if pocket > 0.0 {
     fill_circle(pen, mouth, pocket, gold.mixed(white, 0.35).css(opacity: 0.92))
     fill_oval(pen, mouth + at(-0.35, 0.5) * pocket, 0.26 * pocket, 0.14 * pocket, 0.6, white.css())
@@ -156,6 +157,15 @@ pub fn paint_cup(pen: Pen, voyage: Voyage) {
   pen.begin_path()
   pen.arc(mouth.x, mouth.y, cup - 10.0, pi, tau)
   stroke(pen, 16.0, pale_flesh.css())
+}
+
+// Air that escapes from a foot that's held under water.
+fn paint_spill(pen: Pen, from: Point, ms: F64) {
+  for index in 0..7 {
+    rise = (ms / 420.0 + F64(index) / 7.0).floor_mod(1.0)
+    place = from + at((F64(index) * 2.4).sin() * (60.0 + 90.0 * rise), 300.0 * rise)
+    fill_circle(pen, place, 30.0 - 18.0 * rise, gold.css(opacity: 1.0 - rise))
+  }
 }
 
 // A row of discs along the curve, which taper toward the cup.

@@ -24,10 +24,6 @@ fn eased(ms: Size, lag_ms: F64) -> F64 { 1.0 - (-F64(ms) / lag_ms).exp() }
 // The way that a new bubble would roll, which is downhill.
 pub fn Pose.heading(self) -> F64 { (-4.5 * @tilt).clamp(-pi / 2.0, pi / 2.0) }
 
-pub fn Pose.grip_at(self, sea: Sea, ms: Int) -> Point {
-  Point { y: sea.height_at(0.0, ms) - @depth }
-}
-
 // How far a wave of this height would lift the outstretched foot clear of the water.
 pub fn Pose.clearance(self, wave_height: F64) -> F64 {
   max(0.6 * wave_height - 20.0 - 0.22 * @depth, @curled_clearance() + 70.0)

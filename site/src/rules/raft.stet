@@ -93,11 +93,3 @@ pub fn Raft.weather(edit self, wear_of: pure fn(Circle) -> Size) {
 
   @bubbles = @bubbles.map(bubble => Bubble { ..bubble, wear: bubble.wear + wear_of(bubble.circle) })
 }
-
-// The bubbles that would drift away if this one popped now.
-pub fn Raft.held_only_by(self, at: Size) -> List<Bubble> {
-  require at < @bubbles.size
-
-  var trial = copy self
-  trial.pop(at).adrift
-}

@@ -63,6 +63,8 @@ pub fn Voyage.is_sinking(self) -> Bool { @raft.lift() < weight_at(@ms) }
 // In meters a millisecond.
 pub fn Voyage.speed(self) -> F64 { current + sail_speed * weather_at(@ms).wind * @trim.sail }
 
+pub fn Voyage.grip_at(self) -> Point { Point { y: @sea.height_at(0.0, @ms) - @pose.depth } }
+
 pub fn Voyage.cup_at(self) -> Point { @pose.cup_at(@sea, @ms, @foot.stretch()) }
 
 pub fn Voyage.is_foot_exposed(self) -> Bool { @cup_at().y > @sea.height_at(foot_x, @ms) }

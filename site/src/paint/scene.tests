@@ -1,0 +1,72 @@
+// These read the canvas's pixels back. The window is 780 by 900, which is 5 units to a pixel.
+import test_tabs { BrowserTab, TestColor, css, wait }
+import ../helpers { seed, set_sail }
+import ../rules/point { Point, center_of }
+import ../rules/raft { Bubble }
+import ../rules/sea { Sea }
+
+with test_tabs
+
+fn color_of(tab: BrowserTab, place: Point) -> TestColor {
+  tab.color_at(css("canvas"), 335.4 + place.x / 5.0, 477.0 - place.y / 5.0)
+}
+
+fn is_gold(color: TestColor) -> Bool { color.r > 225 and color.g > 200 and color.b < 175 }
+fn is_coral(color: TestColor) -> Bool { color.r > color.g + 35 }
+
+// Lets the page and a voyage of the test's own run side by side, a frame at a time.
+fn pass_frames(edit voyage: Voyage, count: Int) {
+  for _ in 0..count { _ = voyage.advance(100) }
+  wait(100ms * count)
+}
+
+test "the sky is above, and the deep sea below" {
+  tab = set_sail()
+  wait(100ms)
+  (sky, deep) = (tab.color_at(css("canvas"), 5.0, 380.0), tab.color_at(css("canvas"), 5.0, 895.0))
+  expect sky.r > 180 and deep.r < 40 and deep.b > deep.r
+}
+
+test "the pocket is drawn in the foot, at the size of the bubble that it makes" {
+  tab = set_sail(frames_a_second: 10)
+  var voyage = Voyage(Sea { seed })
+  tab.key_down("space")
+  voyage.hold()
+  pass_frames(edit voyage, 15)
+
+  mouth = voyage.cup_at()
+  radius = F64((voyage.release() else panic("the foot has air")).circle.radius)
+  expect radius > 200.0
+  for direction in [Point { x: 0.8, y: -0.6 }, Point { x: -0.8, y: -0.6 }, Point { y: -1.0 }] {
+    expect is_gold(color_of(tab, mouth + direction * (radius - 12.0)))
+    expect not is_gold(color_of(tab, mouth + direction * (radius + 12.0)))
+  }
+}
+
+test "the water is gold just where it would lift the foot" {
+  tab = set_sail(frames_a_second: 10)
+  var voyage = Voyage(Sea { seed })
+  pass_frames(edit voyage, 2)
+  crest = Point { x: 1800.0, y: voyage.sea.height_at(1800.0, voyage.ms) }
+  trough = Point { x: -1500.0, y: voyage.sea.height_at(-1500.0, voyage.ms) }
+  expect voyage.pose.clearance(crest.y) > 0.0 and is_gold(color_of(tab, crest))
+  expect voyage.pose.clearance(trough.y) < 0.0 and not is_gold(color_of(tab, trough))
+}
+
+test "a bubble turns red before it pops, and then isn't drawn" {
+  set_time_limit(2m)
+  tab = set_sail(frames_a_second: 10)
+  var voyage = Voyage(Sea { seed })
+  pass_frames(edit voyage, 350)
+  (sound, thin) = (voyage.raft.bubbles[1], voyage.raft.bubbles[4])
+  expect voyage.ms_left(thin) < 3000
+  expect is_coral(color_of(tab, middle_of(thin, voyage)))
+  expect not is_coral(color_of(tab, middle_of(sound, voyage)))
+
+  pass_frames(edit voyage, 35)
+  expect not is_coral(color_of(tab, middle_of(thin, voyage)))
+}
+
+fn middle_of(bubble: Bubble, voyage: Voyage) -> Point {
+  voyage.grip_at() + center_of(bubble.circle).turned(voyage.pose.tilt)
+}
