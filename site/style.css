@@ -32,7 +32,7 @@ canvas {
 }
 
 /* A long press is the whole game, so it mustn't select anything. */
-canvas, .deck { -webkit-user-select: none; user-select: none; -webkit-touch-callout: none }
+canvas, .deck, .coach { -webkit-user-select: none; user-select: none; -webkit-touch-callout: none }
 
 .deck {
   position: absolute;
@@ -56,6 +56,10 @@ canvas, .deck { -webkit-user-select: none; user-select: none; -webkit-touch-call
   background: var(--glass);
   color: white;
 }
+
+.coach { position: absolute; inset: auto 1rem 1.2rem; display: grid; justify-items: center; pointer-events: none }
+.coach p { margin: 0; padding: 0.5rem 1.2rem; border-radius: 1.3rem; background: var(--glass); font-size: 1.05rem; text-align: center }
+.coach .urgent { background: #b3322b }
 
 .launch {
   height: auto;

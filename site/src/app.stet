@@ -3,6 +3,7 @@ import browser
 import icons { Icon }
 import widgets/shortcuts
 import widgets/tooltips
+import ./coach
 import ./game
 import ./paint/scene
 import ./views/gauges { Gauges }
@@ -66,6 +67,7 @@ view Page() {
       on.contextmenu.prevent={}
     ></canvas>
     if game.phase == :title { <Title/> } else { <Deck/> }
+    if game.phase == :sailing { <Coach/> }
     if game.phase == :paused { <Pause/> }
     <tooltips.Tooltips/>
   </main>
@@ -85,4 +87,12 @@ view Deck() {
       </button>
     </div>
   </header>
+}
+
+view Coach() {
+  live advice = coach.advice_for(game.voyage)
+
+  <div class="coach" role="status">
+    if @advice is some(advice) { <p class.urgent={advice.is_urgent}>{advice.text}</p> }
+  </div>
 }

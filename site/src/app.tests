@@ -26,9 +26,11 @@ test "the gauges read the first raft, and follow the day" {
 
 test "the space bar cups the foot, and letting go seals one bubble" {
   tab = set_sail()
+  expect tab.is_visible("Press and hold as a golden crest reaches you.")
   tab.key_down("space")
   wait_for_first_crest()
   tab.key_repeat("space")
+  expect tab.is_visible("Your foot is filling. Let go before the gold has passed.")
   expect raft_size(tab) == 5
   tab.key_up("space")
   expect raft_size(tab) == 6

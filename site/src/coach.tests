@@ -1,0 +1,37 @@
+import ./rules/pilot { should_seal }
+import ./rules/sea { Sea }
+
+fn said(voyage: Voyage) -> Text { advice_for(voyage)?.text else "" }
+
+test "the first lesson follows the foot through a wave" {
+  var voyage = Voyage(Sea { seed: 7 })
+  expect said(voyage).starts_with("Press and hold")
+  voyage.hold()
+  expect said(voyage).starts_with("Keep holding")
+  _ = voyage.advance(1200)
+  expect said(voyage).starts_with("Your foot is filling")
+  _ = voyage.advance(900)
+  expect said(voyage).starts_with("Let go!")
+}
+
+test "sinking comes before any lesson" {
+  var voyage = Voyage(Sea { seed: 7 })
+  while not voyage.is_sinking() { _ = voyage.advance(100) }
+  expect advice_for(voyage) is some(advice) and advice.is_urgent and advice.text.contains("sinking")
+}
+
+test "a whole voyage has lessons, warnings, forecasts and some quiet" {
+  var voyage = Voyage(Sea { seed: 7 }), heard = Set<Text>()
+  while voyage.ending() is none {
+    voyage.hold()
+    _ = voyage.advance(100)
+    if should_seal(voyage) { _ = voyage.release() }
+    heard.add(said(voyage))
+  }
+
+  for part in ["Longer holds", "The dashed ring", "The trade wind", "will drift off"] {
+    expect any line in heard { line.contains(part) }
+  }
+
+  expect heard.has("")
+}
