@@ -8,6 +8,11 @@
   --lilac: #d9c8ff;
   --gold: #ffd76a;
   --coral: #ff6f61;
+  --violet: #6534c4;
+  --paper: #f7f1e3;
+  --ink: #2a1d5c;
+  --faded-ink: #655c85;
+  --rule: #d9cfc0;
 }
 
 /* Each watch has one color, in the day's gauge and on the chart. */
@@ -32,7 +37,7 @@ canvas {
 }
 
 /* A long press is the whole game, so it mustn't select anything. */
-canvas, .deck, .coach { -webkit-user-select: none; user-select: none; -webkit-touch-callout: none }
+canvas, .deck, .coach, .curtain { -webkit-user-select: none; user-select: none; -webkit-touch-callout: none }
 
 .deck {
   position: absolute;
@@ -60,6 +65,21 @@ canvas, .deck, .coach { -webkit-user-select: none; user-select: none; -webkit-to
 .coach { position: absolute; inset: auto 1rem 1.2rem; display: grid; justify-items: center; pointer-events: none }
 .coach p { margin: 0; padding: 0.5rem 1.2rem; border-radius: 1.3rem; background: var(--glass); font-size: 1.05rem; text-align: center }
 .coach .urgent { background: #b3322b }
+
+/* The sea fades into the chart's paper. */
+.curtain {
+  position: absolute;
+  inset: 0;
+  display: grid;
+  place-items: center;
+  margin: 0;
+  font: italic clamp(3rem, 14vmin, 7rem) var(--font-heading);
+  animation: curtain 1.8s ease-in forwards;
+}
+
+@keyframes curtain {
+  to { background: var(--paper); color: var(--ink) }
+}
 
 .launch {
   height: auto;

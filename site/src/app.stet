@@ -9,6 +9,8 @@ import ./paint/scene
 import ./views/gauges { Gauges }
 import ./views/pause { Pause }
 import ./views/title { Title }
+import ./views/voyage_chart { VoyageChart }
+import ./words
 
 type Command = pause
 
@@ -46,7 +48,7 @@ fn animate(canvas: HTMLCanvasElement) {
   loop {
     now = await next_frame_ms()
     game.pass_time(now - last_frame)
-    scene.paint(canvas, pen, game.voyage, game.wake)
+    if game.phase != :charted { scene.paint(canvas, pen, game.voyage, game.wake) }
     last_frame = now
   }
 }
@@ -58,7 +60,7 @@ view Page() {
     // With a handler for moves, the canvas hears a pointer let go even outside the window.
     <canvas
       role="img"
-      aria-label="A snail under a raft of {game.voyage.raft.bubbles.size.with_noun("bubble", "bubbles")}"
+      aria-label="A snail under a raft of {words.bubbles(game.voyage.raft.bubbles.size)}"
       on.mount={await animate(element)}
       on.pointerdown={if event.button == 0 { game.press(:pointer(event.id)) }}
       on.pointermove={}
@@ -66,9 +68,16 @@ view Page() {
       on.pointercancel={game.let_go(:pointer(event.id))}
       on.contextmenu.prevent={}
     ></canvas>
-    if game.phase == :title { <Title/> } else { <Deck/> }
-    if game.phase == :sailing { <Coach/> }
-    if game.phase == :paused { <Pause/> }
+    if game.phase is :sailing | :paused { <Deck/> }
+    match game.phase {
+      :title => <Title/>
+      :sailing => <Coach/>
+      :paused => <Pause/>
+      :ending => <p class="curtain">
+        if game.voyage.ending() == :sank { "Sunk" } else { "Dawn" }
+      </p>
+      :charted => <VoyageChart voyage={game.voyage}/>
+    }
     <tooltips.Tooltips/>
   </main>
 }

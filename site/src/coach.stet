@@ -4,6 +4,7 @@ import ./rules/logbook { totals_of }
 import ./rules/lookout { outlook_for }
 import ./rules/voyage { Voyage }
 import ./rules/weather { Watch, watch_at, watch_ms }
+import ./words
 
 pub data Advice { text: Text, is_urgent: Bool = false }
 
@@ -21,7 +22,7 @@ fn warning_for(voyage: Voyage) -> Text? {
   if voyage.is_sinking() { return "You're sinking! Catch all the air that you can." }
   stranded = outlook_for(voyage).stranded.size
   if stranded == 0 { return none }
-  "{stranded.with_noun("bubble", "bubbles")} will drift off when the red ones pop. Bridge the gap!"
+  "{words.bubbles(stranded)} will drift off when the red ones pop. Bridge the gap!"
 }
 
 fn lesson_for(voyage: Voyage) -> Text? {

@@ -9,7 +9,7 @@ import ./rules/voyage { Voyage }
 const longest_frame_ms = 100
 
 // Behind the title, the pilot sails a voyage of its own.
-pub type Phase = title | sailing | paused | over
+pub type Phase = title | sailing | paused | ending | charted
 
 // Something that can hold the foot cupped.
 pub type Holder = space_bar | pointer(id: Int)
@@ -80,7 +80,16 @@ pub fn pass_time(frame_ms: Int) {
   ms = frame_ms.clamp(0, longest_frame_ms)
   for loss in @voyage.advance(ms) { @wake.add_loss(loss, @voyage) }
   @wake.advance(@voyage, ms)
-  if @phase == :title { let_pilot_steer() } else if @voyage.ending() is not none { @phase = :over }
+  if @phase == :title { let_pilot_steer() } else if @voyage.ending() is not none { finish() }
+}
+
+// The scene stays up for a moment, so that a press that was meant for a wave doesn't hit the chart.
+action finish() {
+  skip if running
+
+  @phase = :ending
+  await sleep(1800ms)
+  @phase = :charted
 }
 
 fn let_pilot_steer() {

@@ -1,5 +1,5 @@
 // What the page tests share.
-import test_tabs { BrowserTab, css, open_tab, wait }
+import test_tabs { BrowserTab, becomes_true, css, open_tab, wait }
 
 // The sea that the page tests sail on.
 pub const seed: u16 = 7
@@ -10,7 +10,7 @@ pub fn set_sail(frames_a_second: Int = 20) -> BrowserTab {
   tab.set_frame_rate(frames_a_second)
 
   // This lets the frames settle at their new rate.
-  wait(210ms)
+  wait(200ms)
   tab.click("Set sail")
   tab
 }
@@ -22,4 +22,15 @@ pub fn raft_size(tab: BrowserTab) -> Int {
   label = tab.attribute(css("canvas"), "aria-label") else panic("the canvas has no label")
   label.words().list().filter_map(word => word.to_int()).first()
     else panic("the label has no count")
+}
+
+// Holds the space bar through the first wave, and then leaves the snail to sink. The window is
+// small meanwhile, since that's quicker to paint.
+pub fn sail_to_chart(tab: BrowserTab) {
+  tab.resize(200, 200)
+  tab.key_down("space")
+  wait_for_first_crest()
+  tab.key_up("space")
+  expect becomes_true(90s, () => tab.count(css(".chart")) == 1)
+  tab.resize(1100, 800)
 }

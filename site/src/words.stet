@@ -1,8 +1,61 @@
-// How the page writes its figures.
+// How the page writes its figures, and tells what happened.
+import ./rules/circle { Circle }
+import ./rules/logbook { Entry }
+import ./rules/voyage { Voyage }
+import ./rules/weather { Watch, watch_at }
 
 pub fn kilometers(meters: F64) -> Text { "{(meters / 1000.0).to_fixed(1)} km" }
 
 pub fn clock(ms: Int) -> Text { "{ms / 60_000}:{(ms / 1000 % 60).zero_pad(2)}" }
 
+pub fn bubbles(count: Int) -> Text { count.with_noun("bubble", "bubbles") }
+
+pub fn outcome(voyage: Voyage) -> Text {
+  if voyage.ending() == :saw_dawn {
+    return "The snail sailed a day and a night, and saw the dawn."
+  }
+
+  "The raft gave out, and the snail sank {during(watch_at(voyage.ms))}."
+}
+
+table during(watch: Watch) -> Str {
+  :dawn   => "at dawn"
+  :trades => "in the trade wind"
+  :noon   => "in the noon calm"
+  :squall => "in the squall"
+  :dusk   => "at dusk"
+  :night  => "in the night"
+}
+
+pub fn whereabouts(entry: Entry) -> Text {
+  "{clock(entry.ms)} · {kilometers(entry.meters)} · {bubbles(entry.circles.size)}"
+}
+
+pub fn change(entry: Entry) -> Text {
+  match entry.change {
+    :launched => "The raft that the snail set out with."
+    :sealed(circle) => "A {size_of(circle)} bubble was sealed."
+    :popped(circle, []) => "A {size_of(circle)} bubble popped."
+    :popped(circle, adrift) => "A {size_of(circle)} bubble popped, and {adrift.size} drifted off."
+  }
+}
+
+fn size_of(circle: Circle) -> Str {
+  if circle.radius < 170 { "small" } else if circle.radius < 250 { "middling" } else { "large" }
+}
+
 expect kilometers(0.0) == "0.0 km" and kilometers(12_360.0) == "12.4 km"
 expect clock(0) == "0:00" and clock(65_999) == "1:05" and clock(180_000) == "3:00"
+
+test "a pop says how many it set adrift" {
+  (small, large) = (Circle { x: 0, y: 0, radius: 169 }, Circle { x: 0, y: 0, radius: 250 })
+  entry = Entry {
+    ms: 61_000,
+    meters: 2500.0,
+    change: :popped(small, [large, large]),
+    circles: [large],
+  }
+
+  expect change(entry) == "A small bubble popped, and 2 drifted off."
+  expect whereabouts(entry) == "1:01 · 2.5 km · 1 bubble"
+}

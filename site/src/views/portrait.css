@@ -1,0 +1,13 @@
+.portrait { display: block; width: 100%; height: 100% }
+
+circle { vector-effect: non-scaling-stroke; stroke-width: var(--portrait-line, 1px) }
+
+.water { fill: var(--portrait-water, #cfe6ec) }
+.flesh { fill: #a583e6 }
+.shell { fill: #6534c4 }
+.whorl { fill: none; stroke: #d9c8ff; stroke-width: 40; stroke-linecap: round }
+
+.bubble { fill: rgb(255 255 255 / 0.8); stroke: #4a3a8c }
+.new { fill: var(--gold) }
+.popped { fill: rgb(255 111 97 / 0.6); stroke: none }
+.adrift { fill: none; stroke: #d4483b; stroke-dasharray: 3 2.5 }

@@ -1,0 +1,97 @@
+// The last screen: how far the snail sailed, and every raft that it had.
+import ../game
+import ../rules/logbook { Entry, totals_of }
+import ../rules/voyage { Voyage }
+import ../words
+import ./portrait { Extent, Portrait, extent_of }
+
+pub view VoyageChart(voyage: Voyage) {
+  var chosen = largest_raft(voyage.log)
+  live extent = extent_of(voyage.log)
+
+  <article class="chart light">
+    <div class="sheet">
+      <header>
+        <hgroup>
+          // The focus starts here, so that a late press of the space bar doesn't leave the chart.
+          <h1 tabindex="-1" autofocus>"{words.kilometers(voyage.meters)} sailed"</h1>
+          <p>{words.outcome(voyage)}</p>
+        </hgroup>
+        <button class="launch" on.click={game.set_sail()}>"Sail again"</button>
+      </header>
+      <Totals voyage={voyage}/>
+      <div class="panels">
+        <Inspector log={voyage.log} extent={@extent} chosen={edit @chosen}/>
+        <Gallery log={voyage.log} extent={@extent} chosen={edit @chosen}/>
+      </div>
+    </div>
+  </article>
+}
+
+fn largest_raft(log: [Entry]) -> Int {
+  size = totals_of(log).largest_raft
+  log.find_where(entry => entry.circles.size == size) else panic("a log is never empty")
+}
+
+view Totals(voyage: Voyage) {
+  live totals = totals_of(voyage.log)
+
+  <dl class="totals">
+    <div><dt>"Time at sea"</dt><dd>{words.clock(voyage.ms)}</dd></div>
+    <div><dt>"Bubbles sealed"</dt><dd>{@totals.sealed}</dd></div>
+    <div><dt>"Popped"</dt><dd>{@totals.popped}</dd></div>
+    <div><dt>"Drifted off"</dt><dd>{@totals.adrift}</dd></div>
+    <div><dt>"Largest raft"</dt><dd>{@totals.largest_raft}</dd></div>
+  </dl>
+}
+
+view Inspector(log: List<Entry>, extent: Extent, edit chosen: Int) {
+  live entry = log[@chosen]
+
+  <section class="inspector" aria-label="The chosen raft">
+    <div class="picture"><Portrait entry={@entry} extent={extent}/></div>
+    <div class="caption">
+      <h2>"Raft {@chosen + 1} of {log.size}"</h2>
+      <p class="where">{words.whereabouts(@entry)}</p>
+      <p class="what">{words.change(@entry)}</p>
+      <input
+        type="range"
+        aria-label="Raft"
+        aria-valuetext="Raft {@chosen + 1}. {words.change(@entry)}"
+        min="0"
+        max={log.size - 1}
+        value={edit @chosen}
+      />
+    </div>
+  </section>
+}
+
+view Gallery(log: List<Entry>, extent: Extent, edit chosen: Int) {
+  <section class="gallery">
+    <header>
+      <h2>"Every raft along the way"</h2>
+      <p class="key">
+        <span class="key-new">"sealed"</span>
+        <span class="key-popped">"popped"</span>
+        <span class="key-adrift">"drifted off"</span>
+      </p>
+    </header>
+    <ol>
+      for index, entry in log key index {
+        <li>
+          // The slider does this for the keyboard, without a hundred stops for Tab.
+          <button
+            class="plain"
+            tabindex="-1"
+            aria-label="Raft {index + 1}"
+            aria-pressed={index == @chosen}
+            on.click={@chosen = index}
+          >
+            <span class="picture"><Portrait entry={entry} extent={extent}/></span>
+            <small>{words.kilometers(entry.meters)}</small>
+          </button>
+        </li>
+      }
+    </ol>
+  </section>
+}
