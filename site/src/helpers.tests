@@ -1,5 +1,8 @@
 // What the page tests share.
 import test_tabs { BrowserTab, becomes_true, css, open_tab, wait }
+import ./rules/pilot { should_seal }
+import ./rules/sea { Sea }
+import ./rules/voyage { Voyage }
 
 // The sea that the page tests sail on.
 pub const seed: u16 = 7
@@ -33,4 +36,23 @@ pub fn sail_to_chart(tab: BrowserTab) {
   tab.key_up("space")
   expect becomes_true(90s, () => tab.count(css(".chart")) == 1)
   tab.resize(1100, 800)
+}
+
+// Works the space bar as the pilot would, by sailing the same voyage alongside the page's. The page
+// has to be at ten frames a second.
+pub fn follow_pilot(tab: BrowserTab, until_ms: Int) -> Voyage {
+  var voyage = Voyage(Sea { seed })
+  tab.resize(200, 200)
+  while voyage.ending() is none and voyage.ms < until_ms {
+    from_ms = voyage.ms
+    tab.key_down("space")
+    voyage.hold()
+    while voyage.ending() is none and not should_seal(voyage) { _ = voyage.advance(100) }
+    wait(Duration.from_ms(voyage.ms - from_ms))
+    tab.key_up("space")
+    _ = voyage.release()
+  }
+
+  tab.resize(1100, 800)
+  voyage
 }

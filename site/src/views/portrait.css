@@ -4,6 +4,7 @@ circle { vector-effect: non-scaling-stroke; stroke-width: var(--portrait-line, 1
 
 .water { fill: var(--portrait-water, #cfe6ec) }
 .flesh { fill: #a583e6 }
+.tentacles { fill: none; stroke: #a583e6; stroke-width: 45; stroke-linecap: round }
 .shell { fill: #6534c4 }
 .whorl { fill: none; stroke: #d9c8ff; stroke-width: 40; stroke-linecap: round }
 

@@ -44,7 +44,13 @@ view Disc(circle: Circle, ...circle) {<circle cx={circle.x} cy={-circle.y} r={ci
 
 view Snail() {
   <circle class="flesh" r={grip.radius}/>
-  <path class="flesh" d="M-215 40 L-200 620 L300 590 Q520 540 500 410 L230 360 L215 40 Z"/>
+  <path
+    class="flesh"
+    d="M-215 40 Q-160 260 -260 420 L-20 700 Q100 580 300 590 L300 375 Q150 340 215 40 Z"
+  />
+  <ellipse class="flesh" cx="330" cy="480" rx="180" ry="110"/>
+  <path class="tentacles" d="M270 560 Q290 700 360 800 M370 550 Q480 610 510 730"/>
+  <circle cx="350" cy="480" r="34"/>
   <circle class="shell" cx="-210" cy="650" r="340"/>
   <path
     class="whorl"

@@ -58,5 +58,6 @@ hgroup p { color: var(--faded-ink); font-size: 1.05rem }
 @media (max-width: 52rem) {
   .panels { display: flex; flex-direction: column; gap: 0.7rem; align-items: stretch }
   .inspector { top: 0; z-index: 1; grid-template-columns: 8.5rem 1fr; align-items: center; padding-block: 0.5rem; box-shadow: -4px 0 var(--paper), 4px 0 var(--paper) }
+  .totals { display: grid; grid-template-columns: repeat(3, 1fr); gap: 0.5rem }
   .what { font-size: 0.85rem }
 }

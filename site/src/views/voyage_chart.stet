@@ -3,6 +3,7 @@ import ../game
 import ../rules/logbook { Entry, totals_of }
 import ../rules/voyage { Voyage }
 import ../words
+import ./plot { Plot }
 import ./portrait { Extent, Portrait, extent_of }
 
 pub view VoyageChart(voyage: Voyage) {
@@ -21,6 +22,7 @@ pub view VoyageChart(voyage: Voyage) {
       </header>
       <Totals voyage={voyage}/>
       <div class="panels">
+        <Plot voyage={voyage} extent={@extent} chosen={edit @chosen}/>
         <Inspector log={voyage.log} extent={@extent} chosen={edit @chosen}/>
         <Gallery log={voyage.log} extent={@extent} chosen={edit @chosen}/>
       </div>

@@ -1,7 +1,8 @@
 // On this sea, the snail seals one bubble of radius 293. That pops first, three of the five that it
 // set out with follow, and it sinks after 53.9 seconds and 3,463 meters.
 import test_tabs { BrowserTab, css, wait }
-import ../helpers { raft_size, sail_to_chart, set_sail }
+import ../helpers { follow_pilot, raft_size, sail_to_chart, set_sail }
+import ../words
 
 with test_tabs
 
@@ -52,4 +53,43 @@ test "a late press leaves the chart up, and Sail again starts afresh" {
   expect raft_size(tab) == 5 and tab.is_visible("0.0 km") and tab.is_visible("3:00 to go")
   wait(1500ms)
   expect tab.is_visible("2:59 to go")
+}
+
+test "the line passes through each raft's time and distance, and a click on it picks the nearest" {
+  set_time_limit(2m)
+  tab = open_chart()
+  expect tab.texts(css(".bands span")) == ["Dawn", "Trade wind"]
+  expect tab.texts(css(".gridline span")) == ["0 km", "1 km", "2 km", "3 km", "4 km", "5 km"]
+
+  // The chart is 60 seconds wide and 5 km high, and is measured in percent from the top left.
+  expect tab.attribute(css("polyline"), "points")
+    == "0,100 2.5,98.54 50.23,51.2 62.1,42.7 68.4,39.09 76.53,35.54 89.87,30.74"
+
+  plot = tab.bounding_box(css(".plot"))
+  tab.point_at(css(".plot"), plot.width * 0.67, 20.0)
+  tab.pointer_down()
+  tab.pointer_up()
+  expect caption(tab)[0] == "Raft 5 of 6"
+  ring = tab.bounding_box(css(".chosen"))
+  expect (ring.x + 10.0 - plot.x).is_near(plot.width * 0.684, 1.0)
+  expect (ring.y + 10.0 - plot.y).is_near(plot.height * 0.3909, 1.0)
+}
+
+test "a voyage that lasts until dawn is charted in full, and fits a phone" {
+  set_time_limit(4m)
+  tab = set_sail(frames_a_second: 10)
+  voyage = follow_pilot(tab, 180_000)
+  wait(2s)
+  expect tab.is_visible("The snail sailed a day and a night, and saw the dawn.")
+  expect tab.texts(css("h1")) == ["{words.kilometers(voyage.meters)} sailed"]
+  expect tab.count(css(".gallery li")) == voyage.log.size
+    and tab.count(css(".dot")) == voyage.log.size
+  expect tab.count(css(".gallery .bubble")) == voyage.log.sum(entry => entry.circles.size)
+
+  adrift = voyage.log.sum(entry => entry.adrift().size)
+  expect adrift > 0 and tab.count(css(".gallery .adrift")) == adrift
+  expect tab.texts(css(".totals dd"))[3] == "{adrift}"
+
+  tab.resize(360, 740)
+  expect not tab.overflows_horizontally(css(".chart"))
 }

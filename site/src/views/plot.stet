@@ -1,0 +1,72 @@
+// The distance sailed against time, with a dot for each raft. It's laid out in percentages, so that
+// its words stay the same size on a phone.
+import ../rules/axes { Axes, Spot, axes_for, landmarks, nearest_entry }
+import ../rules/logbook { Entry }
+import ../rules/voyage { Voyage }
+import ../rules/weather { Watch }
+import ./portrait { Extent, Portrait }
+
+pub view Plot(voyage: Voyage, extent: Extent, edit chosen: Int) {
+  live axes = axes_for(voyage.ms, voyage.meters)
+  live spots = voyage.log.map(entry => @axes.spot(entry.ms, entry.meters))
+  live end = @axes.spot(voyage.ms, voyage.meters)
+  live course = (@spots + [@end]).map(spot => "{spot.left},{spot.top}").join(" ")
+
+  fn choose(event: PointerEvent) {
+    ms = (F64(@axes.ms()) * event.x / event.width).to_int_clamped(0, @axes.ms())
+    @chosen = nearest_entry(voyage.log, ms)
+  }
+
+  <div class="frame">
+    <div
+      class="plot"
+      role="img"
+      aria-label="The distance sailed through the day, with a dot for each raft"
+      on.pointerdown={choose(event)}
+      on.pointermove={if event.pressure > 0.0 { choose(event) }}
+    >
+      <Grid axes={@axes}/>
+      <svg class="course" viewBox="0 0 100 100" preserveAspectRatio="none">
+        <polygon points="{@course} {@end.left},100"/>
+        <polyline points={@course}/>
+      </svg>
+      for at in landmarks(voyage.log, @axes) {
+        <Pin spot={@spots[at]} class="landmark">
+          <Portrait entry={voyage.log[at]} extent={extent}/>
+        </Pin>
+      }
+      for at, entry in voyage.log key at {
+        <Pin spot={@spots[at]} class="dot {kind_of(entry).name}"/>
+      }
+      <Pin spot={@spots[@chosen]} class="chosen"/>
+    </div>
+  </div>
+}
+
+type Kind = grown | popped | broken
+
+fn kind_of(entry: Entry) -> Kind {
+  match entry.change {
+    :launched | :sealed(_) => :grown
+    :popped(_, []) => :popped
+    :popped(_, _) => :broken
+  }
+}
+
+view Pin(spot: Spot, children: view(), ...span) {
+  <span style.left="{spot.left}%" style.top="{spot.top}%" ...>children()</span>
+}
+
+view Grid(axes: Axes) {
+  <div class="bands">
+    for watch in Watch.all[..axes.watches] {
+      <div class="watch-{watch.name}"><span>{watch.title}</span></div>
+    }
+  </div>
+  for line in 0..=axes.lines {
+    km = line * axes.step_km
+    <div class="gridline" style.top="{axes.spot(0, F64(km * 1000)).top}%">
+      <span>"{km} km"</span>
+    </div>
+  }
+}
