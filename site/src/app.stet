@@ -48,7 +48,10 @@ fn animate(canvas: HTMLCanvasElement) {
   loop {
     now = await next_frame_ms()
     game.pass_time(now - last_frame)
-    if game.phase != :charted { scene.paint(canvas, pen, game.voyage, game.wake) }
+    if game.phase != :charted {
+      scene.paint(canvas, pen, game.voyage, game.wake, game.framing)
+    }
+
     last_frame = now
   }
 }

@@ -1,5 +1,6 @@
 // The page's state: the voyage that's under way, and what the player is holding.
 import router
+import ./paint/camera { Framing }
 import ./paint/wake { Wake }
 import ./rules/pilot
 import ./rules/sea { Sea }
@@ -17,6 +18,7 @@ pub type Holder = space_bar | pointer(id: Int)
 pub var phase = Phase.title
 pub var voyage = new_voyage()
 pub var wake = Wake()
+pub var framing = Framing {}
 
 // The foot stays cupped until the last of these lets go.
 var holders = List<Holder>()
@@ -31,6 +33,7 @@ fn chosen_seed() -> u16? { u16.of(try (try router.query("sea")).to_int()) }
 fn launch() {
   @voyage = new_voyage()
   @wake = Wake()
+  @framing = Framing {}
   @holders = []
 }
 
@@ -80,6 +83,7 @@ pub fn pass_time(frame_ms: Int) {
   ms = frame_ms.clamp(0, longest_frame_ms)
   for loss in @voyage.advance(ms) { @wake.add_loss(loss, @voyage) }
   @wake.advance(@voyage, ms)
+  @framing.follow(@voyage.raft.circles(), ms)
   if @phase == :title { let_pilot_steer() } else if @voyage.ending() is not none { finish() }
 }
 

@@ -4,7 +4,7 @@ import ../rules/voyage { Voyage }
 import ../rules/weather { weather_at }
 import ./brush { Pen }
 import ./bubbles
-import ./camera { Camera, camera_for }
+import ./camera { Camera, Framing }
 import ./frame { Frame }
 import ./guides
 import ./sky
@@ -15,10 +15,10 @@ import ./water
 // More pixels than this cost time, and hardly show.
 const sharpest_ratio = 2.0
 
-pub fn paint(canvas: HTMLCanvasElement, pen: Pen, voyage: Voyage, wake: Wake) {
+pub fn paint(canvas: HTMLCanvasElement, pen: Pen, voyage: Voyage, wake: Wake, framing: Framing) {
   (width, height) = (F64(canvas.client_width), F64(canvas.client_height))
   if width == 0.0 or height == 0.0 { return }
-  frame = Frame(voyage, camera_for(voyage, width, height))
+  frame = Frame(voyage, framing.camera(width, height, voyage.pose.depth))
   look_through(canvas, pen, frame.camera)
   surface = water.surface_of(voyage, frame.camera)
 
@@ -63,9 +63,10 @@ fn paint_marks(pen: Pen, voyage: Voyage, wake: Wake) {
 
 // Gives the canvas the screen's resolution, and has the pen draw in the world's units, with y up.
 fn look_through(canvas: HTMLCanvasElement, pen: Pen, camera: Camera) {
-  scale = camera.scale * min(window.device_pixel_ratio, sharpest_ratio)
-  width = (camera.width() * scale).round().to_int_clamped(1, 16_000)
-  height = (camera.height() * scale).round().to_int_clamped(1, 16_000)
+  ratio = min(window.device_pixel_ratio, sharpest_ratio)
+  scale = camera.scale * ratio
+  width = (F64(canvas.client_width) * ratio).round().to_int_clamped(1, 16_000)
+  height = (F64(canvas.client_height) * ratio).round().to_int_clamped(1, 16_000)
   if canvas.width != width { canvas.width = width }
   if canvas.height != height { canvas.height = height }
   pen.set_transform(scale, 0, 0, -scale, -camera.left * scale, camera.top * scale)

@@ -45,7 +45,7 @@ fn paint_cloud(pen: Pen, frame: Frame, index: Int) {
   nearness = F64(index) / 6.0
   size = (110.0 + 150.0 * nearness) * (1.0 + 0.9 * palette.rain)
   slide = frame.travel * (0.02 + 0.05 * nearness)
-  x = camera.wrapped(F64(index) * 0.618 * (camera.width() + 3200.0) - slide, margin: 1600.0)
+  x = camera.wrapped(F64(index) * 0.618, -slide, margin: 1600.0)
   y = camera.top * (0.22 + 0.5 * nearness)
 
   // A row of puffs, tallest in the middle, that fades toward a flat base.
@@ -68,10 +68,7 @@ pub fn paint_wind(pen: Pen, frame: Frame, wind: F64) {
   for index in 0..14 {
     strength = (wind * 7.0 - F64(index)).clamp(0.0, 1.0)
     if strength == 0.0 { break }
-    x = camera.wrapped(
-      scatter(index, 4) * 20_000.0 + frame.ms * (1.2 + 0.2 * F64(index)),
-      margin: 900.0,
-    )
+    x = camera.wrapped(scatter(index, 4), frame.ms * (1.2 + 0.2 * F64(index)), margin: 900.0)
     y = 650.0 + scatter(index, 5) * 1000.0
     pen.begin_path()
     for step in 0..=8 {
@@ -89,7 +86,7 @@ pub fn paint_rain(pen: Pen, frame: Frame) {
   pen.begin_path()
   for index in 0..130 {
     fallen = (scatter(index, 6) * 9000.0 + frame.ms * 4.5).floor_mod(camera.top + 900.0)
-    x = camera.wrapped(scatter(index, 7) * 30_000.0 + fallen * 0.5)
+    x = camera.wrapped(scatter(index, 7), fallen * 0.45)
     pen.move_to(x, camera.top - fallen)
     pen.line_to(x - 70.0, camera.top - fallen + 140.0)
   }

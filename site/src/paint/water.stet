@@ -60,7 +60,7 @@ fn paint_sunbeams(pen: Pen, frame: Frame) {
   pen.fill_style =
     fade(pen, 300.0, white.css(opacity: 0.08 * daylight), -1700.0, white.css(opacity: 0.0))
   for index in 0..12 {
-    x = camera.wrapped(scatter(index, 8) * 40_000.0 - frame.travel * 0.3, margin: 1200.0)
+    x = camera.wrapped(scatter(index, 8), -frame.travel * 0.3, margin: 1200.0)
     width = 130.0 + 90.0 * (frame.ms / 1300.0 + F64(index) * 2.0).sin()
     pen.begin_path()
     pen.move_to(x - width * 0.5, 900)
@@ -78,7 +78,7 @@ fn paint_plankton(pen: Pen, frame: Frame) {
   for index in 0..90 {
     nearness = 0.3 + scatter(index, 9)
     pulse = (frame.ms / 700.0 + F64(index)).sin()
-    x = camera.wrapped(scatter(index, 10) * 30_000.0 - frame.travel * nearness)
+    x = camera.wrapped(scatter(index, 10), -frame.travel * nearness)
     y = 300.0 - scatter(index, 11) * 3600.0 + 25.0 * pulse
     opacity = 0.22 * nearness + night * (0.35 + 0.3 * pulse)
     fill_circle(pen, at(x, y), (9.0 + 4.0 * night) * nearness, color.css(opacity: opacity))
