@@ -2,6 +2,7 @@
 import ./rules/foot { least_air }
 import ./rules/logbook { totals_of }
 import ./rules/lookout { outlook_for }
+import ./rules/sightings
 import ./rules/voyage { Voyage }
 import ./rules/weather { Watch, watch_at, watch_ms }
 import ./words
@@ -14,8 +15,12 @@ const forecast_ms = 6000
 pub fn advice_for(voyage: Voyage) -> Advice? {
   if warning_for(voyage) is some(text) { return Advice { text, is_urgent: true } }
   if lesson_for(voyage) is some(text) { return Advice { text } }
-  if voyage.ms % watch_ms >= forecast_ms { return none }
-  Advice { text: try forecast(watch_at(voyage.ms)) }
+  if voyage.ms % watch_ms < forecast_ms and forecast(watch_at(voyage.ms)) is some(text) {
+    return Advice { text }
+  }
+
+  creature = try sightings.alongside(voyage.meters)
+  Advice { text: "You're passing {creature.title}." }
 }
 
 fn warning_for(voyage: Voyage) -> Text? {

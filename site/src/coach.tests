@@ -29,7 +29,7 @@ test "a whole voyage has lessons, warnings, forecasts and some quiet" {
     heard.add(said(voyage))
   }
 
-  for part in ["Longer holds", "The dashed ring", "The trade wind", "will drift off"] {
+  for part in ["Longer holds", "The dashed ring", "The trade wind", "will drift off", "passing"] {
     expect any line in heard { line.contains(part) }
   }
 

@@ -1,6 +1,7 @@
 // How the page writes its figures, and tells what happened.
 import ./rules/circle { Circle }
 import ./rules/logbook { Entry }
+import ./rules/sightings { met_by, next_after }
 import ./rules/voyage { Voyage }
 import ./rules/weather { Watch, watch_at }
 
@@ -27,6 +28,18 @@ table during(watch: Watch) -> Str {
   :night  => "in the night"
 }
 
+pub fn sightings(meters: F64) -> Text {
+  titles = met_by(meters).map(creature => Text(creature.title))
+  met = match titles {
+    [] => "It met nobody."
+    [only] => "It met {only}."
+    [.., last] => "It met {titles[..titles.size - 1].join(", ")} and {last}."
+  }
+
+  next = next_after(meters) else return met
+  "{met} Something is waiting at {(next.meters / 1000.0).to_fixed(0)} km."
+}
+
 pub fn whereabouts(entry: Entry) -> Text {
   "{clock(entry.ms)} · {kilometers(entry.meters)} · {bubbles(entry.circles.size)}"
 }
@@ -46,6 +59,10 @@ fn size_of(circle: Circle) -> Str {
 
 expect kilometers(0.0) == "0.0 km" and kilometers(12_360.0) == "12.4 km"
 expect clock(0) == "0:00" and clock(65_999) == "1:05" and clock(180_000) == "3:00"
+
+expect sightings(7000.0) == "It met by-the-wind sailors. Something is waiting at 18 km."
+expect sightings(33_000.0).starts_with("It met by-the-wind sailors, moon jellies and flying fish. ")
+expect sightings(70_000.0).ends_with("turtle and a humpback whale.")
 
 test "a pop says how many it set adrift" {
   (small, large) = (Circle { x: 0, y: 0, radius: 169 }, Circle { x: 0, y: 0, radius: 250 })

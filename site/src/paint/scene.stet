@@ -5,6 +5,7 @@ import ../rules/weather { weather_at }
 import ./brush { Pen }
 import ./bubbles
 import ./camera { Camera, Framing }
+import ./creatures
 import ./frame { Frame }
 import ./guides
 import ./sky
@@ -27,6 +28,7 @@ pub fn paint(canvas: HTMLCanvasElement, pen: Pen, voyage: Voyage, wake: Wake, fr
   sky.paint_wind(pen, frame, weather_at(voyage.ms).wind)
   sky.paint_rain(pen, frame)
   water.paint_depths(pen, frame, surface)
+  creatures.paint_creatures(pen, frame, voyage)
   wake.paint(pen, voyage.ms)
   in_raft_frame(pen, voyage, () => paint_snail_and_raft(pen, voyage, wake))
   snail.paint_foot(pen, voyage)

@@ -14,6 +14,7 @@ header { display: flex; flex-wrap: wrap; gap: 0.5rem 1rem; align-items: center; 
 h1 { margin: 0; font: italic clamp(2.2rem, 6vw, 3.4rem)/1.1 var(--font-heading); outline: none }
 h2 { margin: 0; font: 1.3rem var(--font-heading) }
 p { margin: 0 }
+hgroup { flex: 1 1 20rem }
 hgroup p { color: var(--faded-ink); font-size: 1.05rem }
 
 .totals { display: flex; flex-wrap: wrap; gap: 0.5rem clamp(1.2rem, 4vw, 3rem); margin: 0; padding-block: 0.7rem; border-block: 1px solid var(--rule) }

@@ -17,6 +17,7 @@ pub view VoyageChart(voyage: Voyage) {
           // The focus starts here, so that a late press of the space bar doesn't leave the chart.
           <h1 tabindex="-1" autofocus>"{words.kilometers(voyage.meters)} sailed"</h1>
           <p>{words.outcome(voyage)}</p>
+          <p>{words.sightings(voyage.meters)}</p>
         </hgroup>
         <button class="launch" on.click={game.set_sail()}>"Sail again"</button>
       </header>
