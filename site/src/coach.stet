@@ -5,7 +5,6 @@ import ./rules/lookout { outlook_for }
 import ./rules/sightings
 import ./rules/voyage { Voyage }
 import ./rules/weather { Watch, watch_at, watch_ms }
-import ./words
 
 pub data Advice { text: Text, is_urgent: Bool = false }
 
@@ -26,8 +25,10 @@ pub fn advice_for(voyage: Voyage) -> Advice? {
 fn warning_for(voyage: Voyage) -> Text? {
   if voyage.is_sinking() { return "You're sinking! Catch all the air that you can." }
   stranded = outlook_for(voyage).stranded.size
-  if stranded == 0 { return none }
-  "{words.bubbles(stranded)} will drift off when the red ones pop. Bridge the gap!"
+
+  // One stray bubble isn't worth an alarm.
+  if stranded < 2 { return none }
+  "{stranded} bubbles will drift off when the red ones pop. Bridge the gap!"
 }
 
 fn lesson_for(voyage: Voyage) -> Text? {

@@ -47,7 +47,7 @@ pub fn paint_warnings(pen: Pen, voyage: Voyage) {
     fill_circle(pen, center, radius - 8.0, coral.css(opacity: 0.8 - 0.35 * left))
     pen.begin_path()
     pen.arc(center.x, center.y, radius - 14.0, pi / 2.0, pi / 2.0 + tau * left)
-    stroke(pen, 26.0, coral.css())
+    stroke(pen, 26.0, "#9e1b1b")
   }
 }
 

@@ -65,7 +65,7 @@ pub fn Wake.place_of(self, bubble: Bubble, now_ms: Int) -> Point {
 
 pub fn Wake.paint(self, pen: Pen, now_ms: Int) {
   for drifter in @drifters {
-    pen.global_alpha = 0.75 * (1.0 - (F64(now_ms - drifter.since_ms) / F64(drifting_ms)).powi(2))
+    pen.global_alpha = 0.6 * (1.0 - (F64(now_ms - drifter.since_ms) / F64(drifting_ms)).powi(2))
     paint_bubble(pen, drifter.center, drifter.radius)
   }
 

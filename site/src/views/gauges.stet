@@ -5,8 +5,8 @@ import ../rules/weather { Watch, voyage_ms, watch_at, watch_ms }
 import ../words
 
 // The float gauge is full at this many times the snail's weight, and the sail gauge at this sail.
-const fullest_float = 6.0
-const fullest_sail = 40.0
+const fullest_float = 8.0
+const fullest_sail = 50.0
 
 pub view Gauges() {
   live float = F64(game.voyage.raft.lift()) / F64(weight_at(game.voyage.ms))
