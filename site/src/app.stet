@@ -6,17 +6,19 @@ import widgets/tooltips
 import ./coach
 import ./game
 import ./paint/scene
+import ./saved
 import ./views/gauges { Gauges }
 import ./views/pause { Pause }
 import ./views/title { Title }
 import ./views/voyage_chart { VoyageChart }
 import ./words
 
-type Command = pause
+type Command = pause | mute
 
 const commands = [
   shortcuts.Command { id: Command.pause, label: "Pause", keys: "p" },
   shortcuts.Command { id: Command.pause, label: "Pause", keys: "escape" },
+  shortcuts.Command { id: Command.mute, label: "Mute", keys: "m" },
 ]
 
 var listener = shortcuts.Listener()
@@ -28,6 +30,7 @@ fn key_down(event: KeyEvent) {
   } else if not event.repeat and @listener.press(event, commands) is some(command) {
     match command {
       :pause => game.pause()
+      :mute => saved.toggle_sound()
     }
   }
 }
@@ -89,6 +92,15 @@ view Deck() {
   <header class="deck">
     <Gauges/>
     <div class="controls">
+      <button
+        aria-label="Mute"
+        aria-pressed={saved.is_muted}
+        data-tip="Mute"
+        data-tip-keys="M"
+        on.click={saved.toggle_sound()}
+      >
+        <Icon name={if saved.is_muted { icons.volume_x } else { icons.volume_2 }}/>
+      </button>
       <button
         aria-label="Pause"
         data-tip="Pause, and how to sail"

@@ -4,7 +4,9 @@ import ./paint/camera { Framing }
 import ./paint/wake { Wake }
 import ./rules/pilot
 import ./rules/sea { Sea }
-import ./rules/voyage { Voyage }
+import ./rules/voyage { Ending, Voyage }
+import ./saved
+import ./sound
 
 // A frame that takes longer than this slows the game, rather than skipping a wave.
 const longest_frame_ms = 100
@@ -19,6 +21,9 @@ pub var phase = Phase.title
 pub var voyage = new_voyage()
 pub var wake = Wake()
 pub var framing = Framing {}
+
+// Whether the voyage that has just ended beat the best so far.
+pub var is_record = false
 
 // The foot stays cupped until the last of these lets go.
 var holders = List<Holder>()
@@ -57,6 +62,7 @@ pub fn let_go(holder: Holder) {
 fn seal() {
   bubble = @voyage.release() else return
   @wake.add_arrival(bubble, @voyage)
+  if @phase == :sailing { sound.seal(bubble.circle) }
 }
 
 // The page may never hear a key or a finger let go while it's paused, so this lets go for them.
@@ -81,17 +87,27 @@ task pause_when_away {
 pub fn pass_time(frame_ms: Int) {
   if @phase is not :title | :sailing { return }
   ms = frame_ms.clamp(0, longest_frame_ms)
-  for loss in @voyage.advance(ms) { @wake.add_loss(loss, @voyage) }
+  for loss in @voyage.advance(ms) {
+    @wake.add_loss(loss, @voyage)
+    if @phase == :sailing { sound.pop(loss) }
+  }
+
   @wake.advance(@voyage, ms)
   @framing.follow(@voyage.raft.circles(), ms)
-  if @phase == :title { let_pilot_steer() } else if @voyage.ending() is not none { finish() }
+  if @phase == :title {
+    let_pilot_steer()
+  } else if @voyage.ending() is some(ending) {
+    finish(ending)
+  }
 }
 
 // The scene stays up for a moment, so that a press that was meant for a wave doesn't hit the chart.
-action finish() {
+action finish(ending: Ending) {
   skip if running
 
   @phase = :ending
+  @is_record = saved.record_voyage(@voyage.meters)
+  sound.ending(ending)
   await sleep(1800ms)
   @phase = :charted
 }

@@ -34,7 +34,8 @@ fn placed(pen: Pen, place: Point, angle: F64, size: F64, paint_creature: fn()) {
   pen.restore()
 }
 
-// A swimmer is drawn facing ahead, and turned round here to face the way that it crosses the screen.
+// A swimmer is drawn facing ahead, and turned round here to face the way that it crosses the
+// screen.
 fn oncoming(pen: Pen, place: Point, angle: F64, size: F64, paint_creature: fn()) {
   placed(pen, place, -angle, size, () => {
     pen.scale(-1, 1)

@@ -20,7 +20,10 @@ pub view Pause() {
       <li>
         <b>"Float."</b>" A wide raft rides high. With less than 1× your weight in air, you sink."
       </li>
-      <li><b>"Mend."</b>" A red bubble is about to pop. Those with dashed red rims will then drift off, unless you join them another way."</li>
+      <li>
+        <b>"Mend."</b>
+        " A red bubble is about to pop. Those with dashed red rims will then drift off, unless you join them another way."
+      </li>
     </ul>
     <footer>
       <button on.click={game.set_sail()}>"Start over"</button>

@@ -1,5 +1,7 @@
 // The first screen, which lies over the pilot's voyage.
 import ../game
+import ../saved
+import ../words
 
 pub view Title() {
   <section class="title">
@@ -8,6 +10,9 @@ pub view Title() {
       <p>
         "A violet sea snail can't swim. It hangs from a raft of its own bubbles, and goes where the wind takes it. How far can you sail in a day?"
       </p>
+      if saved.best_meters > 0.0 {
+        <p>"Your best is "<b>{words.kilometers(saved.best_meters)}</b>"."</p>
+      }
     </header>
     <footer>
       <p>

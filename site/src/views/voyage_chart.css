@@ -21,6 +21,8 @@ hgroup p { color: var(--faded-ink); font-size: 1.05rem }
 .totals dt { color: var(--faded-ink); font-size: 0.8rem }
 .totals dd { margin: 0; font: 1.5rem var(--font-heading) }
 
+.best { margin-inline-start: auto; color: var(--violet) }
+
 .panels { display: grid; grid-template-columns: minmax(0, 1fr) 19rem; gap: 1.5rem 2rem; align-items: start }
 
 .picture { display: block; overflow: hidden; border-radius: 0.4rem; background: #fffdf7 }
@@ -60,5 +62,6 @@ hgroup p { color: var(--faded-ink); font-size: 1.05rem }
   .panels { display: flex; flex-direction: column; gap: 0.7rem; align-items: stretch }
   .inspector { top: 0; z-index: 1; grid-template-columns: 8.5rem 1fr; align-items: center; padding-block: 0.5rem; box-shadow: -4px 0 var(--paper), 4px 0 var(--paper) }
   .totals { display: grid; grid-template-columns: repeat(3, 1fr); gap: 0.5rem }
+  .best { margin: 0 }
   .what { font-size: 0.85rem }
 }

@@ -2,6 +2,7 @@
 import ../game
 import ../rules/logbook { Entry, totals_of }
 import ../rules/voyage { Voyage }
+import ../saved
 import ../words
 import ./plot { Plot }
 import ./portrait { Extent, Portrait, extent_of }
@@ -45,6 +46,12 @@ view Totals(voyage: Voyage) {
     <div><dt>"Popped"</dt><dd>{@totals.popped}</dd></div>
     <div><dt>"Drifted off"</dt><dd>{@totals.adrift}</dd></div>
     <div><dt>"Largest raft"</dt><dd>{@totals.largest_raft}</dd></div>
+    <div class="best">
+      <dt>
+        if game.is_record { "A new best!" } else { "Your best" }
+      </dt>
+      <dd>{words.kilometers(saved.best_meters)}</dd>
+    </div>
   </dl>
 }
 

@@ -20,7 +20,7 @@ test "the chart gives the voyage's totals, and draws every raft" {
   expect tab.texts(css("h1")) == ["3.5 km sailed"]
   expect tab.is_visible("The raft gave out, and the snail sank in the trade wind.")
   expect tab.is_visible("It met nobody. Something is waiting at 6 km.")
-  expect tab.texts(css(".totals dd")) == ["0:53", "1", "4", "0", "6"]
+  expect tab.texts(css(".totals dd")) == ["0:53", "1", "4", "0", "6", "3.5 km"]
   expect tab.texts(css(".gallery small"))
     == ["0.0 km", "0.1 km", "2.4 km", "2.9 km", "3.0 km", "3.2 km"]
   sizes = List.filled_by(6, at => tab.count(css(".gallery li:nth-child({at + 1}) .bubble")))

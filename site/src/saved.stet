@@ -1,0 +1,23 @@
+// What the browser remembers between visits.
+import json { Json }
+import storage
+
+data Saved { best_meters: Int = 0, is_muted: Bool = false }
+Saved is Json
+
+live saved = storage.slot("bubble-raft", Saved {})
+
+pub live best_meters = F64(@saved.value.best_meters)
+pub live is_muted = @saved.value.is_muted
+
+// Returns true if this beats an earlier voyage's record.
+pub fn record_voyage(meters: F64) -> Bool {
+  sailed = meters.round().to_int_clamped()
+  @saved.change(it => {
+    is_record = 0 < it.best_meters < sailed
+    it.best_meters = max(it.best_meters, sailed)
+    is_record
+  })
+}
+
+pub fn toggle_sound() { @saved.change(it => it.is_muted = not it.is_muted) }
