@@ -102,3 +102,26 @@ test "the space bar still works the foot after the Pause button has had the focu
   tab.key_up("space")
   expect raft_size(tab) == 6 and not tab.is_visible(role(:dialog))
 }
+
+test "random clicks and keys never break the page" {
+  set_time_limit(2m)
+  tab = set_sail(frames_a_second: 10)
+  tab.resize(400, 400)
+  tab.run_random_steps(60)
+  expect tab.count(css("canvas")) == 1
+}
+
+test "the gauges and the buttons fit side by side on a small phone" {
+  tab = set_sail()
+  tab.resize(340, 640)
+  boxes = [".readings", ".day", ".controls"].map(part => tab.bounding_box(css(part)))
+  expect boxes.all(box => box.x >= 0.0 and box.x + box.width <= 340.0)
+  expect not boxes[0].overlaps(boxes[1]) and not boxes[1].overlaps(boxes[2])
+  expect not tab.overflows_horizontally(css(".day"))
+}
+
+test "an address with a sea that doesn't exist still opens" {
+  tab = open_tab(each("/?sea=kraken", "/?sea=-1", "/?sea=65536"))
+  tab.click("Set sail")
+  expect raft_size(tab) == 5
+}

@@ -1,7 +1,7 @@
 // One voyage, from its launch to the next dawn or the bottom of the sea.
 import ./berth { find_berth }
 import ./circle { Circle }
-import ./foot { Foot, least_air }
+import ./foot { Foot, least_air, most_air }
 import ./hull { Trim, trim_of }
 import ./logbook { Change, Entry }
 import ./point { Point }
@@ -129,9 +129,13 @@ fn Voyage.step(edit self, ms: Size) {
   // The snail only goes down when the bubbles that are joined to it can't bear its weight.
   claim (@sunk_ms > old @sunk_ms) == (ms > 0 and old @raft.lift() < weight_at(old @ms))
 
-  // The foot only gains air if the picture of it, just before, showed it above the water.
-  claim if @foot.air > old @foot.air { old @foot.is_cupped and old @is_foot_exposed() }
-  claim @foot.air <= old @foot.air + ms
+  // The foot gains air just when it's cupped, and the place where it's drawn is above the water.
+  spec is_catching = old (@foot.is_cupped and @cup_at().y > @sea.height_at(foot_x, @ms))
+  claim if is_catching { @foot.air == min(old @foot.air + ms, most_air) }
+  claim if not is_catching { @foot.air <= old @foot.air }
+
+  // Only a seal or a pop changes the raft's shape.
+  claim @raft.circles() == old @raft.circles()
 
   is_exposed = @is_foot_exposed()
   @foot.advance(ms, is_exposed)
