@@ -12,7 +12,7 @@ pub view Gauges() {
   live float = F64(game.voyage.raft.lift()) / F64(weight_at(game.voyage.ms))
 
   <div class="readings">
-    <p class="distance" aria-label="Distance sailed">{words.kilometers(game.voyage.meters)}</p>
+    <p class="distance">{words.kilometers(game.voyage.meters)}</p>
     // Rounding down keeps a raft that's just too small from reading as 1.0.
     <Gauge
       label="Float"

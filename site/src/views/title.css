@@ -20,5 +20,5 @@ small { color: var(--lilac) }
 footer { align-self: end; justify-items: end; text-align: end }
 
 @media (max-width: 40rem) {
-  footer { align-self: center; justify-items: center; text-align: center }
+  footer { align-self: center; justify-items: center; text-align: center; text-wrap: balance }
 }
