@@ -14,13 +14,17 @@ test "the pilot builds a raft behind the title, but the player starts afresh" {
 }
 
 test "the gauges read the first raft, and follow the day" {
+  set_time_limit(2m)
   tab = set_sail(frames_a_second: 10)
 
   // The squares of the five radii come to 173,725, and the snail weighs 72,000.
   expect tab.texts(css(".gauge b"))[0] == "2.4×"
   expect tab.texts(css(".day b")) == ["Dawn"]
   wait(30_500ms)
-  expect tab.texts(css(".gauge b"))[0] == "2.0×"
+  expect tab.texts(css(".gauge b")) == ["2.0×", "2"]
+
+  // The current gives 915 meters, and a sail of about 2 in half a breeze adds about 500.
+  expect tab.texts(css(".distance")) == ["1.4 km"]
   expect tab.texts(css(".day b")) == ["Trade wind"] and tab.is_visible("2:30 to go")
 }
 
@@ -81,6 +85,18 @@ test "a pause seals the air that was caught, and stops the clock" {
   wait(2s)
   tab.key_up("space")
   expect tab.is_visible("2:57 to go") and raft_size(tab) == 6
+}
+
+test "a key that was let go during a pause works again afterward" {
+  tab = set_sail()
+  tab.key_down("space")
+  tab.click("Pause")
+  tab.key_up("space")
+  tab.press("escape")
+  tab.key_down("space")
+  wait_for_first_crest()
+  tab.key_up("space")
+  expect raft_size(tab) == 6
 }
 
 test "leaving the tab pauses, and Start over begins again" {

@@ -12,6 +12,7 @@ fn color_of(tab: BrowserTab, place: Point) -> TestColor {
 }
 
 fn is_gold(color: TestColor) -> Bool { color.r > 225 and color.g > 200 and color.b < 175 }
+fn is_white(color: TestColor) -> Bool { min(color.r, min(color.g, color.b)) > 175 }
 fn is_coral(color: TestColor) -> Bool { color.r > color.g + 35 }
 
 // Lets the page and a voyage of the test's own run side by side, a frame at a time.
@@ -43,6 +44,25 @@ test "the pocket is drawn in the foot, at the size of the bubble that it makes" 
   }
 }
 
+test "a ring shows where the bubble will stick, and it's then drawn there at its full size" {
+  tab = set_sail(frames_a_second: 10)
+  var voyage = Voyage(Sea { seed })
+  tab.key_down("space")
+  voyage.hold()
+  pass_frames(edit voyage, 15)
+
+  // The ring tints the sky, which is otherwise the same all along that height.
+  bubble = voyage.release() else panic("the foot has air")
+  berth = middle_of(bubble, voyage)
+  expect color_of(tab, berth).g > color_of(tab, berth - Point { x: 500.0 }).g + 8
+
+  tab.key_up("space")
+  pass_frames(edit voyage, 4)
+  top = middle_of(bubble, voyage) + Point { y: F64(bubble.circle.radius) }
+  expect is_white(color_of(tab, top - Point { y: 8.0 }))
+  expect not is_white(color_of(tab, top + Point { y: 12.0 }))
+}
+
 test "the water is gold just where it would lift the foot" {
   tab = set_sail(frames_a_second: 10)
   var voyage = Voyage(Sea { seed })
@@ -63,7 +83,10 @@ test "a bubble turns red before it pops, and then isn't drawn" {
   expect is_coral(color_of(tab, middle_of(thin, voyage)))
   expect not is_coral(color_of(tab, middle_of(sound, voyage)))
 
-  pass_frames(edit voyage, 35)
+  // It leaves a ring of white drops where its rim was.
+  while voyage.raft.bubbles.size == 5 { pass_frames(edit voyage, 1) }
+  expect is_white(color_of(tab, middle_of(thin, voyage) + Point { x: 200.0 }))
+  pass_frames(edit voyage, 7)
   expect not is_coral(color_of(tab, middle_of(thin, voyage)))
 }
 
