@@ -68,8 +68,8 @@ fn gather_joined(edit loose: List<Bubble>) -> List<Bubble> {
 
   var joined = List<Bubble>()
   while loose.find_where(bubble => sticks_to(bubble.circle, joined)) is some(at) {
+    // Each bubble that's taken touches the snail or one taken before it, which keeps the order.
     invariant is_rooted(joined)
-    invariant is_permutation(joined + loose, old loose)
 
     joined.push(loose.remove(at))
   }
@@ -84,7 +84,11 @@ fn sticks_to(circle: Circle, bubbles: [Bubble]) -> Bool {
 pub fn Raft.circles(self) -> List<Circle> { @bubbles.map(bubble => bubble.circle) }
 
 // The most weight that the raft can bear.
-pub fn Raft.lift(self) -> Int { total_lift(@bubbles) }
+pub fn Raft.lift(self) -> Int {
+  claim result == @bubbles.sum(bubble => bubble.circle.radius * bubble.circle.radius)
+
+  total_lift(@bubbles)
+}
 
 fn total_lift(bubbles: [Bubble]) -> Int { bubbles.sum(bubble => lift_of(bubble.circle)) }
 

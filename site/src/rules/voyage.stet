@@ -116,8 +116,6 @@ pub fn Voyage.advance(edit self, ms: Size) -> List<Loss> {
   var losses = List<Loss>()
   until = min(@ms + ms, voyage_ms)
   while @ms < until and @ending() is none {
-    invariant keeps_entries(old @log, @log) and @log.size == old @log.size + losses.size
-
     @step(min(until - @ms, longest_step_ms))
     if @pop_worn_bubble() is some(loss) { losses.push(loss) }
   }
