@@ -37,7 +37,12 @@ canvas {
 }
 
 /* A long press is the whole game, so it mustn't select anything. */
-canvas, .deck, .coach, .curtain { -webkit-user-select: none; user-select: none; -webkit-touch-callout: none }
+
+canvas, .deck, .coach, .curtain {
+  -webkit-user-select: none;
+  user-select: none;
+  -webkit-touch-callout: none;
+}
 
 .deck {
   position: absolute;
@@ -62,8 +67,23 @@ canvas, .deck, .coach, .curtain { -webkit-user-select: none; user-select: none; 
   color: white;
 }
 
-.coach { position: absolute; inset: auto 1rem 1.2rem; display: grid; justify-items: center; pointer-events: none }
-.coach p { margin: 0; padding: 0.5rem 1.2rem; border-radius: 1.3rem; background: var(--glass); font-size: 1.05rem; text-align: center }
+.coach {
+  position: absolute;
+  inset: auto 1rem 1.2rem;
+  display: grid;
+  justify-items: center;
+  pointer-events: none;
+}
+
+.coach p {
+  margin: 0;
+  padding: 0.5rem 1.2rem;
+  border-radius: 1.3rem;
+  background: var(--glass);
+  font-size: 1.05rem;
+  text-align: center;
+}
+
 .coach .urgent { background: #b3322b }
 
 /* The sea fades into the chart's paper. */

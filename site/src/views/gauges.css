@@ -10,7 +10,13 @@ p { margin: 0 }
 
 .distance { font: 2rem/1.15 var(--font-heading) }
 
-.gauge { display: grid; grid-template-columns: 2.4rem 6rem 2.3rem; gap: 0.4rem; align-items: center }
+.gauge {
+  display: grid;
+  grid-template-columns: 2.4rem 6rem 2.3rem;
+  gap: 0.4rem;
+  align-items: center;
+}
+
 .gauge b { text-align: end }
 
 .bar { height: 0.4rem; border-radius: 1rem; background: rgb(255 255 255 / 0.22); overflow: hidden }
@@ -22,7 +28,14 @@ p { margin: 0 }
 .day { width: min(22rem, 100%); justify-self: center }
 .day p { display: flex; justify-content: space-between; gap: 0.5rem; white-space: nowrap }
 
-.watches { display: grid; grid-auto-flow: column; grid-auto-columns: 1fr; gap: 3px; margin-top: 0.35rem }
+.watches {
+  display: grid;
+  grid-auto-flow: column;
+  grid-auto-columns: 1fr;
+  gap: 3px;
+  margin-top: 0.35rem;
+}
+
 .watches .bar > span { background: var(--watch) }
 
 @media (max-width: 40rem) {

@@ -1,18 +1,50 @@
 .frame { padding: 0.5rem 0.3rem 2rem 3.2rem; color: var(--faded-ink); font-size: 0.75rem }
 
-.plot { position: relative; height: clamp(13rem, 42vh, 24rem); cursor: crosshair; touch-action: pan-y; user-select: none }
+.plot {
+  position: relative;
+  height: clamp(13rem, 42vh, 24rem);
+  cursor: crosshair;
+  touch-action: pan-y;
+  user-select: none;
+}
+
 .plot > * { position: absolute; pointer-events: none }
 
 .bands { inset: 0; display: flex }
-.bands div { position: relative; flex: 1; background: linear-gradient(color-mix(in srgb, var(--watch) 45%, transparent), color-mix(in srgb, var(--watch) 12%, transparent)) }
-.bands span { position: absolute; inset: 100% 0 auto; padding-top: 0.4rem; line-height: 1.1; text-align: center }
+
+.bands div {
+  position: relative;
+  flex: 1;
+  background: linear-gradient(color-mix(in srgb, var(--watch) 45%, transparent), color-mix(in srgb, var(--watch) 12%, transparent));
+}
+
+.bands span {
+  position: absolute;
+  inset: 100% 0 auto;
+  padding-top: 0.4rem;
+  line-height: 1.1;
+  text-align: center;
+}
 
 .gridline { inset-inline: 0; border-top: 1px solid rgb(42 29 92 / 0.13) }
-.gridline span { position: absolute; right: 100%; padding-right: 0.75rem; white-space: nowrap; translate: 0 -50% }
+
+.gridline span {
+  position: absolute;
+  right: 100%;
+  padding-right: 0.75rem;
+  white-space: nowrap;
+  translate: 0 -50%;
+}
 
 .course { inset: 0; width: 100%; height: 100%; overflow: visible }
 .course polygon { fill: rgb(101 52 196 / 0.13) }
-.course polyline { fill: none; stroke: var(--violet); stroke-width: 2; vector-effect: non-scaling-stroke }
+
+.course polyline {
+  fill: none;
+  stroke: var(--violet);
+  stroke-width: 2;
+  vector-effect: non-scaling-stroke;
+}
 
 .landmark { --portrait-water: none; width: 11%; aspect-ratio: 1; translate: -50% -96% }
 

@@ -7,9 +7,21 @@
   color: var(--ink);
 }
 
-.sheet { display: grid; gap: 1.1rem; max-width: 76rem; margin: auto; padding: clamp(1rem, 3vw, 2rem) }
+.sheet {
+  display: grid;
+  gap: 1.1rem;
+  max-width: 76rem;
+  margin: auto;
+  padding: clamp(1rem, 3vw, 2rem);
+}
 
-header { display: flex; flex-wrap: wrap; gap: 0.5rem 1rem; align-items: center; justify-content: space-between }
+header {
+  display: flex;
+  flex-wrap: wrap;
+  gap: 0.5rem 1rem;
+  align-items: center;
+  justify-content: space-between;
+}
 
 h1 { margin: 0; font: italic clamp(2.2rem, 6vw, 3.4rem)/1.1 var(--font-heading); outline: none }
 h2 { margin: 0; font: 1.3rem var(--font-heading) }
@@ -17,13 +29,26 @@ p { margin: 0 }
 hgroup { flex: 1 1 20rem }
 hgroup p { color: var(--faded-ink); font-size: 1.05rem }
 
-.totals { display: flex; flex-wrap: wrap; gap: 0.5rem clamp(1.2rem, 4vw, 3rem); margin: 0; padding-block: 0.7rem; border-block: 1px solid var(--rule) }
+.totals {
+  display: flex;
+  flex-wrap: wrap;
+  gap: 0.5rem clamp(1.2rem, 4vw, 3rem);
+  margin: 0;
+  padding-block: 0.7rem;
+  border-block: 1px solid var(--rule);
+}
+
 .totals dt { color: var(--faded-ink); font-size: 0.8rem }
 .totals dd { margin: 0; font: 1.5rem var(--font-heading) }
 
 .best { margin-inline-start: auto; color: var(--violet) }
 
-.panels { display: grid; grid-template-columns: minmax(0, 1fr) 19rem; gap: 1.5rem 2rem; align-items: start }
+.panels {
+  display: grid;
+  grid-template-columns: minmax(0, 1fr) 19rem;
+  gap: 1.5rem 2rem;
+  align-items: start;
+}
 
 .picture { display: block; overflow: hidden; border-radius: 0.4rem; background: #fffdf7 }
 
@@ -44,7 +69,16 @@ hgroup p { color: var(--faded-ink); font-size: 1.05rem }
 .inspector input { width: 100% }
 
 .gallery { grid-column: 1 }
-.gallery ol { display: grid; grid-template-columns: repeat(auto-fill, minmax(4.9rem, 1fr)); gap: 0.5rem; margin: 0.7rem 0 0; padding: 0; list-style: none }
+
+.gallery ol {
+  display: grid;
+  grid-template-columns: repeat(auto-fill, minmax(4.9rem, 1fr));
+  gap: 0.5rem;
+  margin: 0.7rem 0 0;
+  padding: 0;
+  list-style: none;
+}
+
 .gallery li { margin: 0 }
 .gallery button { display: block; width: 100%; text-align: center; cursor: pointer }
 .gallery .picture { aspect-ratio: 5 / 4; outline: 1px solid var(--rule) }
@@ -53,14 +87,33 @@ hgroup p { color: var(--faded-ink); font-size: 1.05rem }
 .gallery [aria-pressed="true"] .picture { outline: 3px solid var(--violet) }
 
 .key { display: flex; gap: 1rem; color: var(--faded-ink); font-size: 0.8rem }
-.key span::before { content: ""; display: inline-block; width: 0.8em; height: 0.8em; margin-inline-end: 0.35em; border-radius: 50%; vertical-align: -0.05em }
+
+.key span::before {
+  content: "";
+  display: inline-block;
+  width: 0.8em;
+  height: 0.8em;
+  margin-inline-end: 0.35em;
+  border-radius: 50%;
+  vertical-align: -0.05em;
+}
+
 .key-new::before { background: var(--gold); outline: 1px solid #4a3a8c }
 .key-popped::before { background: var(--coral) }
 .key-adrift::before { outline: 1px dashed #d4483b }
 
 @media (max-width: 52rem) {
   .panels { display: flex; flex-direction: column; gap: 0.7rem; align-items: stretch }
-  .inspector { top: 0; z-index: 1; grid-template-columns: 8.5rem 1fr; align-items: center; padding-block: 0.5rem; box-shadow: -4px 0 var(--paper), 4px 0 var(--paper) }
+
+  .inspector {
+    top: 0;
+    z-index: 1;
+    grid-template-columns: 8.5rem 1fr;
+    align-items: center;
+    padding-block: 0.5rem;
+    box-shadow: -4px 0 var(--paper), 4px 0 var(--paper);
+  }
+
   .totals { display: grid; grid-template-columns: repeat(3, 1fr); gap: 0.5rem }
   .best { margin: 0 }
   .what { font-size: 0.85rem }
