@@ -77,3 +77,74 @@ test "a faster screen sails the same distance" {
   for _ in 0..7500 { _ = fast.advance(4) }
   expect slow.meters.is_near(fast.meters, 2.0)
 }
+
+// Sails on to `until_ms`, and holds the foot from the first to the second time of each pair.
+fn sail_on(edit voyage: Voyage, until_ms: Int, holds: [(Int, Int)] = []) {
+  while voyage.ms < until_ms and voyage.ending() is none {
+    if holds.any(((from, _)) => from == voyage.ms) { voyage.hold() }
+    if holds.any(((_, to)) => to == voyage.ms) { _ = voyage.release() }
+    _ = voyage.advance(20)
+  }
+}
+
+fn sink_without_rising(edit voyage: Voyage) {
+  while voyage.ending() is none {
+    depth = voyage.pose.depth
+    _ = voyage.advance(20)
+    expect voyage.pose.depth >= depth
+  }
+
+  expect voyage.ending() == :sank
+}
+
+fn float_in_tenths(voyage: Voyage) -> Int { 10 * voyage.raft.lift() / weight_at(voyage.ms) }
+
+test "a snail that loses every bubble goes down from where it hung, slowly at first" {
+  var voyage = launch()
+  sail_on(edit voyage, 70_900, holds: [(4000, 5500), (39_000, 40_000)])
+  hung_at = voyage.pose.depth
+  expect voyage.raft.bubbles.size == 3
+
+  // The grip's radius is 220, so none of it is out of the water.
+  expect hung_at > 700.0
+  sail_on(edit voyage, 70_920)
+  expect voyage.raft.bubbles.is_empty()
+
+  var later = copy voyage
+  sail_on(edit later, 73_000)
+  expect hung_at + 10.0 < later.pose.depth < hung_at + 50.0
+
+  sink_without_rising(edit voyage)
+  expect voyage.ms == 78_920 and voyage.meters.is_near(3900.0, 50.0)
+}
+
+test "a snail that's left with one low bubble doesn't rise to hang from it" {
+  var voyage = launch(seed: 42)
+  sail_on(edit voyage, 50_100, holds: [(8000, 10_000), (34_000, 36_000)])
+  hung_at = voyage.pose.depth
+  expect voyage.raft.bubbles.size == 3
+  sail_on(edit voyage, 50_200)
+  expect voyage.raft.bubbles.size == 1 and float_in_tenths(voyage) == 2
+  sail_on(edit voyage, 51_700)
+  expect voyage.pose.depth >= hung_at
+  sink_without_rising(edit voyage)
+  expect voyage.ms == 58_160
+}
+
+test "a snail that's left alone doesn't rise at all after its third pop" {
+  var voyage = launch()
+  sail_on(edit voyage, 45_140)
+  expect voyage.log.map(entry => (entry.ms + 50) / 100) == [0, 377, 411, 451]
+  expect float_in_tenths(voyage) == 6
+  sink_without_rising(edit voyage)
+  expect voyage.ms == 53_140 and voyage.meters.is_near(2400.0, 50.0)
+}
+
+test "one bubble from the next crest saves that snail" {
+  var voyage = launch()
+  sail_on(edit voyage, 47_500, holds: [(45_500, 47_500)])
+  expect voyage.is_sinking() and voyage.release() is not none
+  expect voyage.raft.bubbles.size == 3 and float_in_tenths(voyage) >= 10
+  sail_on(edit voyage, 55_000)
+  expect voyage.ending() is none and not voyage.is_sinking() and voyage.sunk_ms == 0
+}

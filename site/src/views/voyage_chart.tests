@@ -2,6 +2,7 @@
 // set out with follow, and it sinks after 53.9 seconds and 3,463 meters.
 import test_tabs { BrowserTab, css, wait }
 import ../helpers { follow_pilot, raft_size, sail_to_chart, set_sail }
+import ../rules/point { Point }
 import ../words
 
 with test_tabs
@@ -74,6 +75,44 @@ test "the line passes through each raft's time and distance, and a click on it p
   ring = tab.bounding_box(css(".chosen"))
   expect (ring.x + 10.0 - plot.x).is_near(plot.width * 0.684, 1.0)
   expect (ring.y + 10.0 - plot.y).is_near(plot.height * 0.3909, 1.0)
+}
+
+// How far under the waterline a raft's picture has the top of the grip, and then of each bubble.
+fn depths_drawn(tab: BrowserTab, raft: Int) -> List<F64> {
+  picture = ".gallery li:nth-child({raft})"
+  waterline = -figure(tab, "{picture} .water", "y")
+  lean = -figure(tab, "{picture} g", "transform").to_radians()
+  var depths: List<F64> = [waterline - figure(tab, "{picture} circle.flesh", "r")]
+  for at in 1..=tab.count(css("{picture} .bubble")) {
+    bubble = "{picture} :nth-child({at} of .bubble)"
+    center = Point { x: figure(tab, bubble, "cx"), y: -figure(tab, bubble, "cy") }
+    depths.push(waterline - center.turned(lean).y - figure(tab, bubble, "r"))
+  }
+
+  depths
+}
+
+fn figure(tab: BrowserTab, selector: Str, name: Str) -> F64 {
+  text = tab.attribute(css(selector), name) else panic("{selector} has no {name}")
+  text.replace("rotate(", "").replace(")", "").to_float() else panic("{text} isn't a number")
+}
+
+test "a snail with no bubbles is charted under water, and its first raft afloat" {
+  set_time_limit(2m)
+  tab = set_sail(frames_a_second: 10)
+  tab.resize(200, 200)
+  for (idle, held) in [(4s, 1500ms), (33_500ms, 1s)] {
+    wait(idle)
+    tab.key_down("space")
+    wait(held)
+    tab.key_up("space")
+  }
+
+  wait(41s)
+  expect tab.texts(css("h1")) == ["3.9 km sailed"] and tab.count(css(".gallery li")) == 8
+  expect depths_drawn(tab, 1).map(depth => depth.round())
+    == [-25.0, -131.0, 8.0, -355.0, -212.0, -381.0]
+  expect depths_drawn(tab, 8) is [grip] and grip > 0.0
 }
 
 test "a voyage that lasts until dawn is charted in full, and fits a phone" {
