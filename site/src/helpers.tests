@@ -21,6 +21,12 @@ pub fn set_sail(frames_a_second: Int = 20) -> BrowserTab {
 // In every sea, the first wave has lifted the foot for a good while by now.
 pub fn wait_for_first_crest() { wait(1500ms) }
 
+// Lets the page and a voyage of the test's own run side by side, a frame at a time.
+pub fn pass_frames(edit voyage: Voyage, count: Int) {
+  for _ in 0..count { _ = voyage.advance(100) }
+  wait(100ms * count)
+}
+
 pub fn raft_size(tab: BrowserTab) -> Int {
   label = tab.attribute(css("canvas"), "aria-label") else panic("the canvas has no label")
   label.words().list().filter_map(word => word.to_int()).first()

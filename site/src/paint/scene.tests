@@ -1,6 +1,6 @@
 // These read the canvas's pixels back. The window is 780 by 900, which is 5 units to a pixel.
 import test_tabs { BrowserTab, TestColor, css, wait }
-import ../helpers { seed, set_sail }
+import ../helpers { pass_frames, seed, set_sail }
 import ../rules/point { Point, center_of }
 import ../rules/raft { Bubble }
 import ../rules/sea { Sea }
@@ -14,12 +14,6 @@ fn color_of(tab: BrowserTab, place: Point) -> TestColor {
 fn is_gold(color: TestColor) -> Bool { color.r > 225 and color.g > 200 and color.b < 175 }
 fn is_white(color: TestColor) -> Bool { min(color.r, min(color.g, color.b)) > 175 }
 fn is_coral(color: TestColor) -> Bool { color.r > color.g + 35 }
-
-// Lets the page and a voyage of the test's own run side by side, a frame at a time.
-fn pass_frames(edit voyage: Voyage, count: Int) {
-  for _ in 0..count { _ = voyage.advance(100) }
-  wait(100ms * count)
-}
 
 test "the sky is above, and the deep sea below" {
   tab = set_sail()

@@ -1,3 +1,6 @@
+import ./berth { find_berth }
+import ./circle { grip }
+
 fn bubbles(radius: Int, places: [(Int, Int)]) -> List<Circle> {
   places.map(((x, y)) => Circle { x, y, radius })
 }
@@ -32,4 +35,16 @@ test "a raft that can't bear the snail is awash, and catches no wind" {
   trim = trim_of(wide, 160_001)
   expect trim.draft == 200.0 and trim.sail == 0.0
   expect trim_of([], 80_000) == Trim { lean: 0.0, draft: 0.0, sail: 0.0 }
+}
+
+test "any raft that can't bear the snail is under water, with the grip" (parts: List<(i8, u8)>) {
+  var circles = List<Circle>()
+  for (heading, size) in parts[..min(parts.size, 12)] {
+    circles.push(find_berth(circles, 89 + Int(size), F64(heading) / 82.0))
+  }
+
+  trim = trim_of(circles, circles.sum(lift_of) + 1)
+  for circle in [grip] + circles {
+    expect center_of(circle).turned(trim.lean).y + F64(circle.radius) <= trim.draft
+  }
 }

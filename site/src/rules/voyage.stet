@@ -82,6 +82,8 @@ pub fn Voyage.next_berth(self) -> Circle? {
 }
 
 pub fn Voyage.hold(edit self) {
+  claim identical(@pose, old @pose)
+
   if @ending() is none { @foot.cup() }
 }
 
@@ -93,6 +95,7 @@ pub fn Voyage.release(edit self) -> Bubble? {
   claim if result is some(bubble) { @raft.bubbles == old @raft.bubbles + [bubble] }
   claim if result is none { @raft.bubbles == old @raft.bubbles }
   claim keeps_entries(old @log, @log)
+  claim identical(@pose, old @pose)
 
   if @ending() is not none { return none }
   radius = try @foot.seal()
@@ -113,6 +116,9 @@ pub fn Voyage.release(edit self) -> Bubble? {
 pub fn Voyage.advance(edit self, ms: Size) -> List<Loss> {
   claim keeps_entries(old @log, @log) and @log.size == old @log.size + result.size
 
+  // A snail whose bubbles can't bear it never rises through the water, however long it's left.
+  claim if old @is_sinking() { @is_sinking() and not has_risen(old @pose, @pose) }
+
   var losses = List<Loss>()
   until = min(@ms + ms, voyage_ms)
   while @ms < until and @ending() is none {
@@ -124,8 +130,11 @@ pub fn Voyage.advance(edit self, ms: Size) -> List<Loss> {
 }
 
 fn Voyage.step(edit self, ms: Size) {
-  // The snail only goes down when the bubbles that are joined to it can't bear its weight.
+  // The snail's time only runs out while the bubbles that are joined to it can't bear its weight.
   claim (@sunk_ms > old @sunk_ms) == (ms > 0 and old @raft.lift() < weight_at(old @ms))
+
+  // It only comes up while they can, which leaves out the step in which it outgrows them.
+  claim if has_risen(old @pose, @pose) { @raft.lift() >= weight_at(@ms) }
 
   // The foot gains air just when it's cupped, and the place where it's drawn is above the water.
   spec is_catching = old (@foot.is_cupped and @cup_at().y > @sea.height_at(foot_x, @ms))
@@ -152,6 +161,8 @@ fn Voyage.step(edit self, ms: Size) {
 fn sunk_depth(sunk_ms: Int) -> F64 { 1500.0 * (F64(sunk_ms) / F64(sinking_ms)).powi(3) }
 
 fn Voyage.pop_worn_bubble(edit self) -> Loss? {
+  claim identical(@pose, old @pose)
+
   at = try @raft.bubbles.find_where(bubble => bubble.wear >= lifespan(bubble.circle.radius))
   loss = @raft.pop(at)
   change = Change.popped(loss.popped.circle, loss.adrift.map(bubble => bubble.circle))
@@ -162,3 +173,5 @@ fn Voyage.pop_worn_bubble(edit self) -> Loss? {
 spec fn keeps_entries(before: [Entry], after: [Entry]) -> Bool {
   before.size <= after.size and every at in 0..before.size { identical(after[at], before[at]) }
 }
+
+spec fn has_risen(before: Pose, after: Pose) -> Bool { after.depth < before.depth }

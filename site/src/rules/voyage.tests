@@ -148,3 +148,15 @@ test "one bubble from the next crest saves that snail" {
   sail_on(edit voyage, 55_000)
   expect voyage.ending() is none and not voyage.is_sinking() and voyage.sunk_ms == 0
 }
+
+// The player holds for a while and rests for a while, over and over, whatever the waves are doing.
+test "however it's sailed, a sinking snail keeps going down" (seed: u16, hold: u8, rest: u8) {
+  var voyage = launch(seed)
+  (hold_ms, round_ms) = (20 * Int(hold), 20 * Int(hold) + 100 * Int(rest) + 20)
+  while voyage.ending() is none {
+    if voyage.ms % round_ms < hold_ms { voyage.hold() } else { _ = voyage.release() }
+    (depth, was_sinking) = (voyage.pose.depth, voyage.is_sinking())
+    _ = voyage.advance(20)
+    if was_sinking { expect voyage.pose.depth > depth }
+  }
+}

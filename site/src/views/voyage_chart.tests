@@ -1,8 +1,11 @@
 // On this sea, the snail seals one bubble of radius 293. That pops first, three of the five that it
 // set out with follow, and it sinks after 53.9 seconds and 3,463 meters.
 import test_tabs { BrowserTab, css, wait }
-import ../helpers { follow_pilot, raft_size, sail_to_chart, set_sail }
+import ../helpers { follow_pilot, pass_frames, raft_size, sail_to_chart, seed, set_sail }
+import ../rules/hull { lift_of }
 import ../rules/point { Point }
+import ../rules/sea { Sea }
+import ../rules/voyage { weight_at }
 import ../words
 
 with test_tabs
@@ -113,6 +116,31 @@ test "a snail with no bubbles is charted under water, and its first raft afloat"
   expect depths_drawn(tab, 1).map(depth => depth.round())
     == [-25.0, -131.0, 8.0, -355.0, -212.0, -381.0]
   expect depths_drawn(tab, 8) is [grip] and grip > 0.0
+}
+
+// These holds leave rafts of one, two and three bubbles that are too small, and lean either way.
+test "just the rafts that can't bear the snail are charted wholly under water" {
+  set_time_limit(2m)
+  (hold_ms, rest_ms) = each((1000, 11_000), (2000, 13_000))
+  tab = set_sail(frames_a_second: 10)
+  tab.resize(200, 200)
+  var voyage = Voyage(Sea { seed })
+  while voyage.ending() is none {
+    tab.key_down("space")
+    voyage.hold()
+    pass_frames(edit voyage, hold_ms / 100)
+    tab.key_up("space")
+    _ = voyage.release()
+    pass_frames(edit voyage, rest_ms / 100)
+  }
+
+  wait(2s)
+  are_too_small = voyage.log.map(entry => entry.circles.sum(lift_of) < weight_at(entry.ms))
+  expect are_too_small.count(is_too_small => is_too_small) == 2
+  for at, is_too_small in are_too_small {
+    // A rim is under water only if its line is too, which is up to 40 units wide.
+    expect depths_drawn(tab, at + 1).all(depth => depth > 20.0) == is_too_small
+  }
 }
 
 test "a voyage that lasts until dawn is charted in full, and fits a phone" {
