@@ -11,7 +11,9 @@ of the distance and of every raft along the way.
   rides high, so the foot is out of the water for longer.
 - A red bubble is about to pop. Those with dashed red rims will then drift off, unless you join them
   another way.
-- After eight seconds with too little air to bear its weight, the snail is lost. It grows as it goes.
+- With too little air to bear its weight, the snail goes down from wherever it is, slowly at first. A
+  bubble can still save it while the water is gold, but no water is gold once it's too deep for any
+  crest to lift its foot. After eight seconds it's lost. It grows as it goes.
 - P or Escape pauses, and M mutes. A pause seals any air in the foot. Your best distance is kept in
   the browser, and an address such as `/?sea=42` always gives the same waves, for racing a friend.
 
@@ -30,6 +32,11 @@ proofs take that as their definition, and say nothing about a call that panics.
 **Only bubbles joined to the snail through other bubbles hold it up.** It's proved that a chain of
 touching bubbles leads from the snail to each bubble of any raft, and that the snail is sinking just
 when those bubbles can't bear its weight.
+
+**A snail whose joined bubbles can't bear it never rises through the water.** It's proved that its
+depth under the surface never lessens while Float is under 1.0×, whether time passes, a bubble pops or
+one is sealed. The waves still carry it up and down. That it keeps going down, that it can be saved,
+and that its depth is always a number are only tested.
 
 **When one pops, exactly those left without a connection drift away.** It's proved that every other
 bubble either stays or drifts, that those that stay have a chain to the snail, that no chain leads to

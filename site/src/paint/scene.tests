@@ -67,6 +67,27 @@ test "the water is gold just where it would lift the foot" {
   expect voyage.pose.clearance(trough.y) < 0.0 and not is_gold(color_of(tab, trough))
 }
 
+test "no water is gold once the snail is too deep for any crest" {
+  set_time_limit(2m)
+  tab = set_sail(frames_a_second: 10)
+  var voyage = Voyage(Sea { seed })
+  pass_frames(edit voyage, 460)
+  expect voyage.is_sinking() and shows_gold_water(tab, voyage)
+  pass_frames(edit voyage, 67)
+
+  // One of the trade wind's highest crests is in sight.
+  expect any hundreds in -16..22 { voyage.sea.height_at(F64(hundreds * 100), voyage.ms) > 500.0 }
+  expect voyage.ending() is none and not shows_gold_water(tab, voyage)
+}
+
+// The camera follows a snail that sinks.
+fn shows_gold_water(tab: BrowserTab, voyage: Voyage) -> Bool {
+  drop = 0.55 * (voyage.pose.depth - 300.0)
+  List.filled_by(38, index => F64(index * 100 - 1600)).any(x => {
+    is_gold(color_of(tab, Point { x, y: voyage.sea.height_at(x, voyage.ms) + drop }))
+  })
+}
+
 test "a bubble turns red before it pops, and then isn't drawn" {
   set_time_limit(2m)
   tab = set_sail(frames_a_second: 10)

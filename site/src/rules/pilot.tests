@@ -21,6 +21,12 @@ test "the pilot usually sees the dawn" {
   expect survived >= 28
 }
 
+test "a voyage that's never short of air has the same figures, whatever the rules for sinking" {
+  voyage = sail(2, should_seal)
+  expect voyage.meters.is_near(73_162.253, 0.001) and voyage.log.size == 110
+  expect voyage.pose.depth.is_near(424.595, 0.001)
+}
+
 test "a raft of small bubbles nearly always lasts, but is slow" {
   voyages = List.filled_by(20, seed => sail(u16(seed), voyage => voyage.foot.air >= 150))
   expect voyages.count(voyage => voyage.ending() == :saw_dawn) >= 18

@@ -122,6 +122,8 @@ pub fn Voyage.advance(edit self, ms: Size) -> List<Loss> {
   var losses = List<Loss>()
   until = min(@ms + ms, voyage_ms)
   while @ms < until and @ending() is none {
+    invariant if old @is_sinking() { @is_sinking() and not has_risen(old @pose, @pose) }
+
     @step(min(until - @ms, longest_step_ms))
     if @pop_worn_bubble() is some(loss) { losses.push(loss) }
   }
@@ -141,9 +143,10 @@ fn Voyage.step(edit self, ms: Size) {
   claim if is_catching { @foot.air == min(old @foot.air + ms, most_air) }
   claim if not is_catching { @foot.air <= old @foot.air }
 
-  // Only a seal or a pop changes the raft's shape.
-  claim @raft.circles() == old @raft.circles()
+  // Only a seal or a pop changes the raft's shape, or its lift.
+  claim @raft.circles() == old @raft.circles() and @raft.lift() == old @raft.lift()
 
+  (depth_before, sunk_before) = (@pose.depth, sunk_depth(@sunk_ms))
   is_exposed = @is_foot_exposed()
   @foot.advance(ms, is_exposed)
   @sunk_ms = if @is_sinking() { @sunk_ms + ms } else { @sunk_ms - min(2 * ms, @sunk_ms) }
@@ -155,6 +158,13 @@ fn Voyage.step(edit self, ms: Size) {
   @raft.weather(circle => ms * wear_rate(trim.dry_share(circle), harshness))
   @pose.follow(trim, sunk_depth(@sunk_ms), @sea.slope_at(0.0, @ms), ms)
   @trim = trim
+
+  // What's left of a raft may have a shallower draft, but it can't lift the snail to it. So the
+  // snail goes on down from wherever it was.
+  if @is_sinking() {
+    fall = max(sunk_depth(@sunk_ms) - sunk_before, 0.0)
+    @pose.depth = max(@pose.depth, depth_before + fall)
+  }
 }
 
 // The snail goes down slowly at first, which leaves a wave or two in which to save it.
@@ -162,6 +172,7 @@ fn sunk_depth(sunk_ms: Int) -> F64 { 1500.0 * (F64(sunk_ms) / F64(sinking_ms)).p
 
 fn Voyage.pop_worn_bubble(edit self) -> Loss? {
   claim identical(@pose, old @pose)
+  claim @ms == old @ms and @raft.lift() <= old @raft.lift()
 
   at = try @raft.bubbles.find_where(bubble => bubble.wear >= lifespan(bubble.circle.radius))
   loss = @raft.pop(at)
@@ -174,4 +185,7 @@ spec fn keeps_entries(before: [Entry], after: [Entry]) -> Bool {
   before.size <= after.size and every at in 0..before.size { identical(after[at], before[at]) }
 }
 
-spec fn has_risen(before: Pose, after: Pose) -> Bool { after.depth < before.depth }
+// A depth is always a number, but only tests show that, since it comes from sines and exponentials.
+spec fn has_risen(before: Pose, after: Pose) -> Bool {
+  not (after.depth >= before.depth or after.depth.is_nan())
+}

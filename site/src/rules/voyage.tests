@@ -149,6 +149,18 @@ test "one bubble from the next crest saves that snail" {
   expect voyage.ending() is none and not voyage.is_sinking() and voyage.sunk_ms == 0
 }
 
+test "a snail that's too deep for any crest catches no air, and is lost when its time is up" {
+  var voyage = launch()
+  sail_on(edit voyage, 72_000, holds: [(4000, 5500), (39_000, 40_000)])
+  voyage.hold()
+  while voyage.ending() is none {
+    _ = voyage.advance(20)
+    expect voyage.foot.air == 0
+  }
+
+  expect voyage.ending() == :sank and voyage.ms == 78_920
+}
+
 // The player holds for a while and rests for a while, over and over, whatever the waves are doing.
 test "however it's sailed, a sinking snail keeps going down" (seed: u16, hold: u8, rest: u8) {
   var voyage = launch(seed)
