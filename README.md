@@ -52,7 +52,9 @@ release. That the canvas draws the pocket, the ring and the bubble there, at tha
 weather uses that up is only tested, and a small dry bubble can pop before a larger wet one.
 
 **The chart has every raft.** It's proved that the log's last entry is always the present raft, and
-that sealing and the passing of time keep the earlier entries. Drawing them is only tested.
+that sealing and the passing of time keep the earlier entries. Drawing them is only tested. Each is drawn as it would
+sit in flat water when it was logged, and one that can't bear the snail is wholly under the waterline,
+with the snail.
 
 The rest is only tested: how a shape floats, leans and sails, where a bubble rolls, the waves, the
 warnings, the gauges, the controls and the saved best. Page tests read back the canvas's pixels and

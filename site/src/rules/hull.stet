@@ -1,5 +1,5 @@
 // How a raft's shape decides the way that it floats and sails.
-import ./circle { Circle }
+import ./circle { Circle, grip }
 import ./point { center_of }
 
 // How the raft sits in flat water.
@@ -16,6 +16,8 @@ const greatest_lean = 0.3
 
 // Lift and weight are both measured as the square of a radius.
 pub fn lift_of(circle: Circle) -> Int { circle.radius * circle.radius }
+
+pub fn can_bear(circles: [Circle], weight: Int) -> Bool { circles.sum(lift_of) >= weight }
 
 pub fn trim_of(circles: [Circle], weight: Int) -> Trim {
   lean = lean_of(circles)
@@ -44,10 +46,11 @@ fn lean_of(circles: [Circle]) -> F64 {
 }
 
 // Finds, by halving, the waterline at which the air below it bears the weight. If all of the air
-// isn't enough, that's the top of the raft.
+// isn't enough, the raft and the grip are both just under water.
 fn draft_of(circles: [Circle], lean: F64, weight: Int) -> F64 {
   floats = circles.map(circle => (center_of(circle).turned(lean).y, F64(circle.radius)))
   var low = -1000.0, high = floats.map(((y, radius)) => y + radius).max() else 0.0
+  if not can_bear(circles, weight) { return max(high, F64(grip.radius)) }
   for _ in 0..12 {
     line = (low + high) / 2.0
     var borne = 0.0

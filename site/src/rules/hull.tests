@@ -1,5 +1,4 @@
 import ./berth { find_berth }
-import ./circle { grip }
 
 fn bubbles(radius: Int, places: [(Int, Int)]) -> List<Circle> {
   places.map(((x, y)) => Circle { x, y, radius })
@@ -32,9 +31,11 @@ test "the side with more air rides higher" {
 }
 
 test "a raft that can't bear the snail is awash, and catches no wind" {
+  // The top of this row is at 200, which is lower than the top of the grip.
   trim = trim_of(wide, 160_001)
-  expect trim.draft == 200.0 and trim.sail == 0.0
-  expect trim_of([], 80_000) == Trim { lean: 0.0, draft: 0.0, sail: 0.0 }
+  expect trim.draft == 220.0 and trim.sail == 0.0
+  expect trim_of(tall, 160_001).draft == 1770.0
+  expect trim_of([], 80_000) == Trim { lean: 0.0, draft: 220.0, sail: 0.0 }
 }
 
 test "any raft that can't bear the snail is under water, with the grip" (parts: List<(i8, u8)>) {

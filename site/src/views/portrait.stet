@@ -1,6 +1,6 @@
 // A small drawing of a raft from the log, as it would sit in flat water.
 import ../rules/circle { Circle, grip }
-import ../rules/hull { trim_of }
+import ../rules/hull { can_bear, trim_of }
 import ../rules/logbook { Entry }
 import ../rules/voyage { weight_at }
 
@@ -9,6 +9,9 @@ pub data Extent { side: Int, top: Int }
 
 // There's this much room under the grip, for the snail.
 const below = 1150
+
+// A raft that can't bear the snail is drawn this far down, so that it isn't taken to be afloat.
+const sunk = 90.0
 
 // Rafts that are drawn in one extent are at one scale, and can be compared.
 pub fn extent_of(log: [Entry]) -> Extent {
@@ -22,13 +25,14 @@ pub fn extent_of(log: [Entry]) -> Extent {
 
 pub view Portrait(entry: Entry, extent: Extent) {
   live trim = trim_of(entry.circles, weight_at(entry.ms))
+  live depth = @trim.draft + if can_bear(entry.circles, weight_at(entry.ms)) { 0.0 } else { sunk }
 
   <svg
     class="portrait"
     viewBox="{-extent.side} {-extent.top} {2 * extent.side} {extent.top + below}"
     aria-hidden="true"
   >
-    <rect class="water" x="-20000" y={-@trim.draft.round()} width="40000" height="20000"/>
+    <rect class="water" x="-20000" y={-@depth.round()} width="40000" height="20000"/>
     <g transform="rotate({-@trim.lean.to_degrees().round()})">
       <Snail/>
       for index, circle in entry.circles key index {
