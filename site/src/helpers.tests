@@ -1,5 +1,5 @@
 // What the page tests share.
-import test_tabs { BrowserTab, becomes_true, css, open_tab, wait }
+import test_tabs { BrowserTab, TestColor, becomes_true, css, open_tab, wait }
 import ./rules/pilot { should_seal }
 import ./rules/sea { Sea }
 import ./rules/voyage { Voyage }
@@ -7,8 +7,8 @@ import ./rules/voyage { Voyage }
 // The sea that the page tests sail on.
 pub const seed: u16 = 7
 
-pub fn set_sail(frames_a_second: Int = 20) -> BrowserTab {
-  tab = open_tab("/?sea={seed}")
+pub fn set_sail(frames_a_second: Int = 20, sea: u16 = seed) -> BrowserTab {
+  tab = open_tab("/?sea={sea}")
   tab.resize(780, 900)
   tab.set_frame_rate(frames_a_second)
 
@@ -26,6 +26,8 @@ pub fn pass_frames(edit voyage: Voyage, count: Int) {
   for _ in 0..count { _ = voyage.advance(100) }
   wait(100ms * count)
 }
+
+pub fn is_gold(color: TestColor) -> Bool { color.r > 225 and color.g > 200 and color.b < 175 }
 
 pub fn raft_size(tab: BrowserTab) -> Int {
   label = tab.attribute(css("canvas"), "aria-label") else panic("the canvas has no label")

@@ -1,6 +1,6 @@
 // These read the canvas's pixels back. The window is 780 by 900, which is 5 units to a pixel.
 import test_tabs { BrowserTab, TestColor, css, wait }
-import ../helpers { pass_frames, seed, set_sail }
+import ../helpers { is_gold, pass_frames, seed, set_sail }
 import ../rules/point { Point, center_of }
 import ../rules/raft { Bubble }
 import ../rules/sea { Sea }
@@ -11,7 +11,6 @@ fn color_of(tab: BrowserTab, place: Point) -> TestColor {
   tab.color_at(css("canvas"), 335.4 + place.x / 5.0, 477.0 - place.y / 5.0)
 }
 
-fn is_gold(color: TestColor) -> Bool { color.r > 225 and color.g > 200 and color.b < 175 }
 fn is_white(color: TestColor) -> Bool { min(color.r, min(color.g, color.b)) > 175 }
 fn is_coral(color: TestColor) -> Bool { color.r > color.g + 35 }
 
