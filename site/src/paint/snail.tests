@@ -1,8 +1,12 @@
 // These read the canvas's pixels back, to see what shows through the air in the foot.
-import test_tabs { BrowserTab, TestColor, css }
-import ../helpers { is_gold, pass_frames, raft_size, set_sail }
+import test_tabs { BrowserTab, TestColor, css, wait }
+import ../helpers { is_gold, pass_frames, raft_size, seed, set_sail }
 import ../rules/circle { Circle }
+import ../rules/foot { least_air }
+import ../rules/lookout { Outlook, outlook_for, warning_ms }
+import ../rules/pilot { should_seal }
 import ../rules/point { center_of }
+import ../rules/raft { Bubble }
 import ../rules/sea { Sea }
 import ./camera { Framing }
 
@@ -33,10 +37,11 @@ fn Picture.shows_bead(self, place: Point) -> Bool {
   color.b > 200 and color.g < 150
 }
 
-// Gold has a little more red than green too, but not this much.
+// Red over gold is orange, and red over the sea is dull. Gold itself passes for neither.
 fn Picture.shows_red(self, place: Point) -> Bool {
   color = @color(place)
-  Int(color.r) - color.g > 55
+  (redness, yellowness) = (Int(color.r) - color.g, Int(color.g) - color.b)
+  redness > 55 or redness > 25 and yellowness < 15
 }
 
 fn on_rim(circle: Circle, angle: F64, out: F64 = 0.0) -> Point {
@@ -73,4 +78,129 @@ test "two bubbles, their bead and the upper one's red show through a pocket that
   expect ring.radius == pocket and is_gold(picture.color(on_rim(ring, 18.0 / F64(ring.radius))))
   tab.key_up("space")
   expect voyage.release()?.circle == ring and raft_size(tab) == 6
+}
+
+type Mark = rim | bead | red | countdown | dash | pocket
+
+// Expects to see each mark that's in or near the foot's air, and returns those that it looked at.
+// Marks are painted over one another, so it leaves out the spots where two of them meet.
+fn Picture.expect_marks(self) -> List<Mark> {
+  (mouth, pocket) = (@mouth(), F64(@voyage.foot.pocket_radius()))
+  (circles, outlook) = (@voyage.raft.circles(), outlook_for(@voyage))
+  beads = beads_of([grip] + circles)
+  var seen = List<Mark>()
+  for bead in beads.filter(bead => @is_in_air(bead)) {
+    expect @shows_bead(bead)
+    seen.push(:bead)
+  }
+
+  for bubble in @voyage.raft.bubbles {
+    (circle, is_thin) = (bubble.circle, outlook.thin.has(bubble))
+    for (mark, angle, out) in spots_on(bubble, outlook, @voyage) {
+      place = on_rim(circle, angle, out: out)
+      if not @is_in_air(place) or beads.any(bead => (bead - place).length() < 65.0) { continue }
+      if circles.any(other => other != circle and is_near_rim(place, other)) { continue }
+      if mark == :red and pocket - 45.0 < (place - mouth).length() < pocket + 12.0 { continue }
+      if mark == :rim {
+        expect @shows_rim(circle, angle)
+          or (is_thin or outlook.stranded.has(bubble)) and @shows_red(on_rim(circle, angle, -14.0))
+      } else {
+        expect @shows_red(place)
+      }
+
+      seen.push(mark)
+    }
+  }
+
+  for eighth in 0..8 {
+    place = mouth + at(pocket - 14.0, 0.0).turned(F64(eighth) * tau / 8.0)
+    if circles.any(circle => is_near_rim(place, circle)) { continue }
+    if beads.any(bead => (bead - place).length() < 65.0) { continue }
+    expect is_gold(@color(place))
+    seen.push(:pocket)
+  }
+
+  seen
+}
+
+// The glow reaches this far beyond the pocket.
+fn Picture.is_in_air(self, place: Point) -> Bool {
+  (place - @mouth()).length() < F64(@voyage.foot.pocket_radius()) + 350.0
+}
+
+fn is_near_rim(place: Point, circle: Circle) -> Bool {
+  ((place - center_of(circle)).length() - F64(circle.radius)).abs() < 40.0
+}
+
+fn beads_of(bodies: [Circle]) -> List<Point> {
+  var beads = List<Point>()
+  for index, body in bodies {
+    for other in bodies[..index] {
+      if body.touches(other) { beads.push(bead_between(body, other)) }
+    }
+  }
+
+  beads
+}
+
+// Where to look at a bubble, each as an angle and a distance out from its rim.
+fn spots_on(bubble: Bubble, outlook: Outlook, voyage: Voyage) -> List<(Mark, F64, F64)> {
+  radius = F64(bubble.circle.radius)
+  var spots = List<(Mark, F64, F64)>()
+  for fifth in 0..5 {
+    angle = F64(fifth) * tau / 5.0
+    spots.push((:rim, angle, 0.0))
+    if outlook.thin.has(bubble) {
+      left = F64(voyage.ms_left(bubble)) / F64(warning_ms)
+      spots.push((:red, angle, -0.6 * radius))
+      spots.push((:countdown, pi / 2.0 + angle * max(left, 0.0), -14.0))
+    }
+
+    // The dashes are 36 long, and 46 apart.
+    if outlook.stranded.has(bubble) {
+      dash = (angle * (radius - 14.0) / 82.0).floor()
+      spots.push((:dash, (82.0 * dash + 18.0) / (radius - 14.0), -14.0))
+    }
+  }
+
+  spots
+}
+
+// The page sails the pilot's voyage, and only catches up with it for a key or a look. The window is
+// small between looks, since that's quicker to paint.
+test "from dawn to dawn, the raft's marks show through the foot's air, and the pocket is gold" {
+  set_time_limit(6m)
+  tab = set_sail(frames_a_second: 10)
+  var voyage = Voyage(Sea { seed }), framing = Framing {}, page_ms = 0, seen = List<Mark>()
+  tab.resize(200, 200)
+  while voyage.ending() is none {
+    if not voyage.foot.is_cupped {
+      tab.key_down("space")
+      voyage.hold()
+    }
+
+    _ = voyage.advance(100)
+    framing.follow(voyage.raft.circles(), 100)
+    if voyage.ms % 1700 == 0 and voyage.foot.air >= least_air {
+      catch_up(edit page_ms, voyage.ms - 100)
+      tab.resize(780, 900)
+      catch_up(edit page_ms, voyage.ms)
+      seen.extend(Picture { tab, voyage, framing }.expect_marks())
+      tab.resize(200, 200)
+    }
+
+    if should_seal(voyage) {
+      catch_up(edit page_ms, voyage.ms)
+      tab.key_up("space")
+      _ = voyage.release()
+    }
+  }
+
+  expect voyage.ending() == :saw_dawn
+  for mark in Mark.all { expect seen.count(other => other == mark) >= 10 }
+}
+
+fn catch_up(edit page_ms: Int, until_ms: Int) {
+  wait(Duration.from_ms(until_ms - page_ms))
+  page_ms = until_ms
 }
