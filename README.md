@@ -48,6 +48,10 @@ bubble, and that a release adds one bubble with the radius of the foot's pocket,
 worked out for the ring. A wisp of air makes none. That the place touches the raft is checked on every
 release. That the canvas draws the pocket, the ring and the bubble there, at that size, is only tested.
 
+**The air in the foot never hides a join or a warning.** Beads, red and dashed rims are painted over
+the pocket and its glow, and the rims there get a dark outline. The pocket's edge stays gold in front
+of a red bubble. This is only tested, by reading pixels back through a whole voyage.
+
 **Small bubbles last longer.** It's proved that a smaller bubble has a longer lifespan. How the
 weather uses that up is only tested, and a small dry bubble can pop before a larger wet one.
 

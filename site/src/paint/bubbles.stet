@@ -4,7 +4,7 @@ import math { pi }
 import ../rules/circle { Circle, grip }
 import ../rules/point { Point, center_of }
 import ./brush { Pen, at, fill_oval, stroke, trace_circle }
-import ./colors { white }
+import ./colors { rgb, white }
 
 pub fn paint_bubble(pen: Pen, center: Point, radius: F64) {
   film = pen.create_radial_gradient(
@@ -40,6 +40,22 @@ fn paint_sheen(pen: Pen, center: Point, radius: F64, from: F64, color: Str) {
   pen.begin_path()
   pen.arc(center.x, center.y, radius * 0.82, from, from + 0.33 * pi)
   stroke(pen, radius * 0.09, color)
+}
+
+// A white rim is lost against gold, so this paints it again with a dark line around it. The two
+// fade out just beyond the light's reach.
+pub fn paint_backlit_rim(pen: Pen, center: Point, radius: F64, light: Point, reach: F64) {
+  faded = reach + 120.0
+  if (center - light).length() > radius + faded { return }
+  for (offset, width, color) in [(6.0, 14.0, rgb(0x38167d)), (-4.0, 8.0, white)] {
+    ink = pen.create_radial_gradient(light.x, light.y, reach, light.x, light.y, faded)
+    ink.add_color_stop(0, color.css())
+    ink.add_color_stop(1, color.css(opacity: 0.0))
+    trace_circle(pen, center, radius + offset)
+    pen.line_width = width
+    pen.stroke_style = ink
+    pen.stroke()
+  }
 }
 
 // A bead of mucus marks each join, so that a player can trace what holds what.

@@ -1,5 +1,6 @@
 // Paints one frame, from the back to the front.
 import browser
+import ../rules/lookout { Outlook, outlook_for }
 import ../rules/voyage { Voyage }
 import ../rules/weather { weather_at }
 import ./brush { Pen }
@@ -36,8 +37,19 @@ pub fn paint(canvas: HTMLCanvasElement, pen: Pen, voyage: Voyage, wake: Wake, fr
 
   // These go over the water, which would dull them.
   guides.paint_crests(pen, voyage, surface)
-  in_raft_frame(pen, voyage, () => paint_marks(pen, voyage, wake))
+  in_raft_frame(pen, voyage, () => guides.paint_berth(pen, voyage))
   snail.paint_cup(pen, voyage)
+
+  // The foot's air often lies over the raft, so the raft's marks go over it. Only the pocket's edge
+  // covers any red, which keeps it gold in front of a thin bubble.
+  outlook = outlook_for(voyage)
+  in_raft_frame(pen, voyage, () => guides.paint_reddening(pen, voyage, outlook))
+  if voyage.foot.air > 0 {
+    snail.paint_pocket_edge(pen, voyage)
+    in_raft_frame(pen, voyage, () => paint_backlit_rims(pen, voyage, wake))
+  }
+
+  in_raft_frame(pen, voyage, () => paint_marks(pen, voyage, wake, outlook))
 }
 
 fn in_raft_frame(pen: Pen, voyage: Voyage, paint_part: fn()) {
@@ -56,11 +68,18 @@ fn paint_snail_and_raft(pen: Pen, voyage: Voyage, wake: Wake) {
   }
 }
 
-fn paint_marks(pen: Pen, voyage: Voyage, wake: Wake) {
-  guides.paint_warnings(pen, voyage)
+fn paint_backlit_rims(pen: Pen, voyage: Voyage, wake: Wake) {
+  (mouth, reach) = (voyage.cup_from_grip(), snail.air_reach(voyage))
+  for bubble in voyage.raft.bubbles {
+    center = wake.place_of(bubble, voyage.ms)
+    bubbles.paint_backlit_rim(pen, center, F64(bubble.circle.radius), mouth, reach)
+  }
+}
+
+fn paint_marks(pen: Pen, voyage: Voyage, wake: Wake, outlook: Outlook) {
+  guides.paint_warnings(pen, voyage, outlook)
   settled = voyage.raft.bubbles.filter(bubble => not wake.is_rolling(bubble, voyage.ms))
   bubbles.paint_joins(pen, settled.map(bubble => bubble.circle))
-  guides.paint_berth(pen, voyage)
 }
 
 // Gives the canvas the screen's resolution, and has the pen draw in the world's units, with y up.

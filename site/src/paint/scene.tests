@@ -31,7 +31,9 @@ test "the pocket is drawn in the foot, at the size of the bubble that it makes" 
   mouth = voyage.cup_at()
   radius = F64((voyage.release() else panic("the foot has air")).circle.radius)
   expect radius > 200.0
-  for direction in [Point { x: 0.8, y: -0.6 }, Point { x: -0.8, y: -0.6 }, Point { y: -1.0 }] {
+
+  // No rim of the raft crosses the pocket's edge in these directions.
+  for direction in [Point { x: 0.8, y: -0.6 }, Point { x: -0.6, y: -0.8 }, Point { y: -1.0 }] {
     expect is_gold(color_of(tab, mouth + direction * (radius - 12.0)))
     expect not is_gold(color_of(tab, mouth + direction * (radius + 12.0)))
   }

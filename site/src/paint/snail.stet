@@ -140,11 +140,14 @@ pub fn paint_foot(pen: Pen, voyage: Voyage) {
   paint_stalk(pen, root, at(tip.x - 40.0, min(root.y, tip.y) - 70.0), tip)
 }
 
+// How far from the foot's mouth its air may show, as a pocket, a glow or a spill.
+pub fn air_reach(voyage: Voyage) -> F64 { cup_radius(voyage) + 330.0 }
+
 // The pocket of air is just the size of the bubble that it would make.
 pub fn paint_cup(pen: Pen, voyage: Voyage) {
   (mouth, cup, pocket) = (voyage.cup_at(), cup_radius(voyage), F64(voyage.foot.pocket_radius()))
   is_filling = voyage.foot.is_cupped and voyage.is_foot_exposed()
-  if is_filling { glow(pen, mouth, cup + 330.0, gold, 0.75) }
+  if is_filling { glow(pen, mouth, air_reach(voyage), gold, 0.75) }
   if pocket > 0.0 and not is_filling { paint_spill(pen, mouth + at(0.0, pocket), F64(voyage.ms)) }
   if pocket > 0.0 {
     fill_circle(pen, mouth, pocket, gold.mixed(white, 0.35).css(opacity: 0.92))
@@ -157,6 +160,13 @@ pub fn paint_cup(pen: Pen, voyage: Voyage) {
   pen.begin_path()
   pen.arc(mouth.x, mouth.y, cup - 10.0, pi, tau)
   stroke(pen, 16.0, pale_flesh.css())
+}
+
+pub fn paint_pocket_edge(pen: Pen, voyage: Voyage) {
+  pocket = F64(voyage.foot.pocket_radius())
+  width = min(pocket, 32.0)
+  trace_circle(pen, voyage.cup_at(), pocket - width / 2.0)
+  stroke(pen, width, gold.css())
 }
 
 // Air that escapes from a foot that's held under water.

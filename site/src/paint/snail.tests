@@ -22,10 +22,6 @@ fn Picture.color(self, place: Point) -> TestColor {
   @tab.color_at(css("canvas"), left * camera.scale, top * camera.scale)
 }
 
-fn Picture.mouth(self) -> Point {
-  (@voyage.cup_at() - @voyage.grip_at()).turned(-@voyage.pose.tilt)
-}
-
 // A rim shows if the color changes sharply across it.
 fn Picture.shows_rim(self, circle: Circle, angle: F64) -> Bool {
   greens = [-12.0, -4.0, 4.0, 12.0].map(out => Int(@color(on_rim(circle, angle, out)).g))
@@ -64,7 +60,7 @@ test "two bubbles, their bead and the upper one's red show through a pocket that
   picture = Picture { tab, voyage }
   (lower, upper) = (voyage.raft.bubbles[1].circle, voyage.raft.bubbles[4].circle)
   (bead, red) = (bead_between(lower, upper), on_rim(upper, -0.8, out: -100.0))
-  (mouth, pocket) = (picture.mouth(), voyage.foot.pocket_radius())
+  (mouth, pocket) = (voyage.cup_from_grip(), voyage.foot.pocket_radius())
   for place in [on_rim(lower, 0.0), on_rim(upper, -0.5), bead, red] {
     expect (place - mouth).length() < F64(pocket) - 40.0
   }
@@ -85,7 +81,7 @@ type Mark = rim | bead | red | countdown | dash | pocket
 // Expects to see each mark that's in or near the foot's air, and returns those that it looked at.
 // Marks are painted over one another, so it leaves out the spots where two of them meet.
 fn Picture.expect_marks(self) -> List<Mark> {
-  (mouth, pocket) = (@mouth(), F64(@voyage.foot.pocket_radius()))
+  (mouth, pocket) = (@voyage.cup_from_grip(), F64(@voyage.foot.pocket_radius()))
   (circles, outlook) = (@voyage.raft.circles(), outlook_for(@voyage))
   beads = beads_of([grip] + circles)
   var seen = List<Mark>()
@@ -125,7 +121,7 @@ fn Picture.expect_marks(self) -> List<Mark> {
 
 // The glow reaches this far beyond the pocket.
 fn Picture.is_in_air(self, place: Point) -> Bool {
-  (place - @mouth()).length() < F64(@voyage.foot.pocket_radius()) + 350.0
+  (place - @voyage.cup_from_grip()).length() < F64(@voyage.foot.pocket_radius()) + 350.0
 }
 
 fn is_near_rim(place: Point, circle: Circle) -> Bool {

@@ -24,8 +24,7 @@ pub type Wake { bursts: List<Remnant>, drifters: List<Remnant>, arrival: Arrival
 pub fn Wake.new() -> Wake { Wake { bursts: [], drifters: [], arrival: none } }
 
 pub fn Wake.add_arrival(edit self, bubble: Bubble, voyage: Voyage) {
-  from = (voyage.cup_at() - voyage.grip_at()).turned(-voyage.pose.tilt)
-  @arrival = Arrival { id: bubble.id, from, since_ms: voyage.ms }
+  @arrival = Arrival { id: bubble.id, from: voyage.cup_from_grip(), since_ms: voyage.ms }
 }
 
 pub fn Wake.add_loss(edit self, loss: Loss, voyage: Voyage) {

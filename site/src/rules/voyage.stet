@@ -67,6 +67,9 @@ pub fn Voyage.grip_at(self) -> Point { Point { y: @sea.height_at(0.0, @ms) - @po
 
 pub fn Voyage.cup_at(self) -> Point { @pose.cup_at(@sea, @ms, @foot.stretch()) }
 
+// The same place in the raft's frame.
+pub fn Voyage.cup_from_grip(self) -> Point { (@cup_at() - @grip_at()).turned(-@pose.tilt) }
+
 pub fn Voyage.is_foot_exposed(self) -> Bool { @cup_at().y > @sea.height_at(foot_x, @ms) }
 
 // How long the bubble will last if the weather and the raft stay as they are.
