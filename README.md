@@ -36,7 +36,7 @@ when those bubbles can't bear its weight.
 **A snail whose joined bubbles can't bear it never rises through the water.** It's proved that its
 depth under the surface never lessens while Float is under 1.0×, whether time passes, a bubble pops or
 one is sealed. The waves still carry it up and down. That it keeps going down, that it can be saved,
-and that its depth is always a number are only tested.
+that its depth is always a number and that the canvas draws it there are only tested.
 
 **When one pops, exactly those left without a connection drift away.** It's proved that every other
 bubble either stays or drifts, that those that stay have a chain to the snail, that no chain leads to
@@ -56,13 +56,13 @@ of a red bubble. This is only tested, by reading pixels back through a whole voy
 weather uses that up is only tested, and a small dry bubble can pop before a larger wet one.
 
 **The chart has every raft.** It's proved that the log's last entry is always the present raft, and
-that sealing and the passing of time keep the earlier entries. Drawing them is only tested. Each is drawn as it would
-sit in flat water when it was logged, and one that can't bear the snail is wholly under the waterline,
-with the snail.
+that sealing and the passing of time keep the earlier entries. Drawing them is only tested. Each is
+drawn as it would sit in flat water when it was logged, and one that can't bear the snail is wholly
+under the waterline, with the snail.
 
 The rest is only tested: how a shape floats, leans and sails, where a bubble rolls, the waves, the
 warnings, the gauges, the controls and the saved best. Page tests read back the canvas's pixels and
-the chart's figures, and one sails until dawn. The scenery was only looked at. The sounds run in the
+the chart's figures, and two sail until dawn. The scenery was only looked at. The sounds run in the
 tests, but nobody has listened to them, and the difficulty was tuned with simulated players.
 
 ## The code
