@@ -1,52 +1,15 @@
 // These read the canvas's pixels back, to see what shows through the air in the foot.
-import test_tabs { BrowserTab, TestColor, css, wait }
-import ../helpers { is_gold, pass_frames, raft_size, seed, set_sail }
+import test_tabs
+import ../helpers { is_gold, pass_frames, raft_size, set_sail }
 import ../rules/circle { Circle }
 import ../rules/foot { least_air }
 import ../rules/lookout { Outlook, outlook_for, warning_ms }
-import ../rules/pilot { should_seal }
 import ../rules/point { center_of }
 import ../rules/raft { Bubble }
 import ../rules/sea { Sea }
-import ./camera { Framing }
+import ./picture { Escort, Picture, bead_between, on_rim }
 
 with test_tabs
-
-// A frame in a window of 780 by 900. Its places are in the raft's frame.
-data Picture { tab: BrowserTab, voyage: Voyage, framing: Framing = Framing {} }
-
-fn Picture.color(self, place: Point) -> TestColor {
-  camera = @framing.camera(780.0, 900.0, @voyage.pose.depth)
-  world = @voyage.grip_at() + place.turned(@voyage.pose.tilt)
-  (left, top) = (world.x - camera.left, camera.top - world.y)
-  @tab.color_at(css("canvas"), left * camera.scale, top * camera.scale)
-}
-
-// A rim shows if the color changes sharply across it.
-fn Picture.shows_rim(self, circle: Circle, angle: F64) -> Bool {
-  greens = [-12.0, -4.0, 4.0, 12.0].map(out => Int(@color(on_rim(circle, angle, out)).g))
-  (greens.max() else 0) - (greens.min() else 0) > 80
-}
-
-fn Picture.shows_bead(self, place: Point) -> Bool {
-  color = @color(place)
-  color.b > 200 and color.g < 150
-}
-
-// Red over gold is orange, and red over the sea is dull. Gold itself passes for neither.
-fn Picture.shows_red(self, place: Point) -> Bool {
-  color = @color(place)
-  (redness, yellowness) = (Int(color.r) - color.g, Int(color.g) - color.b)
-  redness > 55 or redness > 25 and yellowness < 15
-}
-
-fn on_rim(circle: Circle, angle: F64, out: F64 = 0.0) -> Point {
-  center_of(circle) + at(F64(circle.radius) + out, 0.0).turned(angle)
-}
-
-fn bead_between(one: Circle, other: Circle) -> Point {
-  center_of(one).toward(center_of(other), F64(one.radius) / F64(one.radius + other.radius))
-}
 
 test "two bubbles, their bead and the upper one's red show through a pocket that lies over them" {
   set_time_limit(2m)
@@ -80,28 +43,33 @@ type Mark = rim | bead | red | countdown | dash | pocket
 
 // Expects to see each mark that's in or near the foot's air, and returns those that it looked at.
 // Marks are painted over one another, so it leaves out the spots where two of them meet.
-fn Picture.expect_marks(self) -> List<Mark> {
-  (mouth, pocket) = (@voyage.cup_from_grip(), F64(@voyage.foot.pocket_radius()))
-  (circles, outlook) = (@voyage.raft.circles(), outlook_for(@voyage))
+fn expect_marks(picture: Picture) -> List<Mark> {
+  voyage = picture.voyage
+  (mouth, pocket) = (voyage.cup_from_grip(), F64(voyage.foot.pocket_radius()))
+  (circles, outlook) = (voyage.raft.circles(), outlook_for(voyage))
   beads = beads_of([grip] + circles)
   var seen = List<Mark>()
-  for bead in beads.filter(bead => @is_in_air(bead)) {
-    expect @shows_bead(bead)
+  for bead in beads.filter(bead => is_in_air(bead, voyage)) {
+    expect picture.shows_bead(bead)
     seen.push(:bead)
   }
 
-  for bubble in @voyage.raft.bubbles {
+  for bubble in voyage.raft.bubbles {
     (circle, is_thin) = (bubble.circle, outlook.thin.has(bubble))
-    for (mark, angle, out) in spots_on(bubble, outlook, @voyage) {
+    for (mark, angle, out) in spots_on(bubble, outlook, voyage) {
       place = on_rim(circle, angle, out: out)
-      if not @is_in_air(place) or beads.any(bead => (bead - place).length() < 65.0) { continue }
+      if not is_in_air(place, voyage) or beads.any(bead => (bead - place).length() < 65.0) {
+        continue
+      }
+
       if circles.any(other => other != circle and is_near_rim(place, other)) { continue }
       if mark == :red and pocket - 45.0 < (place - mouth).length() < pocket + 12.0 { continue }
       if mark == :rim {
-        expect @shows_rim(circle, angle)
-          or (is_thin or outlook.stranded.has(bubble)) and @shows_red(on_rim(circle, angle, -14.0))
+        expect picture.shows_rim(circle, angle)
+          or (is_thin or outlook.stranded.has(bubble))
+            and picture.shows_red(on_rim(circle, angle, -14.0))
       } else {
-        expect @shows_red(place)
+        expect picture.shows_red(place)
       }
 
       seen.push(mark)
@@ -112,7 +80,7 @@ fn Picture.expect_marks(self) -> List<Mark> {
     place = mouth + at(pocket - 14.0, 0.0).turned(F64(eighth) * tau / 8.0)
     if circles.any(circle => is_near_rim(place, circle)) { continue }
     if beads.any(bead => (bead - place).length() < 65.0) { continue }
-    expect is_gold(@color(place))
+    expect is_gold(picture.color(place))
     seen.push(:pocket)
   }
 
@@ -120,8 +88,8 @@ fn Picture.expect_marks(self) -> List<Mark> {
 }
 
 // The glow reaches this far beyond the pocket.
-fn Picture.is_in_air(self, place: Point) -> Bool {
-  (place - @voyage.cup_from_grip()).length() < F64(@voyage.foot.pocket_radius()) + 350.0
+fn is_in_air(place: Point, voyage: Voyage) -> Bool {
+  (place - voyage.cup_from_grip()).length() < F64(voyage.foot.pocket_radius()) + 350.0
 }
 
 fn is_near_rim(place: Point, circle: Circle) -> Bool {
@@ -162,41 +130,16 @@ fn spots_on(bubble: Bubble, outlook: Outlook, voyage: Voyage) -> List<(Mark, F64
   spots
 }
 
-// The page sails the pilot's voyage, and only catches up with it for a key or a look. The window is
-// small between looks, since that's quicker to paint.
 test "from dawn to dawn, the raft's marks show through the foot's air, and the pocket is gold" {
   set_time_limit(6m)
-  tab = set_sail(frames_a_second: 10)
-  var voyage = Voyage(Sea { seed }), framing = Framing {}, page_ms = 0, seen = List<Mark>()
-  tab.resize(200, 200)
-  while voyage.ending() is none {
-    if not voyage.foot.is_cupped {
-      tab.key_down("space")
-      voyage.hold()
-    }
-
-    _ = voyage.advance(100)
-    framing.follow(voyage.raft.circles(), 100)
-    if voyage.ms % 1700 == 0 and voyage.foot.air >= least_air {
-      catch_up(edit page_ms, voyage.ms - 100)
-      tab.resize(780, 900)
-      catch_up(edit page_ms, voyage.ms)
-      seen.extend(Picture { tab, voyage, framing }.expect_marks())
-      tab.resize(200, 200)
-    }
-
-    if should_seal(voyage) {
-      catch_up(edit page_ms, voyage.ms)
-      tab.key_up("space")
-      _ = voyage.release()
+  var escort = Escort(), seen = List<Mark>()
+  while escort.voyage.ending() is none {
+    _ = escort.pass_frame()
+    if escort.voyage.ms % 1700 == 0 and escort.voyage.foot.air >= least_air {
+      seen.extend(expect_marks(escort.look()))
     }
   }
 
-  expect voyage.ending() == :saw_dawn
+  expect escort.voyage.ending() == :saw_dawn
   for mark in Mark.all { expect seen.count(other => other == mark) >= 10 }
-}
-
-fn catch_up(edit page_ms: Int, until_ms: Int) {
-  wait(Duration.from_ms(until_ms - page_ms))
-  page_ms = until_ms
 }

@@ -1,0 +1,108 @@
+// What the tests that read the canvas's pixels share.
+import test_tabs { BrowserTab, TestColor, css, wait }
+import ../helpers { seed, set_sail }
+import ../rules/circle { Circle }
+import ../rules/pilot { should_seal }
+import ../rules/point { Point, center_of }
+import ../rules/raft { Loss }
+import ../rules/sea { Sea }
+import ../rules/voyage { Voyage }
+import ./brush { at }
+import ./camera { Camera, Framing }
+
+// A frame in a window of 780 by 900. Its places are in the raft's frame, unless a name says not.
+pub data Picture { tab: BrowserTab, voyage: Voyage, framing: Framing = Framing {} }
+
+pub fn Picture.camera(self) -> Camera { @framing.camera(780.0, 900.0, @voyage.pose.depth) }
+
+pub fn Picture.in_world(self, place: Point) -> Point {
+  @voyage.grip_at() + place.turned(@voyage.pose.tilt)
+}
+
+pub fn Picture.color(self, place: Point) -> TestColor { @color_in_world(@in_world(place)) }
+
+pub fn Picture.color_in_world(self, place: Point) -> TestColor {
+  camera = @camera()
+  (left, top) = (place.x - camera.left, camera.top - place.y)
+  @tab.color_at(css("canvas"), left * camera.scale, top * camera.scale)
+}
+
+// A rim shows if the color changes sharply across it.
+pub fn Picture.shows_rim(self, circle: Circle, angle: F64) -> Bool {
+  greens = [-12.0, -4.0, 4.0, 12.0].map(out => Int(@color(on_rim(circle, angle, out)).g))
+  (greens.max() else 0) - (greens.min() else 0) > 80
+}
+
+pub fn Picture.shows_bead(self, place: Point) -> Bool {
+  color = @color(place)
+  color.b > 200 and color.g < 150
+}
+
+// Red over gold is orange, and red over the sea is dull. Gold itself passes for neither.
+pub fn Picture.shows_red(self, place: Point) -> Bool {
+  color = @color(place)
+  (redness, yellowness) = (Int(color.r) - color.g, Int(color.g) - color.b)
+  redness > 55 or redness > 25 and yellowness < 15
+}
+
+pub fn on_rim(circle: Circle, angle: F64, out: F64 = 0.0) -> Point {
+  center_of(circle) + at(F64(circle.radius) + out, 0.0).turned(angle)
+}
+
+pub fn bead_between(one: Circle, other: Circle) -> Point {
+  center_of(one).toward(center_of(other), F64(one.radius) / F64(one.radius + other.radius))
+}
+
+// The pilot's voyage, which the page sails too. The page only catches up with it for a key or a
+// look, and its window is small between looks, since that's quicker to paint.
+pub type Escort {
+  pub readonly voyage: Voyage,
+  tab: BrowserTab,
+  framing: Framing,
+  page_ms: Int,
+  is_window_small: Bool,
+}
+
+pub fn Escort.new() -> Escort {
+  Escort {
+    voyage: Voyage(Sea { seed }),
+    tab: set_sail(frames_a_second: 10),
+    framing: Framing {},
+    page_ms: 0,
+    is_window_small: false,
+  }
+}
+
+// Sails for one frame, and returns what popped in it.
+pub fn Escort.pass_frame(edit self) -> List<Loss> {
+  if not @is_window_small { @tab.resize(200, 200) }
+  @is_window_small = true
+  if should_seal(@voyage) {
+    @catch_up(@voyage.ms)
+    @tab.key_up("space")
+    _ = @voyage.release()
+  }
+
+  if not @voyage.foot.is_cupped {
+    @tab.key_down("space")
+    @voyage.hold()
+  }
+
+  losses = @voyage.advance(100)
+  @framing.follow(@voyage.raft.circles(), 100)
+  losses
+}
+
+// Has the page paint the frame that has just passed, at full size.
+pub fn Escort.look(edit self) -> Picture {
+  @catch_up(@voyage.ms - 100)
+  @tab.resize(780, 900)
+  @is_window_small = false
+  @catch_up(@voyage.ms)
+  Picture { tab: @tab, voyage: @voyage, framing: @framing }
+}
+
+fn Escort.catch_up(edit self, until_ms: Int) {
+  wait(Duration.from_ms(until_ms - @page_ms))
+  @page_ms = until_ms
+}
