@@ -69,6 +69,9 @@ pub fn paint_joins(pen: Pen, circles: [Circle]) {
 }
 
 fn paint_join(pen: Pen, one: Circle, other: Circle) {
+  // A bead where there's no join would show a player a way to the snail that isn't there.
+  proved require one.touches(other)
+
   between = center_of(other) - center_of(one)
   place = center_of(one) + between * (F64(one.radius) / F64(one.radius + other.radius))
   angle = between.y.atan2(between.x)

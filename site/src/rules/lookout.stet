@@ -1,5 +1,5 @@
 // Warns of the pops that are coming, and of what they would take with them.
-import ./raft { Bubble }
+import ./raft { Bubble, Raft, is_clear_of }
 import ./voyage { Voyage }
 
 // This is time enough for two or three waves.
@@ -9,12 +9,31 @@ pub const warning_ms = 7000
 pub data Outlook { thin: List<Bubble>, stranded: List<Bubble> }
 
 pub fn outlook_for(voyage: Voyage) -> Outlook {
+  claim result.thin == voyage.raft.bubbles.filter(bubble => voyage.ms_left(bubble) < 7000)
+
+  // Each other bubble is either stranded, or part of a raft that holds together without the thin
+  // ones. No stranded bubble touches that raft or the snail.
+  claim any safe: Raft {
+    is_permutation(safe.bubbles + result.stranded, without(voyage.raft.bubbles, result.thin))
+      and every bubble in result.stranded { is_clear_of(bubble.circle, safe.bubbles) }
+  }
+
   thin = voyage.raft.bubbles.filter(bubble => voyage.ms_left(bubble) < warning_ms)
   var trial = copy voyage.raft, adrift = List<Bubble>()
   while trial.bubbles.find_where(bubble => thin.has(bubble)) is some(at) {
+    invariant is_permutation(
+      without(trial.bubbles, thin) + without(adrift, thin),
+      without(voyage.raft.bubbles, thin),
+    )
+    invariant every bubble in adrift { is_clear_of(bubble.circle, trial.bubbles) }
+
     adrift.extend(trial.pop(at).adrift)
   }
 
   stranded = adrift.filter(bubble => not thin.has(bubble))
   Outlook { thin, stranded }
+}
+
+spec fn without(bubbles: [Bubble], thin: [Bubble]) -> [Bubble] {
+  bubbles.filter(bubble => not thin.has(bubble))
 }
