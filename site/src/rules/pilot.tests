@@ -52,3 +52,15 @@ test "each entry of the log follows from the one before" {
     }
   }
 }
+
+test "two bubbles that wear out in the same step both pop in it" {
+  var voyage = Voyage(Sea { seed: 29 })
+  while voyage.ms < 34_880 {
+    voyage.hold()
+    _ = voyage.advance(20)
+    if should_seal(voyage) { _ = voyage.release() }
+  }
+
+  expect voyage.advance(20).size == 2
+  expect voyage.raft.bubbles.all(bubble => voyage.ms_left(bubble) > 0)
+}

@@ -58,7 +58,11 @@ pub fn Voyage.ending(self) -> Ending? {
   if @ms >= voyage_ms { :saw_dawn } else { none }
 }
 
-pub fn Voyage.is_sinking(self) -> Bool { @raft.lift() < weight_at(@ms) }
+pub fn Voyage.is_sinking(self) -> Bool {
+  claim result == is_too_heavy(self)
+
+  @raft.lift() < weight_at(@ms)
+}
 
 // In meters a millisecond.
 pub fn Voyage.speed(self) -> F64 { current + sail_speed * weather_at(@ms).wind * @trim.sail }
@@ -119,16 +123,25 @@ pub fn Voyage.release(edit self) -> Bubble? {
 pub fn Voyage.advance(edit self, ms: Size) -> List<Loss> {
   claim keeps_entries(old @log, @log) and @log.size == old @log.size + result.size
 
+  // A bubble only pops when it's worn out, and one that's worn out doesn't stay.
+  claim every loss in result { is_worn_out(loss.popped) }
+  claim if @ms > old @ms { not @raft.bubbles.any(is_worn_out) }
+
   // A snail whose bubbles can't bear it never rises through the water, however long it's left.
-  claim if old @is_sinking() { @is_sinking() and not has_risen(old @pose, @pose) }
+  claim if is_too_heavy(old self) { is_too_heavy(self) and not has_risen(old @pose, @pose) }
 
   var losses = List<Loss>()
   until = min(@ms + ms, voyage_ms)
   while @ms < until and @ending() is none {
-    invariant if old @is_sinking() { @is_sinking() and not has_risen(old @pose, @pose) }
+    invariant if is_too_heavy(old self) { is_too_heavy(self) and not has_risen(old @pose, @pose) }
 
     @step(min(until - @ms, longest_step_ms))
-    if @pop_worn_bubble() is some(loss) { losses.push(loss) }
+    while @pop_worn_bubble() is some(loss) {
+      invariant @log.size == old @log.size + losses.size
+      invariant if is_too_heavy(old self) { is_too_heavy(self) and not has_risen(old @pose, @pose) }
+
+      losses.push(loss)
+    }
   }
 
   losses
@@ -136,10 +149,11 @@ pub fn Voyage.advance(edit self, ms: Size) -> List<Loss> {
 
 fn Voyage.step(edit self, ms: Size) {
   // The snail's time only runs out while the bubbles that are joined to it can't bear its weight.
-  claim (@sunk_ms > old @sunk_ms) == (ms > 0 and old @raft.lift() < weight_at(old @ms))
+  claim (@sunk_ms > old @sunk_ms) == (ms > 0 and is_too_heavy(old self))
+  claim if is_too_heavy(old self) { is_too_heavy(self) }
 
   // It only comes up while they can, which leaves out the step in which it outgrows them.
-  claim if has_risen(old @pose, @pose) { @raft.lift() >= weight_at(@ms) }
+  claim if has_risen(old @pose, @pose) { not is_too_heavy(self) }
 
   // The foot gains air just when it's cupped, and the place where it's drawn is above the water.
   spec is_catching = old (@foot.is_cupped and @cup_at().y > @sea.height_at(foot_x, @ms))
@@ -176,6 +190,8 @@ fn sunk_depth(sunk_ms: Int) -> F64 { 1500.0 * (F64(sunk_ms) / F64(sinking_ms)).p
 fn Voyage.pop_worn_bubble(edit self) -> Loss? {
   claim identical(@pose, old @pose)
   claim @ms == old @ms and @raft.lift() <= old @raft.lift()
+  claim if is_too_heavy(old self) { is_too_heavy(self) }
+  claim if result is some(loss) { is_worn_out(loss.popped) }
 
   at = try @raft.bubbles.find_where(bubble => bubble.wear >= lifespan(bubble.circle.radius))
   loss = @raft.pop(at)
@@ -183,6 +199,14 @@ fn Voyage.pop_worn_bubble(edit self) -> Loss? {
   @log.push(Entry { ms: @ms, meters: @meters, change, circles: @raft.circles() })
   loss
 }
+
+// Whether the bubbles that are joined to the snail can't bear it. Its weight doubles in a voyage.
+spec fn is_too_heavy(voyage: Voyage) -> Bool {
+  air = voyage.raft.bubbles.sum(bubble => bubble.circle.radius * bubble.circle.radius)
+  air < 72_000 + 72_000 * voyage.ms / voyage_ms
+}
+
+spec fn is_worn_out(bubble: Bubble) -> Bool { bubble.wear >= lifespan(bubble.circle.radius) }
 
 spec fn keeps_entries(before: [Entry], after: [Entry]) -> Bool {
   before.size <= after.size and every at in 0..before.size { identical(after[at], before[at]) }
