@@ -13,13 +13,26 @@ pub data Circle { x: Coordinate, y: Coordinate, radius: Radius }
 // The pad of mucus by which the snail holds on to its raft.
 pub const grip = Circle { x: 0, y: 0, radius: 220 }
 
-pub fn Circle.touches(self, other: Circle) -> Bool { @is_within(other, mucus_reach) }
+pub fn Circle.touches(self, other: Circle) -> Bool {
+  spec reach = @radius + other.radius + 20
+  spec apart_squared = (@x - other.x) * (@x - other.x) + (@y - other.y) * (@y - other.y)
+  claim result == (apart_squared <= reach * reach)
+
+  @is_within(other, mucus_reach)
+}
 
 // Whether the gap between the two rims is at most `gap`. A negative gap is an overlap.
 pub fn Circle.is_within(self, other: Circle, gap: Int) -> Bool {
   (across, up) = (@x - other.x, @y - other.y)
   span = @radius + other.radius + gap
   across * across + up * up <= span * span
+}
+
+// Each circle touches the snail's grip or a circle before it.
+pub spec fn holds_together(circles: [Circle]) -> Bool {
+  every at in 0..circles.size {
+    circles[at].touches(grip) or any earlier in 0..at { circles[at].touches(circles[earlier]) }
+  }
 }
 
 // A join holds both ways.

@@ -1,10 +1,23 @@
 // The record of a voyage, which has an entry for each raft that the snail has had.
-import ./circle { Circle }
+import ./circle { Circle, grip, holds_together }
 
 // What made a raft differ from the one before.
 pub type Change = launched | sealed(Circle) | popped(Circle, adrift: List<Circle>)
 
 pub data Entry { ms: Int, meters: F64, change: Change, circles: List<Circle> }
+
+// Whether an entry's change is all that differs between its raft and the one before, and a pop set
+// adrift just the bubbles that it left without a connection.
+pub spec fn Entry.follows(self, before: Entry) -> Bool {
+  before.ms <= @ms and holds_together(@circles) and match @change {
+    :launched => false
+    :sealed(circle) => @circles == before.circles + [circle]
+    :popped(circle, adrift) => is_permutation(@circles + adrift + [circle], before.circles)
+      and every drifter in adrift {
+        not drifter.touches(grip) and every kept in @circles { not drifter.touches(kept) }
+      }
+  }
+}
 
 pub data Totals { sealed: Int, popped: Int, adrift: Int, largest_raft: Int }
 

@@ -1,5 +1,5 @@
 // The raft: the bubbles that are joined to the snail, and what happens when one of them pops.
-import ./circle { Circle, grip }
+import ./circle { Circle, grip, holds_together }
 import ./hull { lift_of }
 
 // A bubble pops when its `wear` reaches its lifespan.
@@ -25,6 +25,8 @@ pub spec fn is_clear_of(circle: Circle, bubbles: [Bubble]) -> Bool {
   not circle.touches(grip) and every other in bubbles { not circle.touches(other.circle) }
 }
 
+pub spec fn circles_of(bubbles: [Bubble]) -> [Circle] { bubbles.map(bubble => bubble.circle) }
+
 pub fn Raft.new() -> Raft {
   claim result.bubbles.is_empty()
 
@@ -47,6 +49,10 @@ pub fn Raft.pop(edit self, at: Size) -> Loss {
 
   // Every other bubble either stays or drifts away, just as it was.
   claim is_permutation(@bubbles + result.adrift, (old @bubbles)[..at] + (old @bubbles)[at + 1..])
+  claim is_permutation(
+    circles_of(@bubbles) + circles_of(result.adrift) + [result.popped.circle],
+    circles_of(old @bubbles),
+  )
 
   // Those that drift away have no connection left. Those that stay have one, as in any Raft.
   claim every bubble in result.adrift { is_clear_of(bubble.circle, @bubbles) }
@@ -81,7 +87,11 @@ fn sticks_to(circle: Circle, bubbles: [Bubble]) -> Bool {
   circle.touches(grip) or bubbles.any(other => circle.touches(other.circle))
 }
 
-pub fn Raft.circles(self) -> List<Circle> { @bubbles.map(bubble => bubble.circle) }
+pub fn Raft.circles(self) -> List<Circle> {
+  claim result == circles_of(@bubbles) and holds_together(result)
+
+  @bubbles.map(bubble => bubble.circle)
+}
 
 // The most weight that the raft can bear.
 pub fn Raft.lift(self) -> Int {

@@ -1,12 +1,12 @@
 // One voyage, from its launch to the next dawn or the bottom of the sea.
 import ./berth { find_berth }
-import ./circle { Circle }
+import ./circle { Circle, grip }
 import ./foot { Foot, least_air, most_air }
 import ./hull { Trim, trim_of }
 import ./logbook { Change, Entry }
 import ./point { Point }
 import ./pose { Pose, foot_x }
-import ./raft { Bubble, Loss, Raft }
+import ./raft { Bubble, Loss, Raft, circles_of, is_clear_of }
 import ./sea { Sea }
 import ./wear { lifespan, wear_rate }
 import ./weather { voyage_ms, weather_at }
@@ -36,6 +36,10 @@ pub type Voyage {
 }
   // The raft never changes without an entry in the log.
   claim @log.size > 0 and @log[@log.size - 1].circles == @raft.circles()
+
+  // The log starts at the launch, and each later entry gives just what changed.
+  claim @log[0].change == :launched and @log[@log.size - 1].ms <= @ms
+  claim every at in 1..@log.size { @log[at].follows(@log[at - 1]) }
 
 // The snail grows as it goes, to twice its weight.
 pub fn weight_at(ms: Int) -> Int { 72_000 + ms * 2 / 5 }
@@ -102,6 +106,8 @@ pub fn Voyage.release(edit self) -> Bubble? {
   claim if result is some(bubble) { @raft.bubbles == old @raft.bubbles + [bubble] }
   claim if result is none { @raft.bubbles == old @raft.bubbles }
   claim keeps_entries(old @log, @log)
+  claim @log.size == old @log.size + if result is none { 0 } else { 1 }
+  claim if result is some(bubble) { @log[@log.size - 1].change == :sealed(bubble.circle) }
   claim identical(@pose, old @pose)
 
   if @ending() is not none { return none }
@@ -122,6 +128,9 @@ pub fn Voyage.release(edit self) -> Bubble? {
 // Lets time pass, and returns what popped.
 pub fn Voyage.advance(edit self, ms: Size) -> List<Loss> {
   claim keeps_entries(old @log, @log) and @log.size == old @log.size + result.size
+
+  // Each loss has an entry, which names the same bubbles.
+  claim names_losses(@log[old @log.size..], result)
 
   // A bubble only pops when it's worn out, and one that's worn out doesn't stay.
   claim every loss in result { is_worn_out(loss.popped) }
@@ -197,6 +206,11 @@ fn Voyage.pop_worn_bubble(edit self) -> Loss? {
   loss = @raft.pop(at)
   change = Change.popped(loss.popped.circle, loss.adrift.map(bubble => bubble.circle))
   @log.push(Entry { ms: @ms, meters: @meters, change, circles: @raft.circles() })
+  prove every drifter in circles_of(loss.adrift) {
+    not drifter.touches(grip) and every kept in @raft.circles() { not drifter.touches(kept) }
+  }
+
+  prove @log[@log.size - 1].follows(@log[@log.size - 2])
   loss
 }
 
@@ -207,6 +221,14 @@ spec fn is_too_heavy(voyage: Voyage) -> Bool {
 }
 
 spec fn is_worn_out(bubble: Bubble) -> Bool { bubble.wear >= lifespan(bubble.circle.radius) }
+
+spec fn names_losses(entries: [Entry], losses: [Loss]) -> Bool {
+  entries.size == losses.size and every at, loss in losses {
+    entries[at].change is :popped(circle, adrift)
+      and circle == loss.popped.circle
+      and adrift == circles_of(loss.adrift)
+  }
+}
 
 spec fn keeps_entries(before: [Entry], after: [Entry]) -> Bool {
   before.size <= after.size and every at in 0..before.size { identical(after[at], before[at]) }
