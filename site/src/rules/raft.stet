@@ -27,6 +27,11 @@ pub spec fn is_clear_of(circle: Circle, bubbles: [Bubble]) -> Bool {
 
 pub spec fn circles_of(bubbles: [Bubble]) -> [Circle] { bubbles.map(bubble => bubble.circle) }
 
+// All that there is to a bubble, apart from its wear.
+pub spec fn identities(bubbles: [Bubble]) -> [(Int, Circle)] {
+  bubbles.map(bubble => (bubble.id, bubble.circle))
+}
+
 pub fn Raft.new() -> Raft {
   claim result.bubbles.is_empty()
 
@@ -103,7 +108,10 @@ pub fn Raft.lift(self) -> Int {
 fn total_lift(bubbles: [Bubble]) -> Int { bubbles.sum(bubble => lift_of(bubble.circle)) }
 
 pub fn Raft.weather(edit self, wear_of: pure fn(Circle) -> Size) {
-  claim @circles() == old @circles()
+  claim @circles() == old @circles() and identities(@bubbles) == identities(old @bubbles)
+  claim @bubbles.size == old @bubbles.size and every at, before in old @bubbles {
+    @bubbles[at].wear == before.wear + wear_of(before.circle)
+  }
 
   @bubbles = @bubbles.map(bubble => Bubble { ..bubble, wear: bubble.wear + wear_of(bubble.circle) })
 }

@@ -4,9 +4,10 @@ import ./circle { Circle, grip }
 import ./foot { Foot, least_air, most_air }
 import ./hull { Trim, trim_of }
 import ./logbook { Change, Entry }
+import ./losses { accounts_for, has_worn_for, is_worn_out }
 import ./point { Point }
 import ./pose { Pose, foot_x }
-import ./raft { Bubble, Loss, Raft, circles_of, is_clear_of }
+import ./raft { Bubble, Loss, Raft, circles_of }
 import ./sea { Sea }
 import ./wear { lifespan, wear_rate }
 import ./weather { voyage_ms, weather_at }
@@ -129,12 +130,14 @@ pub fn Voyage.release(edit self) -> Bubble? {
 pub fn Voyage.advance(edit self, ms: Size) -> List<Loss> {
   claim keeps_entries(old @log, @log) and @log.size == old @log.size + result.size
 
-  // Each loss has an entry, which names the same bubbles.
+  // The losses name just the bubbles that went, and so does the entry that each has in the log.
+  claim accounts_for(result, old @raft.bubbles, @raft.bubbles)
   claim names_losses(@log[old @log.size..], result)
 
   // A bubble only pops when it's worn out, and one that's worn out doesn't stay.
   claim every loss in result { is_worn_out(loss.popped) }
   claim if @ms > old @ms { not @raft.bubbles.any(is_worn_out) }
+  claim has_worn_for(@ms - old @ms, result, old @raft.bubbles, @raft.bubbles)
 
   // A snail whose bubbles can't bear it never rises through the water, however long it's left.
   claim if is_too_heavy(old self) { is_too_heavy(self) and not has_risen(old @pose, @pose) }
@@ -142,10 +145,14 @@ pub fn Voyage.advance(edit self, ms: Size) -> List<Loss> {
   var losses = List<Loss>()
   until = min(@ms + ms, voyage_ms)
   while @ms < until and @ending() is none {
+    invariant accounts_for(losses, old @raft.bubbles, @raft.bubbles)
+    invariant has_worn_for(@ms - old @ms, losses, old @raft.bubbles, @raft.bubbles)
     invariant if is_too_heavy(old self) { is_too_heavy(self) and not has_risen(old @pose, @pose) }
 
     @step(min(until - @ms, longest_step_ms))
     while @pop_worn_bubble() is some(loss) {
+      invariant accounts_for(losses, old @raft.bubbles, @raft.bubbles)
+      invariant has_worn_for(@ms - old @ms, losses, old @raft.bubbles, @raft.bubbles)
       invariant @log.size == old @log.size + losses.size
       invariant if is_too_heavy(old self) { is_too_heavy(self) and not has_risen(old @pose, @pose) }
 
@@ -171,6 +178,8 @@ fn Voyage.step(edit self, ms: Size) {
 
   // Only a seal or a pop changes the raft's shape, or its lift.
   claim @raft.circles() == old @raft.circles() and @raft.lift() == old @raft.lift()
+  claim accounts_for([], old @raft.bubbles, @raft.bubbles)
+  claim has_worn_for(ms, [], old @raft.bubbles, @raft.bubbles)
 
   (depth_before, sunk_before) = (@pose.depth, sunk_depth(@sunk_ms))
   is_exposed = @is_foot_exposed()
@@ -201,6 +210,11 @@ fn Voyage.pop_worn_bubble(edit self) -> Loss? {
   claim @ms == old @ms and @raft.lift() <= old @raft.lift()
   claim if is_too_heavy(old self) { is_too_heavy(self) }
   claim if result is some(loss) { is_worn_out(loss.popped) }
+  claim if result is some(loss) { accounts_for([loss], old @raft.bubbles, @raft.bubbles) }
+  claim if result is some(loss) { has_worn_for(0, [loss], old @raft.bubbles, @raft.bubbles) }
+  claim if result is none {
+    identical(self, old self) and not @raft.bubbles.any(is_worn_out)
+  }
 
   at = try @raft.bubbles.find_where(bubble => bubble.wear >= lifespan(bubble.circle.radius))
   loss = @raft.pop(at)
@@ -219,8 +233,6 @@ spec fn is_too_heavy(voyage: Voyage) -> Bool {
   air = voyage.raft.bubbles.sum(bubble => bubble.circle.radius * bubble.circle.radius)
   air < 72_000 + 72_000 * voyage.ms / voyage_ms
 }
-
-spec fn is_worn_out(bubble: Bubble) -> Bool { bubble.wear >= lifespan(bubble.circle.radius) }
 
 spec fn names_losses(entries: [Entry], losses: [Loss]) -> Bool {
   entries.size == losses.size and every at, loss in losses {

@@ -11,6 +11,8 @@ pub proof fn smaller_bubbles_last_longer(small: Radius, large: Radius) {
 
 // The wear in one millisecond. Sun, wind and rain only reach what stands out of the water.
 pub fn wear_rate(dry_share: F64, harshness: F64) -> Size {
+  claim 100 <= result <= 1000
+
   (100.0 + 100.0 * (harshness - 1.0) * dry_share).round().to_int_clamped(100, 1000)
 }
 
