@@ -14,6 +14,8 @@ of the distance and of every raft along the way.
 - With too little air to bear its weight, the snail goes down from wherever it is, slowly at first. A
   bubble can still save it while the water is gold, but no water is gold once it's too deep for any
   crest to lift its foot. After eight seconds it's lost. It grows as it goes.
+- A rescue doesn't clear those seconds. Each second afloat pays back two of them, so a snail that sinks
+  again soon has less time.
 - P or Escape pauses, and M mutes. A pause seals any air in the foot. Your best distance is kept in
   the browser, and an address such as `/?sea=42` always gives the same waves, for racing a friend.
 

@@ -42,6 +42,14 @@ pub type Voyage {
   claim @log[0].change == :launched and @log[@log.size - 1].ms <= @ms
   claim every at in 1..@log.size { @log[at].follows(@log[at - 1]) }
 
+  // Only time passing adds to the time spent sinking or pays it back, so a rescue doesn't clear it.
+  claim every pub method except [advance] { @ms == old @ms and @sunk_ms == old @sunk_ms }
+
+  // Once a voyage is over, nothing changes.
+  claim every pub method {
+    if old @ending() is not none { identical(self, old self) }
+  }
+
 // The snail grows as it goes, to twice its weight.
 pub fn weight_at(ms: Int) -> Int { 72_000 + ms * 2 / 5 }
 
@@ -59,6 +67,9 @@ pub fn Voyage.new(sea: Sea) -> Voyage {
 }
 
 pub fn Voyage.ending(self) -> Ending? {
+  claim (result == :sank) == (@sunk_ms >= 8000)
+  claim (result is none) == (@sunk_ms < 8000 and @ms < 180_000)
+
   if @sunk_ms >= sinking_ms { return :sank }
   if @ms >= voyage_ms { :saw_dawn } else { none }
 }
@@ -128,6 +139,17 @@ pub fn Voyage.release(edit self) -> Bubble? {
 
 // Lets time pass, and returns what popped.
 pub fn Voyage.advance(edit self, ms: Size) -> List<Loss> {
+  // All of the time passes, unless the dawn comes or the snail is lost.
+  claim old @ms <= @ms <= old @ms + ms and (@ms == old @ms + ms or @ending() is not none)
+  claim if @ms > old @ms { @ms <= voyage_ms }
+
+  // Time spent sinking adds up, and time afloat pays it back at twice the rate. The snail is lost
+  // in the step that brings it to eight seconds.
+  claim if is_too_heavy(old self) { @sunk_ms == old @sunk_ms + (@ms - old @ms) }
+  claim if not is_too_heavy(self) { @sunk_ms == max(old @sunk_ms - 2 * (@ms - old @ms), 0) }
+  claim old @sunk_ms - 2 * (@ms - old @ms) <= @sunk_ms <= old @sunk_ms + (@ms - old @ms)
+  claim if @ms > old @ms { @sunk_ms < sinking_ms + longest_step_ms }
+
   claim keeps_entries(old @log, @log) and @log.size == old @log.size + result.size
 
   // The losses name just the bubbles that went, and so does the entry that each has in the log.
@@ -148,6 +170,8 @@ pub fn Voyage.advance(edit self, ms: Size) -> List<Loss> {
     invariant accounts_for(losses, old @raft.bubbles, @raft.bubbles)
     invariant has_worn_for(@ms - old @ms, losses, old @raft.bubbles, @raft.bubbles)
     invariant if is_too_heavy(old self) { is_too_heavy(self) and not has_risen(old @pose, @pose) }
+    invariant if is_too_heavy(old self) { @sunk_ms == old @sunk_ms + @ms - old @ms }
+    invariant if not is_too_heavy(self) { @sunk_ms == max(old @sunk_ms - 2 * (@ms - old @ms), 0) }
 
     @step(min(until - @ms, longest_step_ms))
     while @pop_worn_bubble() is some(loss) {
@@ -155,6 +179,7 @@ pub fn Voyage.advance(edit self, ms: Size) -> List<Loss> {
       invariant has_worn_for(@ms - old @ms, losses, old @raft.bubbles, @raft.bubbles)
       invariant @log.size == old @log.size + losses.size
       invariant if is_too_heavy(old self) { is_too_heavy(self) and not has_risen(old @pose, @pose) }
+      invariant if not is_too_heavy(self) { @sunk_ms == max(old @sunk_ms - 2 * (@ms - old @ms), 0) }
 
       losses.push(loss)
     }
@@ -166,7 +191,8 @@ pub fn Voyage.advance(edit self, ms: Size) -> List<Loss> {
 fn Voyage.step(edit self, ms: Size) {
   // The snail's time only runs out while the bubbles that are joined to it can't bear its weight.
   claim (@sunk_ms > old @sunk_ms) == (ms > 0 and is_too_heavy(old self))
-  claim if is_too_heavy(old self) { is_too_heavy(self) }
+  claim if is_too_heavy(old self) { is_too_heavy(self) and @sunk_ms == old @sunk_ms + ms }
+  claim if not is_too_heavy(old self) { @sunk_ms == max(old @sunk_ms - 2 * ms, 0) }
 
   // It only comes up while they can, which leaves out the step in which it outgrows them.
   claim if has_risen(old @pose, @pose) { not is_too_heavy(self) }

@@ -149,6 +149,21 @@ test "one bubble from the next crest saves that snail" {
   expect voyage.ending() is none and not voyage.is_sinking() and voyage.sunk_ms == 0
 }
 
+test "a snail that sinks again soon after a rescue has less than eight seconds" {
+  var voyage = launch()
+  sail_on(edit voyage, 58_400, holds: [(45_140, 46_880), (56_260, 58_400)])
+
+  // The first spell of sinking has long been paid back, so this is just the second.
+  expect voyage.is_sinking() and voyage.sunk_ms == 58_400 - 56_260
+  expect voyage.release() is not none and not voyage.is_sinking() and voyage.sunk_ms == 2140
+
+  // It's afloat for 260 ms before the next pop.
+  sail_on(edit voyage, 58_660)
+  expect voyage.is_sinking() and voyage.sunk_ms == 2140 - 2 * 260
+  sink_without_rising(edit voyage)
+  expect voyage.ms == 58_660 + 8000 - 1620
+}
+
 test "a snail that's too deep for any crest catches no air, and is lost when its time is up" {
   var voyage = launch()
   sail_on(edit voyage, 72_000, holds: [(4000, 5500), (39_000, 40_000)])
