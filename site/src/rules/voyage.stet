@@ -150,6 +150,15 @@ pub fn Voyage.advance(edit self, ms: Size) -> List<Loss> {
   claim old @sunk_ms - 2 * (@ms - old @ms) <= @sunk_ms <= old @sunk_ms + (@ms - old @ms)
   claim if @ms > old @ms { @sunk_ms < sinking_ms + longest_step_ms }
 
+  // The foot catches or spills air for all of a short frame.
+  claim if ms <= 20 { @foot.air == air_after(old self, @ms - old @ms) }
+
+  // A longer frame is a run of such steps, and nothing else moves the snail or changes its air.
+  claim before Voyage.step(start, step_ms) { step_ms <= 20 and is_after_steps(start, old self) }
+  claim is_after_steps(self, old self)
+  claim (@foot.air - old @foot.air).abs() <= @ms - old @ms
+  claim @foot.is_cupped == old @foot.is_cupped
+
   claim keeps_entries(old @log, @log) and @log.size == old @log.size + result.size
 
   // The losses name just the bubbles that went, and so does the entry that each has in the log.
@@ -172,6 +181,13 @@ pub fn Voyage.advance(edit self, ms: Size) -> List<Loss> {
     invariant if is_too_heavy(old self) { is_too_heavy(self) and not has_risen(old @pose, @pose) }
     invariant if is_too_heavy(old self) { @sunk_ms == old @sunk_ms + @ms - old @ms }
     invariant if not is_too_heavy(self) { @sunk_ms == max(old @sunk_ms - 2 * (@ms - old @ms), 0) }
+    invariant is_after_steps(self, old self)
+    invariant if @ms == old @ms { identical(self, old self) }
+    invariant if ms <= 20 {
+      @foot.air == air_after(old self, @ms - old @ms) and (@ms == old @ms or @ms == until)
+    }
+
+    invariant (@foot.air - old @foot.air).abs() <= @ms - old @ms
 
     @step(min(until - @ms, longest_step_ms))
     while @pop_worn_bubble() is some(loss) {
@@ -180,6 +196,7 @@ pub fn Voyage.advance(edit self, ms: Size) -> List<Loss> {
       invariant @log.size == old @log.size + losses.size
       invariant if is_too_heavy(old self) { is_too_heavy(self) and not has_risen(old @pose, @pose) }
       invariant if not is_too_heavy(self) { @sunk_ms == max(old @sunk_ms - 2 * (@ms - old @ms), 0) }
+      invariant is_after_steps(self, old self)
 
       losses.push(loss)
     }
@@ -198,9 +215,7 @@ fn Voyage.step(edit self, ms: Size) {
   claim if has_risen(old @pose, @pose) { not is_too_heavy(self) }
 
   // The foot gains air just when it's cupped, and the place where it's drawn is above the water.
-  spec is_catching = old (@foot.is_cupped and @cup_at().y > @sea.height_at(foot_x, @ms))
-  claim if is_catching { @foot.air == min(old @foot.air + ms, most_air) }
-  claim if not is_catching { @foot.air <= old @foot.air }
+  claim @foot.air == air_after(old self, ms) and @foot.is_cupped == old @foot.is_cupped
 
   // Only a seal or a pop changes the raft's shape, or its lift.
   claim @raft.circles() == old @raft.circles() and @raft.lift() == old @raft.lift()
@@ -258,6 +273,26 @@ fn Voyage.pop_worn_bubble(edit self) -> Loss? {
 spec fn is_too_heavy(voyage: Voyage) -> Bool {
   air = voyage.raft.bubbles.sum(bubble => bubble.circle.radius * bubble.circle.radius)
   air < 72_000 + 72_000 * voyage.ms / voyage_ms
+}
+
+// The foot fills if it's cupped and the place where it's drawn is above the water, and else spills.
+spec fn air_after(voyage: Voyage, ms: Int) -> Int {
+  is_above_water = voyage.cup_at().y > voyage.sea.height_at(foot_x, voyage.ms)
+  air = voyage.foot.air
+  if voyage.foot.is_cupped and is_above_water { min(air + ms, most_air) } else { max(air - ms, 0) }
+}
+
+// Whether the snail is as the last step left it, or as it started if there has been none.
+spec fn is_after_steps(voyage: Voyage, start: Voyage) -> Bool {
+  (not Voyage.step called and is_same_snail(voyage, start))
+    or (last Voyage.step(left) returned _ and is_same_snail(voyage, left))
+}
+
+spec fn is_same_snail(one: Voyage, other: Voyage) -> Bool {
+  identical(
+    (one.sea, one.ms, one.pose, one.foot, one.sunk_ms),
+    (other.sea, other.ms, other.pose, other.foot, other.sunk_ms),
+  )
 }
 
 spec fn names_losses(entries: [Entry], losses: [Loss]) -> Bool {

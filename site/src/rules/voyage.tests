@@ -78,6 +78,16 @@ test "a faster screen sails the same distance" {
   expect slow.meters.is_near(fast.meters, 2.0)
 }
 
+// The air has to follow the waves within a frame, and not just from one frame to the next.
+test "a long frame comes to the same as the short ones that it's made of" (seed: u16, steps: u8) {
+  var whole = launch(seed), losses = List<Loss>()
+  _ = whole.advance(36_000)
+  whole.hold()
+  var parts = copy whole
+  for _ in 0..Int(steps) { losses.extend(parts.advance(20)) }
+  expect whole.advance(20 * Int(steps)) == losses and whole == parts
+}
+
 // Sails on to `until_ms`, and holds the foot from the first to the second time of each pair.
 fn sail_on(edit voyage: Voyage, until_ms: Int, holds: [(Int, Int)] = []) {
   while voyage.ms < until_ms and voyage.ending() is none {
