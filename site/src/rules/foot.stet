@@ -37,7 +37,11 @@ pub proof fn more_air_is_never_smaller(less: Air, more: Air) {
   claim radius_of(less) <= radius_of(more)
 }
 
-pub fn Foot.pocket_radius(self) -> Radius { radius_of(@air) }
+pub fn Foot.pocket_radius(self) -> Radius {
+  claim result * result <= @air * spread_of_air < (result + 1) * (result + 1)
+
+  radius_of(@air)
+}
 
 // From 0, when the foot is curled up, to 1, when it's at full stretch.
 pub fn Foot.stretch(self) -> F64 { F64(@stretched_ms) / F64(stretch_ms) }

@@ -42,8 +42,17 @@ pub type Voyage {
   claim @log[0].change == :launched and @log[@log.size - 1].ms <= @ms
   claim every at in 1..@log.size { @log[at].follows(@log[at - 1]) }
 
+  // A new bubble gets an id of its own, by which the picture tells that it's the one that's
+  // rolling.
+  claim every bubble in @raft.bubbles { bubble.id < @next_id }
+
   // Only time passing adds to the time spent sinking or pays it back, so a rescue doesn't clear it.
   claim every pub method except [advance] { @ms == old @ms and @sunk_ms == old @sunk_ms }
+
+  // Only a seal or the passing of time changes the raft, the log or the air in the foot.
+  claim every pub method except [advance, release] {
+    @raft == old @raft and identical(@log, old @log) and @foot.air == old @foot.air
+  }
 
   // Once a voyage is over, nothing changes.
   claim every pub method {
@@ -54,14 +63,17 @@ pub type Voyage {
 pub fn weight_at(ms: Int) -> Int { 72_000 + ms * 2 / 5 }
 
 pub fn Voyage.new(sea: Sea) -> Voyage {
+  claim result.ms == 0 and result.sunk_ms == 0 and result.foot.air == 0 and result.log.size == 1
+
   var raft = Raft()
-  for id, (radius, heading) in [(190, -1.3), (150, 1.4), (170, 0.1), (215, -1.5), (200, 1.1)] {
+  first_bubbles = [(190, -1.3), (150, 1.4), (170, 0.1), (215, -1.5), (200, 1.1)]
+  for id, (radius, heading) in first_bubbles {
     _ = raft.attach(Bubble { id, circle: find_berth(raft.circles(), radius, heading) })
   }
 
   trim = trim_of(raft.circles(), weight_at(0))
   pose = Pose { depth: trim.draft, tilt: trim.lean }
-  next_id = raft.bubbles.size
+  next_id = first_bubbles.size
   log: List<Entry> = [Entry { ms: 0, meters: 0.0, change: :launched, circles: raft.circles() }]
   Voyage { sea, ms: 0, meters: 0.0, raft, foot: Foot(), pose, trim, sunk_ms: 0, log, next_id }
 }
@@ -105,6 +117,7 @@ pub fn Voyage.next_berth(self) -> Circle? {
 }
 
 pub fn Voyage.hold(edit self) {
+  claim if @ending() is none { @foot.is_cupped }
   claim identical(@pose, old @pose)
 
   if @ending() is none { @foot.cup() }
@@ -117,6 +130,8 @@ pub fn Voyage.release(edit self) -> Bubble? {
   claim if result is some(bubble) { bubble.circle == old @next_berth() }
   claim if result is some(bubble) { @raft.bubbles == old @raft.bubbles + [bubble] }
   claim if result is none { @raft.bubbles == old @raft.bubbles }
+  claim if result is some(bubble) { bubble.wear == 0 and bubble.id == old @next_id }
+  claim if @ending() is none { @foot.air == 0 and not @foot.is_cupped }
   claim keeps_entries(old @log, @log)
   claim @log.size == old @log.size + if result is none { 0 } else { 1 }
   claim if result is some(bubble) { @log[@log.size - 1].change == :sealed(bubble.circle) }
