@@ -1,7 +1,9 @@
 // These read the canvas's pixels back, to see which bubbles are given a warning.
 import test_tabs
+import ../helpers { pass_frames, seed, set_sail }
 import ../rules/circle { Circle }
 import ../rules/lookout { outlook_for }
+import ../rules/sea { Sea }
 import ./picture { Escort, Picture, on_rim }
 
 with test_tabs
@@ -46,4 +48,22 @@ test "just the thin bubbles are red, and just those that they would strand have 
   }
 
   for look in Look.all { expect seen.count(other => other == look) >= 8 }
+}
+
+test "the dark rim of a red bubble counts down its last seven seconds" {
+  set_time_limit(2m)
+  tab = set_sail(frames_a_second: 10)
+  var voyage = Voyage(Sea { seed })
+  tab.resize(200, 200)
+  pass_frames(edit voyage, 349)
+  tab.resize(780, 900)
+
+  // It pops at 37.7 seconds. The rim runs from the top, around by the stern.
+  for (frames, share_left) in [(1, 2.7 / 7.0), (17, 1.0 / 7.0)] {
+    pass_frames(edit voyage, frames)
+    (picture, circle) = (Picture { tab, voyage }, voyage.raft.bubbles[4].circle)
+    end = pi / 2.0 + tau * share_left
+    expect picture.color(on_rim(circle, end - 0.15, -14.0)).g < 60
+    expect picture.color(on_rim(circle, end + 0.15, -14.0)).g > 100
+  }
 }

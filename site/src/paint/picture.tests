@@ -1,4 +1,5 @@
 // What the tests that read the canvas's pixels share.
+import math { tau }
 import test_tabs { BrowserTab, TestColor, css, wait }
 import ../helpers { seed, set_sail }
 import ../rules/circle { Circle }
@@ -33,6 +34,18 @@ pub fn Picture.shows_rim(self, circle: Circle, angle: F64) -> Bool {
   (greens.max() else 0) - (greens.min() else 0) > 80
 }
 
+// A bubble shows if most of its rim is paler than what's just outside it. Other things may cross
+// the rest. `center` is in the world's frame.
+pub fn Picture.shows_bubble(self, center: Point, radius: F64) -> Bool {
+  directions = List.filled_by(12, hour => at(1.0, 0.0).turned(F64(hour) * tau / 12.0))
+  pale = directions.count(outward => {
+    rim = @color_in_world(center + outward * (radius - 6.0))
+    rim.r > @color_in_world(center + outward * (radius + 12.0)).r + 10
+  })
+
+  pale > 6
+}
+
 pub fn Picture.shows_bead(self, place: Point) -> Bool {
   color = @color(place)
   color.b > 200 and color.g < 150
@@ -51,6 +64,17 @@ pub fn on_rim(circle: Circle, angle: F64, out: F64 = 0.0) -> Point {
 
 pub fn bead_between(one: Circle, other: Circle) -> Point {
   center_of(one).toward(center_of(other), F64(one.radius) / F64(one.radius + other.radius))
+}
+
+pub fn beads_of(bodies: [Circle]) -> List<Point> {
+  var beads = List<Point>()
+  for index, body in bodies {
+    for other in bodies[..index] {
+      if body.touches(other) { beads.push(bead_between(body, other)) }
+    }
+  }
+
+  beads
 }
 
 // The pilot's voyage, which the page sails too. The page only catches up with it for a key or a

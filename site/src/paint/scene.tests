@@ -4,6 +4,7 @@ import ../helpers { is_gold, pass_frames, seed, set_sail }
 import ../rules/point { Point, center_of }
 import ../rules/raft { Bubble }
 import ../rules/sea { Sea }
+import ./picture { Picture }
 
 with test_tabs
 
@@ -87,6 +88,44 @@ fn shows_gold_water(tab: BrowserTab, voyage: Voyage) -> Bool {
   List.filled_by(38, index => F64(index * 100 - 1600)).any(x => {
     is_gold(color_of(tab, Point { x, y: voyage.sea.height_at(x, voyage.ms) + drop }))
   })
+}
+
+test "a sinking snail is drawn as far under the surface as it has gone" {
+  set_time_limit(2m)
+  tab = set_sail(frames_a_second: 10)
+  var voyage = Voyage(Sea { seed })
+  tab.resize(200, 200)
+  pass_frames(edit voyage, 450)
+  tab.resize(780, 900)
+  for frames in [2, 40, 35] {
+    pass_frames(edit voyage, frames)
+    expect voyage.is_sinking()
+
+    // The snail's eye is nearly black, and its head is violet all around that.
+    grip = Point { y: voyage.sea.height_at(0.0, voyage.ms) - voyage.pose.depth }
+    eye = grip + Point { x: 320.0, y: -505.0 }.turned(voyage.pose.tilt)
+    picture = Picture { tab, voyage }
+    expect picture.color_in_world(eye).b < 120
+    for up in [-60.0, 70.0] { expect picture.color_in_world(eye + Point { y: up }).b > 180 }
+  }
+
+  expect voyage.pose.depth > 1600.0
+}
+
+test "the foot glows while it's catching air, and not while it's cupped under water" {
+  tab = set_sail(frames_a_second: 10)
+  var voyage = Voyage(Sea { seed })
+  tab.key_down("space")
+  voyage.hold()
+  pass_frames(edit voyage, 3)
+  mouth = color_of(tab, voyage.cup_at())
+  expect not voyage.is_foot_exposed() and mouth.b > mouth.r
+
+  // The pocket now covers the mouth. Beyond it, the glow shows by taking blue from the sky.
+  pass_frames(edit voyage, 12)
+  near = voyage.cup_at() + Point { x: F64(voyage.foot.pocket_radius()) + 70.0 }
+  expect voyage.is_foot_exposed()
+  expect color_of(tab, near).b < color_of(tab, near + Point { x: 300.0 }).b - 15
 }
 
 test "a bubble turns red before it pops, and then isn't drawn" {

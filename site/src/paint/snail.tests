@@ -7,7 +7,7 @@ import ../rules/lookout { Outlook, outlook_for, warning_ms }
 import ../rules/point { center_of }
 import ../rules/raft { Bubble }
 import ../rules/sea { Sea }
-import ./picture { Escort, Picture, bead_between, on_rim }
+import ./picture { Escort, Picture, bead_between, beads_of, on_rim }
 
 with test_tabs
 
@@ -94,17 +94,6 @@ fn is_in_air(place: Point, voyage: Voyage) -> Bool {
 
 fn is_near_rim(place: Point, circle: Circle) -> Bool {
   ((place - center_of(circle)).length() - F64(circle.radius)).abs() < 40.0
-}
-
-fn beads_of(bodies: [Circle]) -> List<Point> {
-  var beads = List<Point>()
-  for index, body in bodies {
-    for other in bodies[..index] {
-      if body.touches(other) { beads.push(bead_between(body, other)) }
-    }
-  }
-
-  beads
 }
 
 // Where to look at a bubble, each as an angle and a distance out from its rim.

@@ -1,4 +1,5 @@
 import test_tabs
+import ../helpers { pass_frames, seed, set_sail }
 import ../rules/sea { Sea }
 import ./picture { Escort, Picture }
 
@@ -35,7 +36,7 @@ test "each bubble that's set adrift is seen where it hung, and then going astern
   first = escort.look()
   hung = adrift.map(bubble => (first.in_world(center_of(bubble.circle)), F64(bubble.circle.radius)))
   expect hung.size == 6 and wake.drifters.size == 6
-  for (center, radius) in hung { expect shows_bubble(first, center - at(15.0, 0.0), radius) }
+  for (center, radius) in hung { expect first.shows_bubble(center - at(15.0, 0.0), radius) }
 
   // They leave the window one by one, over two and a half seconds.
   for in_sight in [6, 6, 4, 2, 1] {
@@ -43,8 +44,29 @@ test "each bubble that's set adrift is seen where it hung, and then going astern
     picture = escort.look()
     drifters = wake.drifters[..6].filter(one => one.center.x - one.radius > picture.camera().left)
     expect drifters.size == in_sight
-    for drifter in drifters { expect shows_bubble(picture, drifter.center, drifter.radius) }
-    for (center, radius) in hung { expect not shows_bubble(picture, center, radius) }
+    for drifter in drifters { expect picture.shows_bubble(drifter.center, drifter.radius) }
+    for (center, radius) in hung { expect not picture.shows_bubble(center, radius) }
+  }
+}
+
+test "a new bubble rolls from the foot to its ring, and the others stay put" with test_tabs {
+  tab = set_sail(frames_a_second: 10)
+  var voyage = Voyage(Sea { seed })
+  tab.key_down("space")
+  voyage.hold()
+  pass_frames(edit voyage, 15)
+  tab.key_up("space")
+  mouth = voyage.cup_from_grip()
+  circle = (voyage.release() else panic("the foot has air")).circle
+
+  // A frame later, it has 23% of the way still to go.
+  pass_frames(edit voyage, 1)
+  picture = Picture { tab, voyage }
+  (berth, radius) = (center_of(circle), F64(circle.radius))
+  expect picture.shows_bubble(picture.in_world(berth.toward(mouth, 0.233)), radius)
+  expect not picture.shows_bubble(picture.in_world(berth), radius)
+  for other in voyage.raft.circles()[..5] {
+    expect picture.shows_bubble(picture.in_world(center_of(other)), F64(other.radius))
   }
 }
 
@@ -53,16 +75,4 @@ fn pass_frame(edit escort: Escort, edit wake: Wake) -> List<Loss> {
   for loss in losses { wake.add_loss(loss, escort.voyage) }
   wake.advance(escort.voyage, 100)
   losses
-}
-
-// A bubble shows if most of its rim is paler than what's just outside it. The raft and other
-// drifters may cross the rest. `center` is in the world's frame.
-fn shows_bubble(picture: Picture, center: Point, radius: F64) -> Bool {
-  directions = List.filled_by(12, hour => at(1.0, 0.0).turned(F64(hour) * tau / 12.0))
-  pale = directions.count(outward => {
-    rim = picture.color_in_world(center + outward * (radius - 6.0))
-    rim.r > picture.color_in_world(center + outward * (radius + 12.0)).r + 10
-  })
-
-  pale > 6
 }
