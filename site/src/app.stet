@@ -7,11 +7,15 @@ import ./coach
 import ./game
 import ./paint/scene
 import ./saved
+import ./sound
 import ./views/gauges { Gauges }
 import ./views/pause { Pause }
 import ./views/title { Title }
 import ./views/voyage_chart { VoyageChart }
 import ./words
+
+// Every note goes through the one function that heeds Mute.
+claim never uses sound.start_note except [sound.play]
 
 type Command = pause | mute
 

@@ -37,9 +37,14 @@ pub fn ending(how: Ending) {
   }
 }
 
-// One note, which slides from one pitch to another and dies away.
 fn play(from: F64, to: F64, seconds: F64 = 0.3, volume: F64 = 0.2, delay: F64 = 0.0) {
-  if saved.is_muted { return }
+  claim start_note.calls.size == if old saved.is_muted { 0 } else { 1 }
+
+  if not saved.is_muted { start_note(from, to, seconds, volume, delay) }
+}
+
+// One note, which slides from one pitch to another and dies away.
+fn start_note(from: F64, to: F64, seconds: F64, volume: F64, delay: F64) {
   if @audio is none and window.supports("AudioContext") { @audio = AudioContext() }
   context = @audio else return
   start = context.current_time + delay
