@@ -28,6 +28,26 @@ test "the gauges read the first raft, and follow the day" {
   expect tab.texts(css(".day b")) == ["Trade wind"] and tab.is_visible("2:30 to go")
 }
 
+// The third pop, at 45.1 seconds, leaves bubbles of 190 and 150 under a weight of 90,000.
+test "Float warns of a small raft, and falls under 1.0 as the snail starts to sink" {
+  set_time_limit(2m)
+  tab = set_sail(frames_a_second: 10)
+  tab.resize(200, 200)
+  wait(37s)
+  expect tab.texts(css(".gauge b"))[0] == "2.0×" and tab.count(css(".gauge.low")) == 0
+  wait(8100ms)
+  expect tab.texts(css(".gauge.low b")) == ["1.1×"] and not tab.has_text(css(".coach"), "sinking")
+  wait(100ms)
+  expect tab.texts(css(".gauge.low b")) == ["0.6×"] and tab.has_text(css(".coach"), "sinking")
+}
+
+test "slow frames slow the game, and don't skip its waves" {
+  tab = set_sail(frames_a_second: 10)
+  tab.set_frame_rate(2)
+  wait(12_500ms)
+  expect tab.is_visible("2:58 to go")
+}
+
 test "the space bar cups the foot, and letting go seals one bubble" {
   tab = set_sail()
   expect tab.is_visible("Press and hold as a golden crest reaches you.")

@@ -1,5 +1,5 @@
-import test_tabs { css, open_tab }
-import ./helpers { sail_to_chart, set_sail }
+import test_tabs { becomes_true, css, open_tab, wait }
+import ./helpers { raft_size, sail_to_chart, set_sail }
 
 with test_tabs
 
@@ -19,6 +19,18 @@ test "a shorter voyage leaves the best as it was" {
   tab.store(:local, "bubble-raft", `{"best_meters": 41200}`)
   sail_to_chart(tab)
   expect tab.texts(css(".best > *")) == ["Your best", "41.2 km"]
+}
+
+// On this sea the pilot sinks after 73 seconds, and starts again.
+test "the pilot's voyage behind the title is never the player's best" {
+  set_time_limit(3m)
+  tab = open_tab("/?sea=24")
+  tab.set_frame_rate(10)
+  tab.resize(200, 200)
+  wait(60s)
+  expect becomes_true(30s, () => raft_size(tab) < 3)
+  expect becomes_true(30s, () => raft_size(tab) > 5)
+  expect tab.stored(:local, "bubble-raft") is none and tab.is_visible("Set sail")
 }
 
 test "the game can be played with damaged or full storage" {

@@ -2,6 +2,7 @@
 // set out with follow, and it sinks after 53.9 seconds and 3,463 meters.
 import test_tabs { BrowserTab, css, wait }
 import ../helpers { follow_pilot, pass_frames, raft_size, sail_to_chart, seed, set_sail }
+import ../rules/circle { Circle }
 import ../rules/hull { lift_of }
 import ../rules/point { Point }
 import ../rules/sea { Sea }
@@ -158,6 +159,26 @@ test "a voyage that lasts until dawn is charted in full, and fits a phone" {
   expect adrift > 0 and tab.count(css(".gallery .adrift")) == adrift
   expect tab.texts(css(".totals dd"))[3] == "{adrift}"
 
+  // A raft that broke has a dot of its own kind, and each of its bubbles is drawn where it was.
+  expect tab.count(css(".dot.broken")) == voyage.log.count(entry => entry.adrift().size > 0)
+  at = voyage.log.find_where(entry => entry.adrift().size > 1) else panic("no raft broke")
+  expect circles_drawn(tab, at + 1, ".bubble") == voyage.log[at].circles
+  expect circles_drawn(tab, at + 1, ".adrift") == voyage.log[at].adrift()
+  expect voyage.log[at].change is :popped(popped, _)
+    and circles_drawn(tab, at + 1, ".popped") == [popped]
+
   tab.resize(360, 740)
   expect not tab.overflows_horizontally(css(".chart"))
+}
+
+fn circles_drawn(tab: BrowserTab, raft: Int, kind: Str) -> List<Circle> {
+  picture = ".gallery li:nth-child({raft})"
+  List.filled_by(tab.count(css("{picture} {kind}")), at => {
+    disc = "{picture} :nth-child({at + 1} of {kind})"
+    Circle {
+      x: figure(tab, disc, "cx").to_int_clamped(),
+      y: (-figure(tab, disc, "cy")).to_int_clamped(),
+      radius: figure(tab, disc, "r").to_int_clamped(),
+    }
+  })
 }
