@@ -33,6 +33,17 @@ spec fn has_aged(bubble: Bubble, before: [Bubble], least: Int, most: Int) -> Boo
 
 spec fn lost_in(losses: [Loss]) -> [Bubble] { losses.flat_map(loss => [loss.popped] + loss.adrift) }
 
+// What this requires is what `Raft.pop` claims.
+pub proof fn pop_is_accounted_for(loss: Loss, before: [Bubble], after: [Bubble]) {
+  require is_permutation(after + [loss.popped] + loss.adrift, before)
+  require every bubble in loss.adrift { is_clear_of(bubble.circle, after) }
+  claim accounts_for([loss], before, after) and has_worn_for(0, [loss], before, after)
+
+  prove lost_in([loss]) == [loss.popped] + loss.adrift
+
+  permutation_map(after + lost_in([loss]), before, bubble => (bubble.id, bubble.circle))
+}
+
 // These two carry a claim about one step or one pop over to a run of them.
 pub proof fn accounts_add_up(
   early: [Loss],

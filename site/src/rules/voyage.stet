@@ -4,7 +4,7 @@ import ./circle { Circle, grip }
 import ./foot { Foot, least_air, most_air }
 import ./hull { Trim, trim_of }
 import ./logbook { Change, Entry }
-import ./losses { accounts_for, has_worn_for, is_worn_out }
+import ./losses { accounts_for, has_worn_for, is_worn_out, pop_is_accounted_for }
 import ./point { Point }
 import ./pose { Pose, foot_x }
 import ./raft { Bubble, Loss, Raft, circles_of }
@@ -274,6 +274,7 @@ fn Voyage.pop_worn_bubble(edit self) -> Loss? {
 
   at = try @raft.bubbles.find_where(bubble => bubble.wear >= lifespan(bubble.circle.radius))
   loss = @raft.pop(at)
+  proof pop_is_accounted_for(loss, old @raft.bubbles, @raft.bubbles)
   change = Change.popped(loss.popped.circle, loss.adrift.map(bubble => bubble.circle))
   @log.push(Entry { ms: @ms, meters: @meters, change, circles: @raft.circles() })
   prove every drifter in circles_of(loss.adrift) {
