@@ -42,12 +42,14 @@ pub type Voyage {
   claim @log[0].change == :launched and @log[@log.size - 1].ms <= @ms
   claim every at in 1..@log.size { @log[at].follows(@log[at - 1]) }
 
-  // A new bubble gets an id of its own, by which the picture tells that it's the one that's
-  // rolling.
+  // A new bubble gets an id of its own, by which the picture knows which one is rolling.
   claim every bubble in @raft.bubbles { bubble.id < @next_id }
 
-  // Only time passing adds to the time spent sinking or pays it back, so a rescue doesn't clear it.
-  claim every pub method except [advance] { @ms == old @ms and @sunk_ms == old @sunk_ms }
+  // Only the passing of time moves the snail, or changes its time spent sinking. So a rescue
+  // doesn't clear that.
+  claim every pub method except [advance] {
+    @ms == old @ms and @sunk_ms == old @sunk_ms and identical(@pose, old @pose)
+  }
 
   // Only a seal or the passing of time changes the raft, the log or the air in the foot.
   claim every pub method except [advance, release] {
@@ -118,7 +120,6 @@ pub fn Voyage.next_berth(self) -> Circle? {
 
 pub fn Voyage.hold(edit self) {
   claim if @ending() is none { @foot.is_cupped }
-  claim identical(@pose, old @pose)
 
   if @ending() is none { @foot.cup() }
 }
@@ -135,7 +136,6 @@ pub fn Voyage.release(edit self) -> Bubble? {
   claim keeps_entries(old @log, @log)
   claim @log.size == old @log.size + if result is none { 0 } else { 1 }
   claim if result is some(bubble) { @log[@log.size - 1].change == :sealed(bubble.circle) }
-  claim identical(@pose, old @pose)
 
   if @ending() is not none { return none }
   radius = try @foot.seal()
@@ -174,10 +174,9 @@ pub fn Voyage.advance(edit self, ms: Size) -> List<Loss> {
   claim (@foot.air - old @foot.air).abs() <= @ms - old @ms
   claim @foot.is_cupped == old @foot.is_cupped
 
-  claim keeps_entries(old @log, @log) and @log.size == old @log.size + result.size
-
   // The losses name just the bubbles that went, and so does the entry that each has in the log.
   claim accounts_for(result, old @raft.bubbles, @raft.bubbles)
+  claim keeps_entries(old @log, @log) and @log.size == old @log.size + result.size
   claim names_losses(@log[old @log.size..], result)
 
   // A bubble only pops when it's worn out, and one that's worn out doesn't stay.
@@ -191,6 +190,10 @@ pub fn Voyage.advance(edit self, ms: Size) -> List<Loss> {
   var losses = List<Loss>()
   until = min(@ms + ms, voyage_ms)
   while @ms < until and @ending() is none {
+    // The prover can find these two by itself, but only after a long search.
+    invariant old @ms <= @ms <= max(until, old @ms)
+    invariant old @sunk_ms - 2 * (@ms - old @ms) <= @sunk_ms <= old @sunk_ms + (@ms - old @ms)
+
     invariant accounts_for(losses, old @raft.bubbles, @raft.bubbles)
     invariant has_worn_for(@ms - old @ms, losses, old @raft.bubbles, @raft.bubbles)
     invariant if is_too_heavy(old self) { is_too_heavy(self) and not has_risen(old @pose, @pose) }
@@ -221,6 +224,8 @@ pub fn Voyage.advance(edit self, ms: Size) -> List<Loss> {
 }
 
 fn Voyage.step(edit self, ms: Size) {
+  claim @ms == old @ms + ms and identical(@log, old @log)
+
   // The snail's time only runs out while the bubbles that are joined to it can't bear its weight.
   claim (@sunk_ms > old @sunk_ms) == (ms > 0 and is_too_heavy(old self))
   claim if is_too_heavy(old self) { is_too_heavy(self) and @sunk_ms == old @sunk_ms + ms }
@@ -262,8 +267,7 @@ fn Voyage.step(edit self, ms: Size) {
 fn sunk_depth(sunk_ms: Int) -> F64 { 1500.0 * (F64(sunk_ms) / F64(sinking_ms)).powi(3) }
 
 fn Voyage.pop_worn_bubble(edit self) -> Loss? {
-  claim identical(@pose, old @pose)
-  claim @ms == old @ms and @raft.lift() <= old @raft.lift()
+  claim is_same_snail(self, old self) and @raft.lift() <= old @raft.lift()
   claim if is_too_heavy(old self) { is_too_heavy(self) }
   claim if result is some(loss) { is_worn_out(loss.popped) }
   claim if result is some(loss) { accounts_for([loss], old @raft.bubbles, @raft.bubbles) }
