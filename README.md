@@ -9,8 +9,8 @@ of the distance and of every raft along the way.
 - **Let go** to seal a bubble. It rolls the way that the raft is tipped, into the dashed gold ring.
 - Large, high bubbles catch the wind. Small, wet ones last, and small ones fit into gaps. A wide raft
   rides high, so the foot is out of the water for longer.
-- A red bubble is about to pop. Those with dashed red rims will then drift off, unless you join them
-  another way.
+- A red bubble has under seven seconds left, if the weather and the raft stay as they are. Those with
+  dashed red rims will then drift off, unless you join them another way.
 - With too little air to bear its weight, the snail goes down from wherever it is, slowly at first. A
   bubble can still save it while the water is gold, but no water is gold once it's too deep for any
   crest to lift its foot. After eight seconds it's lost. It grows as it goes.
@@ -18,6 +18,7 @@ of the distance and of every raft along the way.
   again soon has less time.
 - P or Escape pauses, and M mutes. A pause seals any air in the foot. Your best distance is kept in
   the browser, and an address such as `/?sea=42` always gives the same waves, for racing a friend.
+  Under ten frames a second, the game slows down and skips nothing.
 
 It's written in Stet, whose pages are experimental. It has only been tried in Chromium.
 
@@ -28,50 +29,75 @@ It's written in Stet, whose pages are experimental. It has only been tried in Ch
 
 ## The rules that it keeps
 
-Two bubbles are joined if their rims are within a few pixels, and the picture puts a bead there. The
-proofs take that as their definition, and say nothing about a call that panics.
+Two bubbles are joined if their rims are within 20 units, which is a few pixels. The proofs say
+nothing about a call that panics. They cover a voyage's `hold`, `release` and `advance`, which are the
+page's only ways to change it. That the page calls those for the right keys and frames is only tested.
 
 **Only bubbles joined to the snail through other bubbles hold it up.** It's proved that a chain of
-touching bubbles leads from the snail to each bubble of any raft, and that the snail is sinking just
-when those bubbles can't bear its weight.
+touching bubbles leads from the snail to each bubble of any raft, that the snail is sinking just when
+those bubbles can't bear its weight, and that a bead is only painted for two that touch. That the
+canvas shows each bubble and each bead, and that Float falls under 1.0× just then, are only tested.
+
+**When one pops, exactly those left without a connection drift away.** It's proved, however much time
+passes at once, that every bubble either stays or is named in just one loss, that those that stay have
+a chain to the snail, and that no chain leads to one that drifts. The log names the same bubbles as
+the losses, and the raft loses the lift of just those. That a player sees each of them drift astern
+from where it hung is only tested, by reading pixels.
+
+**A bubble pops just when it's worn out, and small ones last longer.** It's proved that only a worn
+bubble pops, that none is left in the raft once time has passed, and that a smaller bubble has a longer
+lifespan. It's also proved that each wears all the time, at between one and ten times the rate under
+water. Where the weather puts it in that range is only tested, and a small dry bubble can pop before a
+larger wet one.
+
+**The warnings are on just the bubbles in danger.** It's proved that the red bubbles are those that
+are reckoned to have under seven seconds left, and that the dashed ones are just the others that would
+have no chain to the snail without them. The reckoning itself, and that the canvas marks those bubbles
+and no others, are only tested.
+
+**A snail is lost after eight seconds of sinking, which carry over a rescue.** It's proved that this
+time grows just while its bubbles can't bear it, that time afloat pays it back at twice the rate, and
+that a seal leaves it as it was. The snail is lost within 20 ms of its reaching eight seconds, and
+never before. Until then or the dawn, all the time that the page asks for passes, and afterward nothing
+changes.
 
 **A snail whose joined bubbles can't bear it never rises through the water.** It's proved that its
-depth under the surface never lessens while Float is under 1.0×, whether time passes, a bubble pops or
-one is sealed. The waves still carry it up and down. That it keeps going down, that it can be saved,
-that its depth is always a number and that the canvas draws it there are only tested.
+depth under the surface never lessens then, whether time passes, a bubble pops or one is sealed. The
+waves still carry it up and down. That it keeps going down, that it can be saved, that its depth is
+always a number and that the canvas draws it there are only tested.
 
-**When one pops, exactly those left without a connection drift away.** It's proved that every other
-bubble either stays or drifts, that those that stay have a chain to the snail, that no chain leads to
-one that drifts, and that the raft loses the lift of just those that have gone.
-
-**A new bubble's size depends on the air that the foot visibly caught.** It's proved that the foot
-gains air just while it's cupped and its mouth is above the water, that more air never makes a smaller
-bubble, and that a release adds one bubble with the radius of the foot's pocket, at the place that was
-worked out for the ring. A wisp of air makes none. That the place touches the raft is checked on every
-release. That the canvas draws the pocket, the ring and the bubble there, at that size, is only tested.
+**A new bubble's size depends on the air that the foot visibly caught.** It's proved that time passes
+in steps of at most 20 ms, that the foot fills through each step that it begins cupped with its mouth
+above the water, and that it spills through the others. It's also proved that more air never makes a
+smaller bubble, and that a release empties the foot and adds one bubble with the radius of its pocket,
+at the place that was worked out for the ring. A wisp of air makes none. That the place touches the
+raft is checked on every release. Where the mouth and the water are is only tested, and so is that the
+canvas draws the glow, the pocket, the ring and the bubble there, at that size.
 
 **The air in the foot never hides a join or a warning.** Beads, red and dashed rims are painted over
 the pocket and its glow, and the rims there get a dark outline. The pocket's edge stays gold in front
 of a red bubble. This is only tested, by reading pixels back through a whole voyage.
 
-**Small bubbles last longer.** It's proved that a smaller bubble has a longer lifespan. How the
-weather uses that up is only tested, and a small dry bubble can pop before a larger wet one.
+**The chart has every raft.** It's proved that the log starts at the launch and ends with the present
+raft, that earlier entries are kept, and that each differs from the one before by just the seal or the
+pop that it names. Their distances, and drawing them, are only tested. Each is drawn as it would sit in
+flat water when it was logged, and one that can't bear the snail is wholly under the waterline, with
+the snail.
 
-**The chart has every raft.** It's proved that the log's last entry is always the present raft, and
-that sealing and the passing of time keep the earlier entries. Drawing them is only tested. Each is
-drawn as it would sit in flat water when it was logged, and one that can't bear the snail is wholly
-under the waterline, with the snail.
+It's also proved that no note is started while the page is muted.
 
 The rest is only tested: how a shape floats, leans and sails, where a bubble rolls, the waves, the
-warnings, the gauges, the controls and the saved best. Page tests read back the canvas's pixels and
-the chart's figures, and two sail until dawn. The scenery was only looked at. The sounds run in the
-tests, but nobody has listened to them, and the difficulty was tuned with simulated players.
+coach, the gauges, the controls and the saved best. Page tests read back the canvas's pixels and the
+chart's figures, and two sail until dawn. The scenery was only looked at. The sounds run in the tests,
+but nobody has listened to them, and the difficulty was tuned with simulated players. No test checks
+that only the mouse's main button works the foot, or that the game pauses when its window loses the
+focus but stays in sight.
 
 ## The code
 
 | In site/src | What's there |
 |-|-|
-| rules/ | The game itself, with no vars or views. Start with raft.stet, foot.stet and voyage.stet |
+| rules/ | The game itself, with no vars or views. Start with raft.stet, foot.stet and voyage.stet. chains.stet and losses.stet are only for proofs |
 | paint/ | The canvas, which scene.stet paints from back to front |
 | views/ | The title, the gauges, the pause dialog and the chart |
 | game.stet, app.stet | The page's state, and its input and frame loop |
