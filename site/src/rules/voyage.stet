@@ -190,31 +190,19 @@ pub fn Voyage.advance(edit self, ms: Size) -> List<Loss> {
   var losses = List<Loss>()
   until = min(@ms + ms, voyage_ms)
   while @ms < until and @ending() is none {
-    // The prover can find these two by itself, but only after a long search.
+    // The prover can find this by itself, but only after a long search.
     invariant old @ms <= @ms <= max(until, old @ms)
-    invariant old @sunk_ms - 2 * (@ms - old @ms) <= @sunk_ms <= old @sunk_ms + (@ms - old @ms)
 
     invariant accounts_for(losses, old @raft.bubbles, @raft.bubbles)
     invariant has_worn_for(@ms - old @ms, losses, old @raft.bubbles, @raft.bubbles)
-    invariant if is_too_heavy(old self) { is_too_heavy(self) and not has_risen(old @pose, @pose) }
-    invariant if is_too_heavy(old self) { @sunk_ms == old @sunk_ms + @ms - old @ms }
     invariant if not is_too_heavy(self) { @sunk_ms == max(old @sunk_ms - 2 * (@ms - old @ms), 0) }
     invariant is_after_steps(self, old self)
-    invariant if @ms == old @ms { identical(self, old self) }
-    invariant if ms <= 20 {
-      @foot.air == air_after(old self, @ms - old @ms) and (@ms == old @ms or @ms == until)
-    }
-
-    invariant (@foot.air - old @foot.air).abs() <= @ms - old @ms
 
     @step(min(until - @ms, longest_step_ms))
     while @pop_worn_bubble() is some(loss) {
       invariant accounts_for(losses, old @raft.bubbles, @raft.bubbles)
       invariant has_worn_for(@ms - old @ms, losses, old @raft.bubbles, @raft.bubbles)
-      invariant @log.size == old @log.size + losses.size
-      invariant if is_too_heavy(old self) { is_too_heavy(self) and not has_risen(old @pose, @pose) }
       invariant if not is_too_heavy(self) { @sunk_ms == max(old @sunk_ms - 2 * (@ms - old @ms), 0) }
-      invariant is_after_steps(self, old self)
 
       losses.push(loss)
     }
