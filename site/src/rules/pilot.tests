@@ -64,3 +64,32 @@ test "two bubbles that wear out in the same step both pop in it" {
   expect voyage.advance(20).size == 2
   expect voyage.raft.bubbles.all(bubble => voyage.ms_left(bubble) > 0)
 }
+
+// Sails as the pilot would, and stops short of any seal that's due at `until_ms`.
+fn sail_until(seed: u16, until_ms: Int) -> Voyage {
+  var voyage = Voyage(Sea { seed })
+  while voyage.ms < until_ms and voyage.ending() is none {
+    if should_seal(voyage) { _ = voyage.release() }
+    voyage.hold()
+    _ = voyage.advance(100)
+  }
+
+  voyage
+}
+
+test "a snail that's left with a tall raft that's too small goes down slowly at first" {
+  var voyage = sail_until(99, 69_400)
+  hung_at = voyage.pose.depth
+  expect voyage.is_sinking() and voyage.trim.draft > hung_at + 500.0
+  _ = voyage.advance(1000)
+  expect hung_at < voyage.pose.depth < hung_at + 5.0
+}
+
+test "a bubble that isn't enough to save a snail doesn't push it down" {
+  var sealed = sail_until(74, 65_600)
+  var idle = copy sealed
+  expect sealed.release() is not none and sealed.is_sinking()
+  _ = sealed.advance(1000)
+  _ = idle.advance(1000)
+  expect sealed.pose.depth <= idle.pose.depth
+}
