@@ -197,3 +197,24 @@ test "however it's sailed, a sinking snail keeps going down" (seed: u16, hold: u
     if was_sinking { expect voyage.pose.depth > depth }
   }
 }
+
+// The player takes some of each wave's air, which builds rafts of many heights. The grip's radius
+// is 220, so that's how deep a snail has to be for none of it to be in the air.
+test "whatever is left of its raft, a sinking snail goes under, and then slowly down" (
+  seed: u16,
+  greed: u8,
+) {
+  var voyage = launch(seed), hung_at = 0.0, afloat_ms = 0
+  while voyage.ending() is none {
+    voyage.hold()
+    was_afloat = not voyage.is_sinking()
+    _ = voyage.advance(100)
+    if was_afloat { (hung_at, afloat_ms) = (voyage.pose.depth, voyage.ms) }
+    if voyage.is_sinking() {
+      if voyage.sunk_ms <= 2000 { expect voyage.pose.depth < max(hung_at, 220.0) + 25.0 }
+      if voyage.ms - afloat_ms >= 1500 { expect voyage.pose.depth > 220.0 }
+    }
+
+    if voyage.foot.air >= 300 + 2 * Int(greed) { _ = voyage.release() }
+  }
+}
