@@ -1,6 +1,5 @@
 // Where the snail and its foot are in the water. The rules and the picture both read this.
 import math { pi }
-import ./hull { Trim }
 import ./point { Point }
 import ./sea { Sea }
 
@@ -14,9 +13,9 @@ const settling_lag_ms = 350.0
 // `depth` is how far the snail's grip is below the surface, and `tilt` how far the front is raised.
 pub data Pose { depth: F64 = 0.0, tilt: F64 = 0.0 }
 
-pub fn Pose.follow(edit self, trim: Trim, sunk: F64, slope: F64, ms: Size) {
-  @depth += (trim.draft + sunk - @depth) * eased(ms, settling_lag_ms)
-  @tilt += (trim.lean + 0.8 * slope.atan() - @tilt) * eased(ms, rocking_lag_ms)
+pub fn Pose.follow(edit self, depth: F64, lean: F64, slope: F64, ms: Size) {
+  @depth += (depth - @depth) * eased(ms, settling_lag_ms)
+  @tilt += (lean + 0.8 * slope.atan() - @tilt) * eased(ms, rocking_lag_ms)
 }
 
 fn eased(ms: Size, lag_ms: F64) -> F64 { 1.0 - (-F64(ms) / lag_ms).exp() }

@@ -240,11 +240,12 @@ fn Voyage.step(edit self, ms: Size) {
   trim = trim_of(@raft.circles(), weight_at(@ms))
   harshness = weather_at(@ms).harshness
   @raft.weather(circle => ms * wear_rate(trim.dry_share(circle), harshness))
-  @pose.follow(trim, sunk_depth(@sunk_ms), @sea.slope_at(0.0, @ms), ms)
   @trim = trim
 
-  // What's left of a raft may have a shallower draft, but it can't lift the snail to it. So the
-  // snail goes on down from wherever it was.
+  // A raft that can't bear the snail neither lifts it to its draft nor drags it there. The grip
+  // goes under, and the snail goes on down from wherever it was.
+  draft = if @is_sinking() { F64(grip.radius) } else { trim.draft }
+  @pose.follow(draft + sunk_depth(@sunk_ms), trim.lean, @sea.slope_at(0.0, @ms), ms)
   if @is_sinking() {
     fall = max(sunk_depth(@sunk_ms) - sunk_before, 0.0)
     @pose.depth = max(@pose.depth, depth_before + fall)
