@@ -139,6 +139,21 @@ test "the space bar still works the foot after the Pause button has had the focu
   expect raft_size(tab) == 6 and not tab.is_visible(role(:dialog))
 }
 
+test "the key for printing doesn't end a pause" {
+  tab = set_sail()
+  tab.press("p")
+  tab.press("ctrl+p")
+  expect tab.is_visible(role(:dialog))
+}
+
+test "M mutes during a pause" {
+  tab = set_sail()
+  tab.press("p")
+  tab.press("m")
+  tab.click("Sail on")
+  expect tab.attribute("Mute", "aria-pressed") == "true"
+}
+
 test "random clicks and keys never break the page" {
   set_time_limit(2m)
   tab = set_sail(frames_a_second: 10)
