@@ -1,4 +1,4 @@
-import test_tabs { css, open_blank_tab, open_tab, role, wait }
+import test_tabs { BrowserTab, css, open_blank_tab, open_tab, role, wait }
 import ./helpers { raft_size, set_sail, wait_for_first_crest }
 
 with test_tabs
@@ -150,9 +150,22 @@ test "M mutes during a pause" {
   tab = set_sail()
   tab.press("p")
   tab.press("m")
-  tab.click("Sail on")
-  expect tab.attribute("Mute", "aria-pressed") == "true"
+  expect is_muted(tab)
 }
+
+test "a key pauses just if it ends a pause, and mutes in a pause just if it does at sea" {
+  chord = each("", "shift+", "ctrl+", "alt+", "meta+") + each("p", "m", "x")
+  tab = set_sail()
+  tab.press(chord)
+  (pauses, mutes) = (tab.is_visible(role(:dialog)), is_muted(tab))
+  expect pauses == (chord == "p") and mutes == (chord == "m")
+
+  if not pauses { tab.click("Pause") }
+  tab.press(chord)
+  expect tab.is_visible(role(:dialog)) == not pauses and not is_muted(tab)
+}
+
+fn is_muted(tab: BrowserTab) -> Bool { tab.attribute("Mute", "aria-pressed") == "true" }
 
 test "random clicks and keys never break the page" {
   set_time_limit(2m)
