@@ -100,7 +100,7 @@ focus but stays in sight.
 | rules/ | The game itself, with no vars or views. Start with raft.stet, foot.stet and voyage.stet. chains.stet and losses.stet are only for proofs |
 | paint/ | The canvas, which scene.stet paints from back to front |
 | views/ | The title, the gauges, the pause dialog and the chart |
-| game.stet, app.stet | The page's state, and its input and frame loop |
+| game.stet, keys.stet, app.stet | The page's state, its keyboard, and its pointer and frame loop |
 | coach.stet, words.stet, sound.stet, saved.stet | Advice, wording, sound and storage |
 
 It uses Stet's look, icons, dialog, tooltips and shortcuts. It leaves three parts that might have fit.

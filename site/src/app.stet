@@ -1,10 +1,10 @@
 // The Bubble Raft: a game in which a violet sea snail builds the raft that it sails on.
 import browser
 import icons { Icon }
-import widgets/shortcuts
 import widgets/tooltips
 import ./coach
 import ./game
+import ./keys { key_down, key_up }
 import ./paint/scene
 import ./saved
 import ./sound
@@ -16,37 +16,6 @@ import ./words
 
 // Every note goes through the one function that heeds Mute.
 claim never uses sound.start_note except [sound.play]
-
-type Command = pause | mute
-
-const commands = [
-  shortcuts.Command { id: Command.pause, label: "Pause", keys: "p" },
-  shortcuts.Command { id: Command.pause, label: "Pause", keys: "escape" },
-  shortcuts.Command { id: Command.mute, label: "Mute", keys: "m" },
-]
-
-var listener = shortcuts.Listener()
-
-fn key_down(event: KeyEvent) {
-  if is_for_foot(event) {
-    event.prevent_default()
-    game.press(:space_bar)
-  } else if not event.repeat and @listener.press(event, commands) is some(command) {
-    match command {
-      :pause => game.pause()
-      :mute => saved.toggle_sound()
-    }
-  }
-}
-
-fn key_up(event: KeyEvent) {
-  if not is_for_foot(event) { return }
-  event.prevent_default()
-  game.let_go(:space_bar)
-}
-
-// At sea, the space bar works the foot even if a button has the focus.
-fn is_for_foot(event: KeyEvent) -> Bool { event.key == " " and game.phase == :sailing }
 
 // Time only passes just before a frame is painted, so a release always seals the air on the screen.
 fn animate(canvas: HTMLCanvasElement) {

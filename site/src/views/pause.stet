@@ -1,13 +1,10 @@
 // The pause dialog, which is also where the rules are explained.
 import widgets/dialog
 import ../game
+import ../keys { key_down }
 
 pub view Pause() {
-  <dialog.Dialog
-    aria-label="Paused"
-    on.close={game.resume()}
-    on.keydown={if event.key is "p" | "P" and not event.repeat { game.resume() }}
-  >
+  <dialog.Dialog aria-label="Paused" on.close={game.resume()} on.keydown={key_down(event)}>
     <h2>"Paused"</h2>
     <ul>
       <li>
