@@ -119,6 +119,23 @@ test "a key that was let go during a pause works again afterward" {
   expect raft_size(tab) == 6
 }
 
+test "holding Escape down leaves the game paused" {
+  tab = set_sail()
+  tab.key_down("escape")
+  tab.key_repeat("escape")
+  tab.key_up("escape")
+  expect tab.is_visible(role(:dialog))
+}
+
+test "letting go of the space bar doesn't end a pause that began while it was held" {
+  tab = set_sail()
+  tab.key_down("space")
+  tab.click("Pause")
+  tab.key_repeat("space")
+  tab.key_up("space")
+  expect tab.is_visible(role(:dialog))
+}
+
 test "leaving the tab pauses, and Start over begins again" {
   tab = set_sail()
   wait(2500ms)

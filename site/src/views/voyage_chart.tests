@@ -1,6 +1,6 @@
 // On this sea, the snail seals one bubble of radius 293. That pops first, three of the five that it
 // set out with follow, and it sinks after 53.9 seconds and 3,463 meters.
-import test_tabs { BrowserTab, css, wait }
+import test_tabs { BrowserTab, becomes_true, css, wait }
 import ../helpers { follow_pilot, pass_frames, raft_size, sail_to_chart, seed, set_sail }
 import ../rules/circle { Circle }
 import ../rules/hull { lift_of }
@@ -59,6 +59,18 @@ test "a late press leaves the chart up, and Sail again starts afresh" {
   expect raft_size(tab) == 5 and tab.is_visible("0.0 km") and tab.is_visible("3:00 to go")
   wait(1500ms)
   expect tab.is_visible("2:59 to go")
+}
+
+test "a space bar that's still held from the sea doesn't scroll the distance out of sight" {
+  set_time_limit(2m)
+  tab = set_sail(frames_a_second: 10)
+  tab.resize(200, 200)
+  tab.key_down("space")
+  expect becomes_true(90s, () => tab.count(css(".chart")) == 1)
+  top = tab.bounding_box(css("h1")).y
+  for _ in 0..5 { tab.key_repeat("space") }
+  wait(1s)
+  expect tab.bounding_box(css("h1")).y == top
 }
 
 test "the line passes through each raft's time and distance, and a click on it picks the nearest" {
