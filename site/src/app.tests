@@ -136,6 +136,30 @@ test "letting go of the space bar doesn't end a pause that began while it was he
   expect tab.is_visible(role(:dialog))
 }
 
+test "no key that's held from before a pause does any more, however the pause began" {
+  (key, is_by_leaving) = (each("space", "enter", "escape", "p", "m"), each(false, true))
+  tab = set_sail()
+  tab.key_down(key)
+  if is_by_leaving {
+    tab.hide()
+    tab.show()
+  } else if not tab.is_visible(role(:dialog)) {
+    tab.click("Pause")
+  }
+
+  for _ in 0..3 {
+    tab.key_repeat(key)
+    expect tab.is_visible(role(:dialog)) and is_muted(tab) == (key == "m")
+  }
+
+  tab.key_up(key)
+  expect tab.is_visible(role(:dialog))
+
+  // A fresh press still works the button that has the focus.
+  tab.press("space")
+  expect not tab.is_visible(role(:dialog))
+}
+
 test "leaving the tab pauses, and Start over begins again" {
   tab = set_sail()
   wait(2500ms)
