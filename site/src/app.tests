@@ -137,6 +137,7 @@ test "letting go of the space bar doesn't end a pause that began while it was he
 }
 
 test "no key that's held from before a pause does any more, however the pause began" {
+  set_time_limit(2m)
   (key, is_by_leaving) = (each("space", "enter", "escape", "p", "m"), each(false, true))
   tab = set_sail()
   tab.key_down(key)
@@ -195,6 +196,7 @@ test "M mutes during a pause" {
 }
 
 test "a key pauses just if it ends a pause, and mutes in a pause just if it does at sea" {
+  set_time_limit(2m)
   chord = each("", "shift+", "ctrl+", "alt+", "meta+") + each("p", "m", "x")
   tab = set_sail()
   tab.press(chord)

@@ -14,6 +14,10 @@ const commands = [
 var listener = shortcuts.Listener()
 
 pub fn key_down(event: KeyEvent) {
+  // These may still be held from the sea. The browser would take their repeats to press a button,
+  // close the pause or scroll the chart.
+  if event.repeat and event.key is " " | "Escape" { event.prevent_default() }
+
   if is_for_foot(event) {
     event.prevent_default()
     game.press(:space_bar)
