@@ -21,6 +21,18 @@ test "a shorter voyage leaves the best as it was" {
   expect tab.texts(css(".best > *")) == ["Your best", "41.2 km"]
 }
 
+// This voyage is 3,249.7 meters long.
+test "a best that has just been set reads the same as its voyage" {
+  set_time_limit(2m)
+  tab = set_sail(frames_a_second: 10, sea: 42)
+  tab.resize(200, 200)
+  tab.key_down("space")
+  wait(1600ms)
+  tab.key_up("space")
+  wait(55s)
+  expect tab.texts(css("h1, .best dd")) == ["3.2 km sailed", "3.2 km"]
+}
+
 // On this sea the pilot sinks after 73 seconds, and starts again.
 test "the pilot's voyage behind the title is never the player's best" {
   set_time_limit(3m)
