@@ -11,13 +11,13 @@ pub live best_meters = F64(@saved.value.best_meters)
 pub live is_muted = @saved.value.is_muted
 
 // Returns true if this beats an earlier voyage's record.
-pub fn record_voyage(meters: F64) -> Bool {
+pub fn record_voyage(meters: F64) -> Bool { @saved.change(it => it.record(meters)) }
+
+fn Saved.record(edit self, meters: F64) -> Bool {
   sailed = meters.round().to_int_clamped()
-  @saved.change(it => {
-    is_record = 0 < it.best_meters < sailed
-    it.best_meters = max(it.best_meters, sailed)
-    is_record
-  })
+  is_record = 0 < @best_meters < sailed
+  @best_meters = max(@best_meters, sailed)
+  is_record
 }
 
 pub fn toggle_sound() { @saved.change(it => it.is_muted = not it.is_muted) }

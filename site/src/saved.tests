@@ -1,5 +1,6 @@
 import test_tabs { becomes_true, css, open_tab, wait }
 import ./helpers { raft_size, sail_to_chart, set_sail }
+import ./words { kilometers }
 
 with test_tabs
 
@@ -31,6 +32,17 @@ test "a best that has just been set reads the same as its voyage" {
   tab.key_up("space")
   wait(55s)
   expect tab.texts(css("h1, .best dd")) == ["3.2 km sailed", "3.2 km"]
+}
+
+test "any voyage and the best that it sets read as its nearest tenth of a kilometer" {
+  for tenths in 1..2000 {
+    for off in [-49.99, -49.6, -49.4, 0.0, 49.4, 49.6, 49.99] {
+      (meters, reading) = (F64(100 * tenths) + off, "{tenths / 10}.{tenths % 10} km")
+      var kept = Saved {}
+      _ = kept.record(meters)
+      expect kilometers(meters) == reading and kilometers(F64(kept.best_meters)) == reading
+    }
+  }
 }
 
 // On this sea the pilot sinks after 73 seconds, and starts again.
