@@ -14,7 +14,8 @@ pub live is_muted = @saved.value.is_muted
 pub fn record_voyage(meters: F64) -> Bool { @saved.change(it => it.record(meters)) }
 
 fn Saved.record(edit self, meters: F64) -> Bool {
-  sailed = meters.round().to_int_clamped()
+  // Rounding up could make the best read as more than the voyage did.
+  sailed = meters.floor().to_int_clamped()
   is_record = 0 < @best_meters < sailed
   @best_meters = max(@best_meters, sailed)
   is_record

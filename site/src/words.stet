@@ -5,7 +5,7 @@ import ./rules/sightings { met_by, next_after }
 import ./rules/voyage { Voyage }
 import ./rules/weather { Watch, watch_at }
 
-pub fn kilometers(meters: F64) -> Text { "{(meters / 1000.0).to_fixed(1)} km" }
+pub fn kilometers(meters: F64) -> Text { "{((meters / 100.0).round() / 10.0).to_fixed(1)} km" }
 
 pub fn clock(ms: Int) -> Text { "{ms / 60_000}:{(ms / 1000 % 60).zero_pad(2)}" }
 
