@@ -1,4 +1,4 @@
-import test_tabs { BrowserTab, css, open_blank_tab, open_tab, role, wait }
+import test_tabs { BrowserTab, TestColor, css, open_blank_tab, open_tab, role, wait }
 import ./helpers { raft_size, set_sail, wait_for_first_crest }
 
 with test_tabs
@@ -231,4 +231,21 @@ test "an address with a sea that doesn't exist still opens" {
   tab = open_tab(each("/?sea=kraken", "/?sea=-1", "/?sea=65536"))
   tab.click("Set sail")
   expect raft_size(tab) == 5
+}
+
+// The colors across the window, at a height where only crests are, after two seconds at sea.
+fn waves_at(address: Str) -> List<TestColor> {
+  tab = open_tab(address)
+  tab.resize(780, 900)
+  tab.set_frame_rate(10)
+  wait(200ms)
+  tab.click("Set sail")
+  wait(2s)
+  colors = List.filled_by(15, at => tab.color_at(css("canvas"), F64(at) * 25.0 + 420.0, 430.0))
+  tab.close()
+  colors
+}
+
+test "two friends who name a sea by its date get the same waves" {
+  expect waves_at("/?sea=20270109") == waves_at("/?sea=20270109")
 }
