@@ -233,19 +233,34 @@ test "an address with a sea that doesn't exist still opens" {
   expect raft_size(tab) == 5
 }
 
-// The colors across the window, at a height where only crests are, after two seconds at sea.
+// The colors on a slant across the snail and the waves ahead. Every sea starts much alike, so this
+// looks after a few of them.
 fn waves_at(address: Str) -> List<TestColor> {
   tab = open_tab(address)
   tab.resize(780, 900)
   tab.set_frame_rate(10)
   wait(200ms)
   tab.click("Set sail")
-  wait(2s)
-  colors = List.filled_by(15, at => tab.color_at(css("canvas"), F64(at) * 25.0 + 420.0, 430.0))
+  wait(5s)
+  colors = List.filled_by(25, at => {
+    tab.color_at(css("canvas"), 270.0 + 20.0 * F64(at), 600.0 - 7.0 * F64(at))
+  })
+
   tab.close()
   colors
 }
 
 test "two friends who name a sea by its date get the same waves" {
   expect waves_at("/?sea=20270109") == waves_at("/?sea=20270109")
+}
+
+test "any name for a sea gives waves of its own, and the same ones each time" {
+  set_time_limit(2m)
+  name = each("42", "65535", "65536", "-1", "4.2", "99999999999999999999", "kraken", "%E6%B5%B7")
+  waves = waves_at("/?sea={name}")
+  expect waves == waves_at("/?sea={name}") and waves != waves_at("/?sea={name}1")
+}
+
+test "an address that names no sea gives new waves each time" {
+  expect waves_at("/") != waves_at("/")
 }
