@@ -227,7 +227,7 @@ test "the gauges and the buttons fit side by side on a small phone" {
   expect not tab.overflows_horizontally(css(".day"))
 }
 
-test "an address with a sea that doesn't exist still opens" {
+test "an address with an odd name for its sea still opens" {
   tab = open_tab(each("/?sea=kraken", "/?sea=-1", "/?sea=65536"))
   tab.click("Set sail")
   expect raft_size(tab) == 5
@@ -237,11 +237,13 @@ test "an address with a sea that doesn't exist still opens" {
 // looks after a few of them.
 fn waves_at(address: Str) -> List<TestColor> {
   tab = open_tab(address)
-  tab.resize(780, 900)
+  tab.resize(200, 200)
   tab.set_frame_rate(10)
   wait(200ms)
   tab.click("Set sail")
-  wait(5s)
+  wait(4900ms)
+  tab.resize(780, 900)
+  wait(100ms)
   colors = List.filled_by(25, at => {
     tab.color_at(css("canvas"), 270.0 + 20.0 * F64(at), 600.0 - 7.0 * F64(at))
   })

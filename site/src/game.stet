@@ -1,4 +1,5 @@
 // The page's state: the voyage that's under way, and what the player is holding.
+import crc
 import router
 import ./paint/camera { Framing }
 import ./paint/wake { Wake }
@@ -30,10 +31,15 @@ var holders = List<Holder>()
 
 // An address such as /?sea=42 gives everyone who opens it the same waves.
 fn new_voyage() -> Voyage {
-  Voyage(Sea { seed: chosen_seed() else u16(Random.below(65_536)) })
+  seed = router.query("sea").map(name => seed_named(name)) else u16(Random.below(65_536))
+  Voyage(Sea { seed })
 }
 
-fn chosen_seed() -> u16? { u16.of(try (try router.query("sea")).to_int()) }
+// A name that isn't itself a seed still stands for one sea.
+fn seed_named(name: Str) -> u16 {
+  if name.to_int() is some(number) and u16.of(number) is some(seed) { return seed }
+  u16.wrap(crc.crc32(0, name))
+}
 
 fn launch() {
   @voyage = new_voyage()
