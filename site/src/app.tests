@@ -1,4 +1,4 @@
-import test_tabs { BrowserTab, TestColor, css, open_blank_tab, open_tab, role, wait }
+import test_tabs { BrowserTab, TestColor, becomes_true, css, open_blank_tab, open_tab, role, wait }
 import ./helpers { raft_size, set_sail, wait_for_first_crest }
 
 with test_tabs
@@ -169,6 +169,17 @@ test "leaving the tab pauses, and Start over begins again" {
   expect tab.is_visible(role(:dialog)) and tab.is_visible("2:58 to go")
   tab.click("Start over")
   expect tab.is_visible("3:00 to go") and not tab.is_visible(role(:dialog))
+}
+
+test "the game pauses when its window loses the focus but stays in sight" {
+  tab = set_sail()
+  wait(100ms)
+
+  // Pause is the last control, so Tab goes from there to the browser's own.
+  tab.focus("Pause")
+  expect not tab.is_visible(role(:dialog))
+  tab.press("tab")
+  expect becomes_true(1s, () => tab.is_visible(role(:dialog)))
 }
 
 test "the space bar still works the foot after the Pause button has had the focus" {

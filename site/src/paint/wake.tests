@@ -70,6 +70,28 @@ test "a new bubble rolls from the foot to its ring, and the others stay put" wit
   }
 }
 
+// The first voyage's one new bubble pops high over the raft, where the second has only sky.
+test "a new voyage doesn't show a pop from the one before" with test_tabs {
+  set_time_limit(2m)
+  tab = set_sail(frames_a_second: 10)
+  var voyage = Voyage(Sea { seed })
+  tab.key_down("space")
+  voyage.hold()
+  pass_frames(edit voyage, 15)
+  tab.key_up("space")
+  circle = (voyage.release() else panic("the foot has air")).circle
+  while voyage.raft.bubbles.size == 6 { pass_frames(edit voyage, 1) }
+  burst = remnant_of(circle, voyage)
+  drop = burst.center + at(burst.radius, 0.0)
+  expect Picture { tab, voyage }.color_in_world(drop).b > 235
+
+  tab.click("Pause")
+  tab.click("Start over")
+  var next = Voyage(Sea { seed })
+  pass_frames(edit next, voyage.ms / 100)
+  expect Picture { tab, voyage: next }.color_in_world(drop).b < 200
+}
+
 fn pass_frame(edit escort: Escort, edit wake: Wake) -> List<Loss> {
   losses = escort.pass_frame()
   for loss in losses { wake.add_loss(loss, escort.voyage) }

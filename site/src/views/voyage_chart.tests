@@ -1,7 +1,9 @@
 // On this sea, the snail seals one bubble of radius 293. That pops first, three of the five that it
 // set out with follow, and it sinks after 53.9 seconds and 3,463 meters.
 import test_tabs { BrowserTab, becomes_true, css, wait }
-import ../helpers { follow_pilot, pass_frames, raft_size, sail_to_chart, seed, set_sail }
+import ../helpers {
+  follow_pilot, pass_frames, raft_size, sail_to_chart, seed, set_sail, wait_for_first_crest,
+}
 import ../rules/circle { Circle }
 import ../rules/hull { lift_of }
 import ../rules/point { Point }
@@ -71,6 +73,22 @@ test "a space bar that's still held from the sea doesn't scroll the distance out
   for _ in 0..5 { tab.key_repeat("space") }
   wait(1s)
   expect tab.bounding_box(css("h1")).y == top
+}
+
+test "a snail that's lost with its foot held says Sunk, and the next one's first press works" {
+  set_time_limit(2m)
+  tab = set_sail(frames_a_second: 10)
+  tab.resize(200, 200)
+  tab.key_down("space")
+  wait(54s)
+  expect tab.texts(css(".curtain")) == ["Sunk"]
+  tab.key_up("space")
+  wait(2s)
+  tab.click("Sail again")
+  tab.key_down("space")
+  wait_for_first_crest()
+  tab.key_up("space")
+  expect raft_size(tab) == 6
 }
 
 test "the line passes through each raft's time and distance, and a click on it picks the nearest" {
