@@ -31,7 +31,8 @@ pub fn Axes.spot(self, ms: Int, meters: F64) -> Spot {
 pub fn nearest_entry(log: [Entry], ms: Int) -> Int {
   require log.size > 0
 
-  List.filled_by(log.size, at => at).min_by(at => (log[at].ms - ms).abs()) else 0
+  List.filled_by(log.size, at => at).min_by(at => (log[at].ms - ms).abs())
+    else panic("the log has an entry")
 }
 
 // A few entries that are far enough apart for their rafts to be drawn along the line.

@@ -30,7 +30,7 @@ pub fn find_berth(circles: [Circle], radius: Radius, heading: F64) -> Circle {
 
 // There's always room beyond the bubble that reaches furthest in this direction.
 fn outermost_place(bodies: [Circle], radius: Radius, direction: Point) -> Point {
-  furthest = bodies.max_by(body => reach_along(body, direction)) else grip
+  furthest = bodies.max_by(body => reach_along(body, direction)) else panic("the grip is a body")
   center_of(furthest) + direction * spacing(furthest, radius)
 }
 

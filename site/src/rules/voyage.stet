@@ -70,7 +70,8 @@ pub fn Voyage.new(sea: Sea) -> Voyage {
   var raft = Raft()
   first_bubbles = [(190, -1.3), (150, 1.4), (170, 0.1), (215, -1.5), (200, 1.1)]
   for id, (radius, heading) in first_bubbles {
-    _ = raft.attach(Bubble { id, circle: find_berth(raft.circles(), radius, heading) })
+    bubble = Bubble { id, circle: find_berth(raft.circles(), radius, heading) }
+    if not raft.attach(bubble) { panic("a berth always touches the raft") }
   }
 
   trim = trim_of(raft.circles(), weight_at(0))
