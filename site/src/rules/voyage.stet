@@ -48,8 +48,13 @@ pub type Voyage {
   // Only the passing of time moves the snail, or changes its time spent sinking. So a rescue
   // doesn't clear that.
   claim every pub method except [advance] {
-    @ms == old @ms and @sunk_ms == old @sunk_ms and identical(@pose, old @pose)
+    @ms == old @ms
+      and @sunk_ms == old @sunk_ms
+      and identical((@pose, @meters), old (@pose, @meters))
   }
+
+  // Nothing that a player does changes the waves.
+  claim every pub method { @sea == old @sea }
 
   // Only a seal or the passing of time changes the raft, the log or the air in the foot.
   claim every pub method except [advance, release] {
@@ -137,6 +142,9 @@ pub fn Voyage.release(edit self) -> Bubble? {
   claim keeps_entries(old @log, @log)
   claim @log.size == old @log.size + if result is none { 0 } else { 1 }
   claim if result is some(bubble) { @log[@log.size - 1].change == :sealed(bubble.circle) }
+  claim if result is not none {
+    @log[@log.size - 1].ms == @ms and identical(@log[@log.size - 1].meters, @meters)
+  }
 
   if @ending() is not none { return none }
   radius = try @foot.seal()
@@ -213,7 +221,7 @@ pub fn Voyage.advance(edit self, ms: Size) -> List<Loss> {
 }
 
 fn Voyage.step(edit self, ms: Size) {
-  claim @ms == old @ms + ms and identical(@log, old @log)
+  claim @ms == old @ms + ms and @sea == old @sea and identical(@log, old @log)
 
   // The snail's time only runs out while the bubbles that are joined to it can't bear its weight.
   claim (@sunk_ms > old @sunk_ms) == (ms > 0 and is_too_heavy(old self))
@@ -225,6 +233,9 @@ fn Voyage.step(edit self, ms: Size) {
 
   // The foot gains air just when it's cupped, and the place where it's drawn is above the water.
   claim @foot.air == air_after(old self, ms) and @foot.is_cupped == old @foot.is_cupped
+
+  // The trim comes from the bubbles that are still joined to the snail, and from no others.
+  claim identical(@trim, trim_of(@raft.circles(), weight_at(@ms)))
 
   // Only a seal or a pop changes the raft's shape, or its lift.
   claim @raft.circles() == old @raft.circles() and @raft.lift() == old @raft.lift()
