@@ -11,14 +11,17 @@ of the distance and of every raft along the way.
   rides high, so the foot is out of the water for longer.
 - A red bubble has under seven seconds left, if the weather and the raft stay as they are. Those with
   dashed red rims will then drift off, unless you join them another way.
-- With too little air to bear its weight, the snail goes down from wherever it is, slowly at first. A
-  bubble can still save it while the water is gold, but no water is gold once it's too deep for any
-  crest to lift its foot. After eight seconds it's lost. It grows as it goes.
+- With too little air to bear its weight, the snail's grip goes under, and it goes down from there or
+  from wherever it is, slowly at first. A bubble can still save it while the water is gold, but no
+  water is gold once it's too deep for any crest to lift its foot. After eight seconds it's lost. It
+  grows as it goes.
 - A rescue doesn't clear those seconds. Each second afloat pays back two of them, so a snail that sinks
   again soon has less time.
-- P or Escape pauses, and M mutes. A pause seals any air in the foot. Your best distance is kept in
-  the browser, and an address such as `/?sea=42` always gives the same waves, for racing a friend.
-  Under ten frames a second, the game slows down and skips nothing.
+- P or Escape pauses or sails on, and M mutes. If a tooltip is showing, Escape only closes that.
+  Leaving the window pauses too. A pause seals any air in the foot.
+- Your best distance is kept in the browser. An address with any number or name for its sea, such as
+  `/?sea=42`, always gives the same waves, for racing a friend.
+- Under ten frames a second, the game slows down and skips nothing.
 
 It's written in Stet, whose pages are experimental. It has only been tried in Chromium.
 
@@ -26,6 +29,19 @@ It's written in Stet, whose pages are experimental. It has only been tried in Ch
     stet prove          # proves the claims
     stet test           # runs the tests, for which the page needs Chromium
     stet release        # writes the site to site/dist
+
+## Open questions
+
+- **Should a small bubble always outlast a large one?** It does if they're equally wet. But the sun
+  and rain can outweigh size, so about one in forty of the pilot's pops takes a bubble that's both
+  newer and clearly smaller than one that stays. Milder weather would make that rarer.
+- **Should a snail that's afloat always be able to reach the air?** A raft that only just bears it
+  rides low, and in the noon calm no water may be gold for over twenty seconds, while its bubbles wear
+  out. A rescued snail can also settle deeper than it had sunk. The foot could have a least reach.
+- **Should an unfinished voyage count?** Start over and a reload drop it at once, with no chart and no
+  best. Start over could show the chart first.
+- **Does a phone on its side matter?** There the day's gauge dims the top of a tall raft for about a
+  tenth of the pilot's voyage, and the coach can cover the snail. The view could zoom out further.
 
 ## The rules that it keeps
 
@@ -35,8 +51,9 @@ page's only ways to change it. That the page calls those for the right keys and 
 
 **Only bubbles joined to the snail through other bubbles hold it up.** It's proved that a chain of
 touching bubbles leads from the snail to each bubble of any raft, that the snail is sinking just when
-those bubbles can't bear its weight, and that a bead is only painted for two that touch. That the
-canvas shows each bubble and each bead, and that Float falls under 1.0× just then, are only tested.
+those bubbles can't bear its weight, that each step works out the raft's trim from those alone, and
+that a bead is only painted for two that touch. That the snail then hangs as the trim says, that the
+canvas shows each bubble and each bead, and that Float falls under 1.0× as it sinks, are only tested.
 
 **When one pops, exactly those left without a connection drift away.** It's proved, however much time
 passes at once, that every bubble either stays or is named in just one loss, that those that stay have
@@ -47,8 +64,8 @@ from where it hung is only tested, by reading pixels.
 **A bubble pops just when it's worn out, and small ones last longer.** It's proved that only a worn
 bubble pops, that none is left in the raft once time has passed, and that a smaller bubble has a longer
 lifespan. It's also proved that each wears all the time, at between one and ten times the rate under
-water. Where the weather puts it in that range is only tested, and a small dry bubble can pop before a
-larger wet one.
+water. Where in that range it is, and so that a small bubble really does last longer, is only tested.
+A small dry bubble can pop before a larger wet one.
 
 **The warnings are on just the bubbles in danger.** It's proved that the red bubbles are those that
 are reckoned to have under seven seconds left, and that the dashed ones are just the others that would
@@ -63,8 +80,8 @@ changes.
 
 **A snail whose joined bubbles can't bear it never rises through the water.** It's proved that its
 depth under the surface never lessens then, whether time passes, a bubble pops or one is sealed. The
-waves still carry it up and down. That it keeps going down, that it can be saved, that its depth is
-always a number and that the canvas draws it there are only tested.
+waves still carry it up and down. That it keeps going down, slowly at first whatever its raft, that it
+can be saved, that its depth is always a number and that the canvas draws it there are only tested.
 
 **A new bubble's size depends on the air that the foot visibly caught.** It's proved that time passes
 in steps of at most 20 ms, that the foot fills through each step that it begins cupped with its mouth
@@ -80,18 +97,20 @@ of a red bubble. This is only tested, by reading pixels back through a whole voy
 
 **The chart has every raft.** It's proved that the log starts at the launch and ends with the present
 raft, that earlier entries are kept, and that each differs from the one before by just the seal or the
-pop that it names. Their distances, and drawing them, are only tested. Each is drawn as it would sit in
-flat water when it was logged, and one that can't bear the snail is wholly under the waterline, with
-the snail.
+pop that it names. A seal is proved to be logged at the voyage's time and distance. A pop's time and
+distance, how the distance grows, and the drawing are only tested. Each raft is drawn as it would sit
+in flat water when it was logged, and one that can't bear the snail is wholly under the waterline,
+with the snail.
 
-It's also proved that no note is started while the page is muted.
+It's also proved that holding, letting go and the passing of time never change a voyage's sea, and
+that no note is queued while the page is muted. A short tune that was already queued plays out.
 
 The rest is only tested: how a shape floats, leans and sails, where a bubble rolls, the waves, the
 coach, the gauges, the controls and the saved best. Page tests read back the canvas's pixels and the
 chart's figures, and two sail until dawn. The scenery was only looked at. The sounds run in the tests,
-but nobody has listened to them, and the difficulty was tuned with simulated players. No test checks
-that only the mouse's main button works the foot, or that the game pauses when its window loses the
-focus but stays in sight.
+but nobody has listened to them, and the difficulty was tuned with simulated players. That only the
+mouse's main button cups the foot was only tried by hand. While another button is also down, the page
+doesn't hear the main one, so the foot opens when the last is let go.
 
 ## The code
 
