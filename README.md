@@ -30,19 +30,6 @@ It's written in Stet, whose pages are experimental. It has only been tried in Ch
     stet test           # runs the tests, for which the page needs Chromium
     stet release        # writes the site to site/dist
 
-## Open questions
-
-- **Should a small bubble always outlast a large one?** It does if they're equally wet. But the sun
-  and rain can outweigh size, so about one in forty of the pilot's pops takes a bubble that's both
-  newer and clearly smaller than one that stays. Milder weather would make that rarer.
-- **Should a snail that's afloat always be able to reach the air?** A raft that only just bears it
-  rides low, and in the noon calm no water may be gold for over twenty seconds, while its bubbles wear
-  out. A rescued snail can also settle deeper than it had sunk. The foot could have a least reach.
-- **Should an unfinished voyage count?** Start over and a reload drop it at once, with no chart and no
-  best. Start over could show the chart first.
-- **Does a phone on its side matter?** There the day's gauge dims the top of a tall raft for about a
-  tenth of the pilot's voyage, and the coach can cover the snail. The view could zoom out further.
-
 ## The rules that it keeps
 
 Two bubbles are joined if their rims are within 20 units, which is a few pixels. The proofs say
@@ -65,7 +52,8 @@ from where it hung is only tested, by reading pixels.
 bubble pops, that none is left in the raft once time has passed, and that a smaller bubble has a longer
 lifespan. It's also proved that each wears all the time, at between one and ten times the rate under
 water. Where in that range it is, and so that a small bubble really does last longer, is only tested.
-A small dry bubble can pop before a larger wet one.
+A small bubble need only outlast a larger one that's equally wet, so a small dry one can pop before a
+larger wet one.
 
 **The warnings are on just the bubbles in danger.** It's proved that the red bubbles are those that
 are reckoned to have under seven seconds left, and that the dashed ones are just the others that would
@@ -101,6 +89,9 @@ pop that it names. A seal is proved to be logged at the voyage's time and distan
 distance, how the distance grows, and the drawing are only tested. Each raft is drawn as it would sit
 in flat water when it was logged, and one that can't bear the snail is wholly under the waterline,
 with the snail.
+
+**An unfinished voyage doesn't count, and has no chart.** Start over and a reload drop it at once, and
+leave the best as it was. This is only tested.
 
 It's also proved that holding, letting go and the passing of time never change a voyage's sea, and
 that no note is queued while the page is muted. A short tune that was already queued plays out.

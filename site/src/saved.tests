@@ -22,6 +22,23 @@ test "a shorter voyage leaves the best as it was" {
   expect tab.texts(css(".best > *")) == ["Your best", "41.2 km"]
 }
 
+test "an unfinished voyage sets no best, and has no chart" {
+  tab = set_sail(frames_a_second: 10)
+  tab.resize(200, 200)
+  wait(5s)
+  expect tab.texts(css(".distance")) == ["0.2 km"]
+  if each(false, true) {
+    tab.reload()
+  } else {
+    tab.resize(780, 900)
+    tab.click("Pause")
+    tab.click("Start over")
+  }
+
+  wait(2s)
+  expect tab.count(css(".chart")) == 0 and tab.stored(:local, "bubble-raft") is none
+}
+
 // This voyage is 3,249.7 meters long.
 test "a best that has just been set reads the same as its voyage" {
   set_time_limit(2m)
