@@ -13,7 +13,7 @@ pub fn paint_crests(pen: Pen, voyage: Voyage, surface: [Point]) {
   pen.begin_path()
   var is_on_crest = false
   for point in surface {
-    lifts = voyage.pose.clearance(point.y) > 0.0
+    lifts = voyage.is_gold_at(point.x)
     if lifts and is_on_crest {
       pen.line_to(point.x, point.y)
     } else {

@@ -65,8 +65,8 @@ test "the water is gold just where it would lift the foot" {
   pass_frames(edit voyage, 2)
   crest = Point { x: 1800.0, y: voyage.sea.height_at(1800.0, voyage.ms) }
   trough = Point { x: -1500.0, y: voyage.sea.height_at(-1500.0, voyage.ms) }
-  expect voyage.pose.clearance(crest.y) > 0.0 and is_gold(color_of(tab, crest))
-  expect voyage.pose.clearance(trough.y) < 0.0 and not is_gold(color_of(tab, trough))
+  expect voyage.clearance_at(crest.x) > 0.0 and is_gold(color_of(tab, crest))
+  expect voyage.clearance_at(trough.x) < 0.0 and not is_gold(color_of(tab, trough))
 }
 
 test "no water is gold once the snail is too deep for any crest" {

@@ -1,7 +1,6 @@
 // Where the snail and its foot are in the water. The rules and the picture both read this.
 import math { pi }
 import ./point { Point }
-import ./sea { Sea }
 
 // How far ahead of its grip the snail cups its foot.
 pub const foot_x = 560.0
@@ -30,9 +29,8 @@ pub fn Pose.clearance(self, wave_height: F64) -> F64 {
 
 fn Pose.curled_clearance(self) -> F64 { -max(@depth + 110.0, 160.0) }
 
-// The mouth of the cupped foot.
-pub fn Pose.cup_at(self, sea: Sea, ms: Int, stretch: F64) -> Point {
-  surface = sea.height_at(foot_x, ms)
+// The mouth of the cupped foot, which is `clearance` above the surface at full stretch.
+pub fn Pose.cup_at(self, surface: F64, clearance: F64, stretch: F64) -> Point {
   curled = @curled_clearance()
-  Point { x: foot_x, y: surface + curled + (@clearance(surface) - curled) * stretch }
+  Point { x: foot_x, y: surface + curled + (clearance - curled) * stretch }
 }

@@ -105,7 +105,15 @@ pub fn Voyage.speed(self) -> F64 { current + sail_speed * weather_at(@ms).wind *
 
 pub fn Voyage.grip_at(self) -> Point { Point { y: @sea.height_at(0.0, @ms) - @pose.depth } }
 
-pub fn Voyage.cup_at(self) -> Point { @pose.cup_at(@sea, @ms, @foot.stretch()) }
+// How far the water that's now at x would lift the outstretched foot clear of itself.
+pub fn Voyage.clearance_at(self, x: F64) -> F64 { @pose.clearance(@sea.height_at(x, @ms)) }
+
+// Whether the water at x would lift the foot, which is shown by gilding it.
+pub fn Voyage.is_gold_at(self, x: F64) -> Bool { @clearance_at(x) > 0.0 }
+
+pub fn Voyage.cup_at(self) -> Point {
+  @pose.cup_at(@sea.height_at(foot_x, @ms), @clearance_at(foot_x), @foot.stretch())
+}
 
 // The same place in the raft's frame.
 pub fn Voyage.cup_from_grip(self) -> Point { (@cup_at() - @grip_at()).turned(-@pose.tilt) }
