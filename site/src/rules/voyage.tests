@@ -218,3 +218,58 @@ test "whatever is left of its raft, a sinking snail goes under, and then slowly 
     if voyage.foot.air >= 300 + 2 * Int(greed) { _ = voyage.release() }
   }
 }
+
+// Holds until the gold has passed the foot, and lets go.
+fn take_crest(edit voyage: Voyage) -> Bubble? {
+  voyage.hold()
+  while voyage.is_gold_at(foot_x) and voyage.ending() is none { _ = voyage.advance(20) }
+  voyage.release()
+}
+
+// Sails to the end, and returns the longest time afloat without a gold crest that would make a
+// bubble, for a player who only presses once it's there. `is_wanted` says which crests are taken.
+fn longest_wait(take voyage: Voyage, is_wanted: fn(Voyage) -> Bool) -> Int {
+  var since_ms = voyage.ms, longest = 0, was_gold = true
+  while voyage.ending() is none {
+    if voyage.is_gold_at(foot_x) and not was_gold {
+      var trial = copy voyage
+      if take_crest(edit trial) is not none {
+        since_ms = voyage.ms
+        if is_wanted(voyage) { voyage = trial }
+      }
+    }
+
+    if voyage.is_sinking() { since_ms = voyage.ms }
+    was_gold = voyage.is_gold_at(foot_x)
+    _ = voyage.advance(20)
+    longest = max(longest, voyage.ms - since_ms)
+  }
+
+  longest
+}
+
+// Two bubbles, one on top of the other, leave this snail hanging deep as the noon calm sets in.
+fn low_raft(until_ms: Int, late_ms: Int = 0) -> Voyage {
+  var voyage = launch(seed: 2)
+  holds = [41_000, 47_000].map(from => (from + late_ms, from + late_ms + 1000))
+  sail_on(edit voyage, until_ms, holds: holds)
+  voyage
+}
+
+test "a snail on a low raft has a chance at a bubble every six seconds of the noon calm" {
+  late_ms = each(-100, 0, 100)
+  expect not low_raft(71_000, late_ms: late_ms).is_sinking()
+  expect longest_wait(low_raft(48_200, late_ms: late_ms), _ => false) < 6000
+}
+
+test "that snail seals a bubble by 68 seconds, as large as the air that it caught above the water" {
+  var voyage = low_raft(61_000), exposed_ms = 0
+  while not voyage.is_gold_at(foot_x) and voyage.ms < 68_000 { _ = voyage.advance(20) }
+  voyage.hold()
+  while voyage.is_gold_at(foot_x) {
+    if voyage.cup_at().y > voyage.sea.height_at(foot_x, voyage.ms) { exposed_ms += 20 }
+    _ = voyage.advance(20)
+  }
+
+  expect voyage.release()?.circle.radius == (exposed_ms * 80).isqrt() and voyage.ms < 68_000
+}
