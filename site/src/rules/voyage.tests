@@ -273,3 +273,42 @@ test "that snail seals a bubble by 68 seconds, as large as the air that it caugh
 
   expect voyage.release()?.circle.radius == (exposed_ms * 80).isqrt() and voyage.ms < 68_000
 }
+
+// The player takes a crest when Float is under some mark. The lowest marks wait for a rescue each
+// time, and the highest build the tallest rafts.
+test "however it's sailed, a snail that's afloat has a chance at a bubble every six seconds" (
+  seed: u16,
+) {
+  tenths = each(10, 12, 20, 100)
+  expect longest_wait(launch(seed), voyage => float_in_tenths(voyage) < tenths) < 6000
+}
+
+fn is_in_trough(voyage: Voyage) -> Bool { voyage.sea.swell_at(foot_x, voyage.ms) < -0.5 }
+
+// The most air that the foot holds during the next whole crest after `from_ms`, if the snail is
+// kept at one depth. The first raft can bear the snail at any time of day.
+fn air_from_crest(seed: u16, from_ms: Int, depth: F64) -> Int {
+  var voyage = launch(seed), air = 0
+  voyage.ms = from_ms
+  while not is_in_trough(voyage) { voyage.ms += 20 }
+  voyage.hold()
+  for is_low in [true, false] {
+    while is_in_trough(voyage) == is_low {
+      voyage.pose.depth = depth
+      _ = voyage.advance(20)
+      air = max(air, voyage.foot.air)
+    }
+  }
+
+  air
+}
+
+test "every crest makes a bubble at any depth, but a lower raft catches less from it" (seed: u16) {
+  for from_ms in 0..172_000 by 4000 {
+    depths = [0.0, 100.0, 200.0, 400.0, 800.0, 1600.0, 5000.0]
+    caught = depths.map(depth => air_from_crest(seed, from_ms, depth))
+    (most, least) = (caught[0], caught[depths.size - 1])
+    expect caught == caught.sorted().reversed()
+    expect 3 * least_air <= least <= most / 2
+  }
+}
