@@ -8,7 +8,8 @@ of the distance and of every raft along the way.
   water, and spills below it.
 - **Let go** to seal a bubble. It rolls the way that the raft is tipped, into the dashed gold ring.
 - Large, high bubbles catch the wind. Small, wet ones last, and small ones fit into gaps. A wide raft
-  rides high, so the foot is out of the water for longer.
+  rides high, so the foot is out of the water for longer. However low a raft that's afloat rides, the
+  top of every wave is gold for about half a second.
 - A red bubble has under seven seconds left, if the weather and the raft stay as they are. Those with
   dashed red rims will then drift off, unless you join them another way.
 - With too little air to bear its weight, the snail's grip goes under, and it goes down from there or
@@ -78,6 +79,13 @@ smaller bubble, and that a release empties the foot and adds one bubble with the
 at the place that was worked out for the ring. A wisp of air makes none. That the place touches the
 raft is checked on every release. Where the mouth and the water are is only tested, and so is that the
 canvas draws the glow, the pocket, the ring and the bubble there, at that size.
+
+**A snail that's afloat gets a chance at a bubble at least every six seconds.** It's proved that the
+top of every wave would lift the foot of a snail whose bubbles can bear it, at any depth, so long as
+that depth and the wave's height are numbers. That those tops come often enough and last long enough
+for a bubble, and that the canvas gilds them, are only tested. So is that riding high pays: from one
+crest, a lower raft never catches more air, and a very low one at most half as much as one at the
+surface. A sinking snail has no such help, so its foot can drop back the moment that it starts to sink.
 
 **The air in the foot never hides a join or a warning.** Beads, red and dashed rims are painted over
 the pocket and its glow, and the rims there get a dark outline. The pocket's edge stays gold in front

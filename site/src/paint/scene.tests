@@ -1,7 +1,8 @@
 // These read the canvas's pixels back. The window is 780 by 900, which is 5 units to a pixel.
 import test_tabs { BrowserTab, TestColor, css, wait }
-import ../helpers { is_gold, pass_frames, seed, set_sail }
+import ../helpers { is_gold, pass_frames, raft_size, seed, set_sail }
 import ../rules/point { Point, center_of }
+import ../rules/pose { foot_x }
 import ../rules/raft { Bubble }
 import ../rules/sea { Sea }
 import ./picture { Picture }
@@ -67,6 +68,39 @@ test "the water is gold just where it would lift the foot" {
   trough = Point { x: -1500.0, y: voyage.sea.height_at(-1500.0, voyage.ms) }
   expect voyage.clearance_at(crest.x) > 0.0 and is_gold(color_of(tab, crest))
   expect voyage.clearance_at(trough.x) < 0.0 and not is_gold(color_of(tab, trough))
+}
+
+test "a snail that's afloat but low sees gold in the noon calm, and fills its foot above it" {
+  set_time_limit(2m)
+  tab = set_sail(frames_a_second: 10, sea: 2)
+  var voyage = Voyage(Sea { seed: 2 })
+  tab.resize(200, 200)
+  for frames in [410, 50] {
+    pass_frames(edit voyage, frames)
+    tab.key_down("space")
+    voyage.hold()
+    pass_frames(edit voyage, 10)
+    tab.key_up("space")
+    _ = voyage.release()
+  }
+
+  pass_frames(edit voyage, 130)
+  tab.resize(780, 900)
+  while not voyage.is_gold_at(foot_x) { pass_frames(edit voyage, 1) }
+  crest = Point { x: foot_x + 300.0, y: voyage.sea.height_at(foot_x + 300.0, voyage.ms) }
+  expect voyage.pose.depth > 800.0 and is_gold(Picture { tab, voyage }.color_in_world(crest))
+
+  tab.key_down("space")
+  voyage.hold()
+  while voyage.is_gold_at(foot_x + 200.0) { pass_frames(edit voyage, 1) }
+  (picture, mouth) = (Picture { tab, voyage }, voyage.cup_at())
+  expect mouth.y > voyage.sea.height_at(foot_x, voyage.ms)
+
+  radius = F64((voyage.release() else panic("the foot has air")).circle.radius)
+  expect is_gold(picture.color_in_world(mouth + Point { y: radius - 12.0 }))
+  expect not is_gold(picture.color_in_world(mouth + Point { y: radius + 12.0 }))
+  tab.key_up("space")
+  expect raft_size(tab) == 4 and voyage.ms < 68_000
 }
 
 test "no water is gold once the snail is too deep for any crest" {

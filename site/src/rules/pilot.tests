@@ -22,9 +22,9 @@ test "the pilot usually sees the dawn" {
 }
 
 test "a voyage that's never short of air has the same figures, whatever the rules for sinking" {
-  voyage = sail(2, should_seal)
-  expect voyage.meters.is_near(73_162.253, 0.001) and voyage.log.size == 110
-  expect voyage.pose.depth.is_near(424.595, 0.001)
+  voyage = sail(8, should_seal)
+  expect voyage.meters.is_near(68_113.826, 0.001) and voyage.log.size == 110
+  expect voyage.pose.depth.is_near(301.640, 0.001)
 }
 
 test "a raft of small bubbles nearly always lasts, but is slow" {

@@ -27,6 +27,10 @@ pub fn Pose.clearance(self, wave_height: F64) -> F64 {
   max(0.6 * wave_height - 20.0 - 0.22 * @depth, @curled_clearance() + 70.0)
 }
 
+// However deep it hangs, a snail that's afloat can stretch its foot through the top of any wave.
+// That lasts about half a second, which is well under half of what a high raft gets.
+pub fn least_clearance(rise: F64) -> F64 { 400.0 * (rise - 0.85) }
+
 fn Pose.curled_clearance(self) -> F64 { -max(@depth + 110.0, 160.0) }
 
 // The mouth of the cupped foot, which is `clearance` above the surface at full stretch.

@@ -10,17 +10,23 @@ const wave_ms = 2700.0
 // Seas that have different seeds have different runs of high and low waves.
 pub data Sea { seed: u16 }
 
-// The swell at a place, from about -1 in a trough to about 1 on a crest, whatever the weather. x is
-// how far the place is ahead of the snail.
-pub fn Sea.swell_at(self, x: F64, ms: Int) -> F64 {
-  // Counted in waves. The voyage begins in a trough.
-  count = arrival(x, ms) / wave_ms
-  shift = F64(@seed)
+// How far up its own wave a place is, from -1 in any trough to 1 on any crest. x is how far the
+// place is ahead of the snail.
+pub fn Sea.rise_at(self, x: F64, ms: Int) -> F64 {
+  (count, shift) = (waves_before(x, ms), F64(@seed))
 
-  // Some waves are longer than others, and some are higher.
+  // Some waves are longer than others. The voyage begins in a trough.
   phase = tau * count + 0.9 * ((count * 1.9 + shift).sin() - shift.sin())
+  -phase.cos()
+}
+
+// The swell at a place, from about -1 in a trough to about 1 on a crest, whatever the weather.
+pub fn Sea.swell_at(self, x: F64, ms: Int) -> F64 {
+  (count, shift) = (waves_before(x, ms), F64(@seed))
+
+  // Some waves are higher than others.
   size = 0.95 + 0.17 * (count * 1.3 + shift * 2.0).sin() + 0.12 * (count * 2.9 + shift * 3.0).sin()
-  -phase.cos() * size
+  @rise_at(x, ms) * size
 }
 
 // The height of the water above its mean level.
@@ -35,6 +41,8 @@ pub fn Sea.slope_at(self, x: F64, ms: Int) -> F64 {
 
 // When the water that's now at x will reach the snail.
 fn arrival(x: F64, ms: Int) -> F64 { F64(ms) + x / wave_speed }
+
+fn waves_before(x: F64, ms: Int) -> F64 { arrival(x, ms) / wave_ms }
 
 test "the wave that's seen ahead is the one that arrives" (seed: u16, ms: u16) {
   sea = Sea { seed }

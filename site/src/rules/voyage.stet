@@ -6,7 +6,7 @@ import ./hull { Trim, trim_of }
 import ./logbook { Change, Entry }
 import ./losses { accounts_for, has_worn_for, is_worn_out, pop_is_accounted_for }
 import ./point { Point }
-import ./pose { Pose, foot_x }
+import ./pose { Pose, foot_x, least_clearance }
 import ./raft { Bubble, Loss, Raft, circles_of }
 import ./sea { Sea }
 import ./wear { lifespan, wear_rate }
@@ -106,10 +106,20 @@ pub fn Voyage.speed(self) -> F64 { current + sail_speed * weather_at(@ms).wind *
 pub fn Voyage.grip_at(self) -> Point { Point { y: @sea.height_at(0.0, @ms) - @pose.depth } }
 
 // How far the water that's now at x would lift the outstretched foot clear of itself.
-pub fn Voyage.clearance_at(self, x: F64) -> F64 { @pose.clearance(@sea.height_at(x, @ms)) }
+pub fn Voyage.clearance_at(self, x: F64) -> F64 {
+  clearance = @pose.clearance(@sea.height_at(x, @ms))
+  if @is_sinking() { clearance } else { max(clearance, least_clearance(@sea.rise_at(x, @ms))) }
+}
 
 // Whether the water at x would lift the foot, which is shown by gilding it.
-pub fn Voyage.is_gold_at(self, x: F64) -> Bool { @clearance_at(x) > 0.0 }
+pub fn Voyage.is_gold_at(self, x: F64) -> Bool {
+  // The top of every wave is gold for a snail that's afloat, however deep it hangs.
+  claim if not is_too_heavy(self) and @sea.rise_at(x, @ms) >= 0.86 {
+    result or @clearance_at(x).is_nan()
+  }
+
+  @clearance_at(x) > 0.0
+}
 
 pub fn Voyage.cup_at(self) -> Point {
   @pose.cup_at(@sea.height_at(foot_x, @ms), @clearance_at(foot_x), @foot.stretch())
