@@ -35,3 +35,21 @@ test "a whole voyage has lessons, warnings, forecasts and some quiet" {
 
   expect heard.has("")
 }
+
+fn left_alone(ms: Size) -> Voyage {
+  var voyage = Voyage(Sea { seed: 7 })
+  _ = voyage.advance(ms)
+  voyage
+}
+
+fn warns_of_sinking(voyage: Voyage) -> Bool {
+  advice_for(voyage) is some(advice) and advice.is_urgent and advice.text.contains("about to sink")
+}
+
+test "one red bubble that would sink the snail comes before the first lesson" {
+  expect said(left_alone(20_000)) == "Press and hold as a golden crest reaches you."
+  voyage = left_alone(43_000)
+  outlook = outlook_for(voyage)
+  expect outlook.thin.size == 1 and outlook.stranded.is_empty() and not voyage.is_sinking()
+  expect warns_of_sinking(voyage)
+}
