@@ -1,5 +1,8 @@
+import ./rules/circle { Circle, grip }
 import ./rules/pilot { should_seal }
+import ./rules/pose { foot_x }
 import ./rules/sea { Sea }
+import ./rules/voyage { weight_at }
 
 fn said(voyage: Voyage) -> Text { advice_for(voyage)?.text else "" }
 
@@ -52,4 +55,38 @@ test "one red bubble that would sink the snail comes before the first lesson" {
   outlook = outlook_for(voyage)
   expect outlook.thin.size == 1 and outlook.stranded.is_empty() and not voyage.is_sinking()
   expect warns_of_sinking(voyage)
+}
+
+// Sails with a player who takes each whole crest while Float is under `tenths`, and looks at every
+// frame. The lowest marks wait for a rescue each time.
+fn watch_voyage(seed: u16, tenths: Int, look: fn(Voyage)) {
+  var voyage = Voyage(Sea { seed })
+  while voyage.ending() is none {
+    look(voyage)
+    is_short = 10 * voyage.raft.lift() < tenths * weight_at(voyage.ms)
+    if is_short and voyage.is_gold_at(foot_x) { voyage.hold() } else { _ = voyage.release() }
+    _ = voyage.advance(100)
+  }
+}
+
+// The lift of the bubbles that can be reached from the snail without passing through a red one.
+fn lift_without_red(voyage: Voyage) -> Int {
+  var reached: List<Circle> = [grip]
+  for _ in voyage.raft.bubbles {
+    for bubble in voyage.raft.bubbles {
+      if voyage.ms_left(bubble) < 7000 or reached.has(bubble.circle) { continue }
+      if reached.any(other => other.touches(bubble.circle)) { reached.push(bubble.circle) }
+    }
+  }
+
+  reached[1..].sum(circle => circle.radius * circle.radius)
+}
+
+test "a snail is told that it's about to sink just when it's afloat by its red bubbles" (
+  seed: u16,
+) {
+  watch_voyage(seed, each(0, 10, 15, 40), voyage => {
+    is_doomed = lift_without_red(voyage) < weight_at(voyage.ms)
+    expect warns_of_sinking(voyage) == (is_doomed and not voyage.is_sinking())
+  })
 }
