@@ -61,6 +61,10 @@ are reckoned to have under seven seconds left, and that the dashed ones are just
 have no chain to the snail without them. The reckoning itself, and that the canvas marks those bubbles
 and no others, are only tested.
 
+**The coach warns a snail that's about to sink.** It's proved that if the snail is afloat, and the
+bubbles that are neither red nor dashed can't bear its present weight, the coach says so urgently,
+before any other line. That the page shows the line is only tested.
+
 **A snail is lost after eight seconds of sinking, which carry over a rescue.** It's proved that this
 time grows just while its bubbles can't bear it, that time afloat pays it back at twice the rate, and
 that a seal leaves it as it was. The snail is lost within 20 ms of its reaching eight seconds, and

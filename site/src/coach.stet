@@ -3,7 +3,7 @@ import ./rules/foot { least_air }
 import ./rules/logbook { totals_of }
 import ./rules/lookout { outlook_for }
 import ./rules/sightings
-import ./rules/voyage { Voyage }
+import ./rules/voyage { Voyage, weight_at }
 import ./rules/weather { Watch, watch_at, watch_ms }
 
 pub data Advice { text: Text, is_urgent: Bool = false }
@@ -11,7 +11,14 @@ pub data Advice { text: Text, is_urgent: Bool = false }
 // How long a new watch's forecast stays up.
 const forecast_ms = 6000
 
+const about_to_sink = "You're about to sink! Add air before the red bubbles pop."
+
 pub fn advice_for(voyage: Voyage) -> Advice? {
+  // No other line comes before this one.
+  claim if not voyage.is_sinking() and outlook_for(voyage).lift_left < weight_at(voyage.ms) {
+    result is some(advice) and advice.is_urgent and advice.text == about_to_sink
+  }
+
   if warning_for(voyage) is some(text) { return Advice { text, is_urgent: true } }
   if lesson_for(voyage) is some(text) { return Advice { text } }
   if voyage.ms % watch_ms < forecast_ms and forecast(watch_at(voyage.ms)) is some(text) {
@@ -24,9 +31,11 @@ pub fn advice_for(voyage: Voyage) -> Advice? {
 
 fn warning_for(voyage: Voyage) -> Text? {
   if voyage.is_sinking() { return "You're sinking! Catch all the air that you can." }
-  stranded = outlook_for(voyage).stranded.size
+  outlook = outlook_for(voyage)
+  if outlook.lift_left < weight_at(voyage.ms) { return about_to_sink }
 
   // One stray bubble isn't worth an alarm.
+  stranded = outlook.stranded.size
   if stranded < 2 { return none }
   "{stranded} bubbles will drift off when the red ones pop. Bridge the gap!"
 }

@@ -2,7 +2,6 @@ import ./rules/circle { Circle, grip }
 import ./rules/pilot { should_seal }
 import ./rules/pose { foot_x }
 import ./rules/sea { Sea }
-import ./rules/voyage { weight_at }
 
 fn said(voyage: Voyage) -> Text { advice_for(voyage)?.text else "" }
 

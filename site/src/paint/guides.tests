@@ -1,5 +1,5 @@
 // These read the canvas's pixels back, to see which bubbles are given a warning.
-import test_tabs
+import test_tabs { css }
 import ../helpers { pass_frames, seed, set_sail }
 import ../rules/circle { Circle }
 import ../rules/lookout { outlook_for }
@@ -40,10 +40,15 @@ test "just the thin bubbles are red, and just those that they would strand have 
       seen.push(if red { :red } else if dashed { :dashed } else { :plain })
     }
 
-    if ms == 38_800 {
+    if ms == 35_000 {
       expect picture.tab.is_visible(
         "7 bubbles will drift off when the red ones pop. Bridge the gap!"
       )
+    }
+
+    // The same seven would drift, but by now what's left couldn't bear the snail.
+    if ms == 38_800 {
+      expect picture.tab.has_text(css(".coach .urgent"), "about to sink")
     }
   }
 

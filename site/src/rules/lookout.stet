@@ -6,7 +6,8 @@ import ./voyage { Voyage }
 pub const warning_ms = 7000
 
 // `thin` bubbles are about to pop, and if nothing is added, the `stranded` will then drift away.
-pub data Outlook { thin: List<Bubble>, stranded: List<Bubble> }
+// `lift_left` is what the rest can bear.
+pub data Outlook { thin: List<Bubble>, stranded: List<Bubble>, lift_left: Int }
 
 pub fn outlook_for(voyage: Voyage) -> Outlook {
   claim result.thin == voyage.raft.bubbles.filter(bubble => voyage.ms_left(bubble) < 7000)
@@ -16,6 +17,7 @@ pub fn outlook_for(voyage: Voyage) -> Outlook {
   claim any safe: Raft {
     is_permutation(safe.bubbles + result.stranded, without(voyage.raft.bubbles, result.thin))
       and every bubble in result.stranded { is_clear_of(bubble.circle, safe.bubbles) }
+      and result.lift_left == safe.lift()
   }
 
   thin = voyage.raft.bubbles.filter(bubble => voyage.ms_left(bubble) < warning_ms)
@@ -31,7 +33,7 @@ pub fn outlook_for(voyage: Voyage) -> Outlook {
   }
 
   stranded = adrift.filter(bubble => not thin.has(bubble))
-  Outlook { thin, stranded }
+  Outlook { thin, stranded, lift_left: trial.lift() }
 }
 
 spec fn without(bubbles: [Bubble], thin: [Bubble]) -> [Bubble] {
