@@ -89,3 +89,10 @@ test "a snail is told that it's about to sink just when it's afloat by its red b
     expect warns_of_sinking(voyage) == (is_doomed and not voyage.is_sinking())
   })
 }
+
+fn gives_up(voyage: Voyage) -> Bool { said(voyage).contains("out of reach") }
+
+test "a sinking snail is told to catch air until the last gold, and then that it's out of reach" {
+  for ms in [47_000, 50_000, 50_500] { expect said(left_alone(ms)).contains("Catch all the air") }
+  for ms in [50_700, 52_000] { expect gives_up(left_alone(ms)) }
+}
