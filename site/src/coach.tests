@@ -96,3 +96,42 @@ test "a sinking snail is told to catch air until the last gold, and then that it
   for ms in [47_000, 50_000, 50_500] { expect said(left_alone(ms)).contains("Catch all the air") }
   for ms in [50_700, 52_000] { expect gives_up(left_alone(ms)) }
 }
+
+// The most air that the foot has from now on, and whether any gold comes to it, if it's kept cupped
+// and each frame takes `frame_ms`.
+fn hold_on(take voyage: Voyage, frame_ms: Size) -> (Int, Bool) {
+  var most_air: Int = 0, meets_gold = false
+  voyage.hold()
+  while voyage.ending() is none {
+    most_air = max(most_air, voyage.foot.air)
+    meets_gold = meets_gold or voyage.is_gold_at(foot_x)
+    _ = voyage.advance(frame_ms)
+  }
+
+  (most_air, meets_gold)
+}
+
+test "the coach gives up once no air can be had, and never on a snail that could seal a bubble" (
+  seed: u16,
+) {
+  watch_voyage(seed, each(0, 10, 40), voyage => {
+    if not voyage.is_sinking() {
+      expect not gives_up(voyage)
+    } else if gives_up(voyage) {
+      for frame_ms in [7, 17, 100] { expect hold_on(voyage, frame_ms).0 < least_air }
+    } else {
+      expect voyage.foot.air >= least_air or hold_on(voyage, 20).1
+    }
+  })
+}
+
+test "the coach doesn't give up while the foot still has the air from the last crest" {
+  var voyage = left_alone(49_000)
+  voyage.hold()
+  _ = voyage.advance(1700)
+  expect voyage.foot.air >= least_air and not hold_on(voyage, 20).1
+  while voyage.ending() is none {
+    expect gives_up(voyage) == (voyage.foot.air < least_air)
+    _ = voyage.advance(20)
+  }
+}
