@@ -65,6 +65,12 @@ and no others, are only tested.
 bubbles that are neither red nor dashed can't bear its present weight, the coach says so urgently,
 before any other line. That the page shows the line is only tested.
 
+**The coach never gives up on a snail that can still seal a bubble.** It says that the air is out of
+reach once a sinking snail has too little in its foot for a bubble, and no gold will come to the foot
+before the voyage ends. A crest ahead may still be gold then, since gold goes by the snail's present
+depth. It's proved that the air is only found to be out of reach of a sinking snail with too little in
+its foot. The search for gold, and that the coach goes by it, are only tested.
+
 **A snail is lost after eight seconds of sinking, which carry over a rescue.** It's proved that this
 time grows just while its bubbles can't bear it, that time afloat pays it back at twice the rate, and
 that a seal leaves it as it was. The snail is lost within 20 ms of its reaching eight seconds, and

@@ -41,6 +41,25 @@ test "Float warns of a small raft, and falls under 1.0 as the snail starts to si
   expect tab.texts(css(".gauge.low b")) == ["0.6×"] and tab.has_text(css(".coach"), "sinking")
 }
 
+test "the coach's line follows a snail that's left alone, from its first lesson to the end" {
+  set_time_limit(2m)
+  tab = set_sail(frames_a_second: 10)
+  tab.resize(200, 200)
+  wait(20s)
+  expect tab.texts(css(".coach p:not(.urgent)"))
+    == ["Press and hold as a golden crest reaches you."]
+  wait(23s)
+  expect tab.texts(css(".gauge b"))[0] == "1.1×"
+  expect tab.texts(css(".urgent")) == ["You're about to sink! Add air before the red bubbles pop."]
+  for time in [4s, 3s] {
+    wait(time)
+    expect tab.texts(css(".urgent")) == ["You're sinking! Catch all the air that you can."]
+  }
+
+  wait(2s)
+  expect tab.texts(css(".urgent")) == ["You're sinking, and the air is out of reach."]
+}
+
 test "slow frames slow the game, and don't skip its waves" {
   tab = set_sail(frames_a_second: 10)
   tab.set_frame_rate(2)

@@ -1,7 +1,7 @@
 // Chooses the one line of advice that's shown during a voyage.
 import ./rules/foot { least_air }
 import ./rules/logbook { totals_of }
-import ./rules/lookout { outlook_for }
+import ./rules/lookout { is_air_out_of_reach, outlook_for }
 import ./rules/sightings
 import ./rules/voyage { Voyage, weight_at }
 import ./rules/weather { Watch, watch_at, watch_ms }
@@ -30,6 +30,7 @@ pub fn advice_for(voyage: Voyage) -> Advice? {
 }
 
 fn warning_for(voyage: Voyage) -> Text? {
+  if is_air_out_of_reach(voyage) { return "You're sinking, and the air is out of reach." }
   if voyage.is_sinking() { return "You're sinking! Catch all the air that you can." }
   outlook = outlook_for(voyage)
   if outlook.lift_left < weight_at(voyage.ms) { return about_to_sink }

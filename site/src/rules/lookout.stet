@@ -1,6 +1,8 @@
-// Warns of the pops that are coming, and of what they would take with them.
+// Warns of the pops that are coming and what they would take with them, and of the last crest.
+import ./foot { least_air }
+import ./pose { foot_x }
 import ./raft { Bubble, Raft, is_clear_of }
-import ./voyage { Voyage }
+import ./voyage { Voyage, longest_step_ms }
 
 // This is time enough for two or three waves.
 pub const warning_ms = 7000
@@ -38,4 +40,21 @@ pub fn outlook_for(voyage: Voyage) -> Outlook {
 
 spec fn without(bubbles: [Bubble], thin: [Bubble]) -> [Bubble] {
   bubbles.filter(bubble => not thin.has(bubble))
+}
+
+// Whether a sinking snail has no bubble left to seal. Nothing but a seal changes how it goes down,
+// so this sails a copy to its end. A crest that's gold while it's ahead may not be when it arrives.
+pub fn is_air_out_of_reach(voyage: Voyage) -> Bool {
+  claim if result { voyage.is_sinking() and voyage.foot.air < least_air }
+
+  if not voyage.is_sinking() or voyage.foot.air >= least_air { return false }
+  var trial = copy voyage
+  while trial.ending() is none {
+    if trial.is_gold_at(foot_x) { return false }
+
+    // Each frame looks at the same moments, so the answer doesn't flicker over a sliver of gold.
+    _ = trial.advance(longest_step_ms - trial.ms % longest_step_ms)
+  }
+
+  true
 }

@@ -15,7 +15,7 @@ import ./weather { voyage_ms, weather_at }
 // The snail is lost once its raft has been too small for this long.
 pub const sinking_ms = 8000
 
-const longest_step_ms = 20
+pub const longest_step_ms = 20
 
 // In meters a millisecond: what the current gives, and what each unit of sail adds in a breeze.
 const current = 0.03
