@@ -23,7 +23,7 @@ test "the first raft is drawn with a bead at each join, while the foot is empty"
   tab = set_sail(frames_a_second: 10)
   var voyage = Voyage(Sea { seed })
   pass_frames(edit voyage, 2)
-  expect_raft(Picture { tab, voyage })
+  expect_raft(Picture(tab, voyage))
 }
 
 test "a large raft is drawn whole, with a bead at each join" {

@@ -66,7 +66,7 @@ test "the dark rim of a red bubble counts down its last seven seconds" {
   // It pops at 37.7 seconds. The rim runs from the top, around by the stern.
   for (frames, share_left) in [(1, 2.7 / 7.0), (17, 1.0 / 7.0)] {
     pass_frames(edit voyage, frames)
-    (picture, circle) = (Picture { tab, voyage }, voyage.raft.bubbles[4].circle)
+    (picture, circle) = (Picture(tab, voyage), voyage.raft.bubbles[4].circle)
     end = pi / 2.0 + tau * share_left
     expect picture.color(on_rim(circle, end - 0.15, -14.0)).g < 60
     expect picture.color(on_rim(circle, end + 0.15, -14.0)).g > 100

@@ -3,6 +3,7 @@ import math { tau }
 import test_tabs { BrowserTab, TestColor, css, wait }
 import ../helpers { seed, set_sail }
 import ../rules/circle { Circle }
+import ../rules/foot { least_air }
 import ../rules/pilot { should_seal }
 import ../rules/point { Point, center_of }
 import ../rules/raft { Loss }
@@ -11,10 +12,14 @@ import ../rules/voyage { Voyage }
 import ./brush { at }
 import ./camera { Camera, Framing }
 
-// A frame in a window of 780 by 900. Its places are in the raft's frame, unless a name says not.
-pub data Picture { tab: BrowserTab, voyage: Voyage, framing: Framing = Framing {} }
+// The frame that the page has just painted. Its places are in the raft's frame, unless a name says
+// not.
+pub data Picture { tab: BrowserTab, voyage: Voyage, camera: Camera }
 
-pub fn Picture.camera(self) -> Camera { @framing.camera(780.0, 900.0, @voyage.pose.depth) }
+pub fn Picture.new(tab: BrowserTab, voyage: Voyage, framing: Framing = Framing {}) -> Picture {
+  window = tab.bounding_box(css("canvas"))
+  Picture { tab, voyage, camera: framing.camera(window.width, window.height, voyage.pose.depth) }
+}
 
 pub fn Picture.in_world(self, place: Point) -> Point {
   @voyage.grip_at() + place.turned(@voyage.pose.tilt)
@@ -23,9 +28,8 @@ pub fn Picture.in_world(self, place: Point) -> Point {
 pub fn Picture.color(self, place: Point) -> TestColor { @color_in_world(@in_world(place)) }
 
 pub fn Picture.color_in_world(self, place: Point) -> TestColor {
-  camera = @camera()
-  (left, top) = (place.x - camera.left, camera.top - place.y)
-  @tab.color_at(css("canvas"), left * camera.scale, top * camera.scale)
+  (left, top) = (place.x - @camera.left, @camera.top - place.y)
+  @tab.color_at(css("canvas"), left * @camera.scale, top * @camera.scale)
 }
 
 // A rim shows if the color changes sharply across it.
@@ -77,20 +81,29 @@ pub fn beads_of(bodies: [Circle]) -> List<Point> {
   beads
 }
 
-// The pilot's voyage, which the page sails too. The page only catches up with it for a key or a
-// look, and its window is small between looks, since that's quicker to paint.
+// When to let go: as the pilot would, only once a crest has passed, or with never a press.
+pub type Style = pilot | whole_crests | idle
+
+pub fn Style.lets_go(self, voyage: Voyage) -> Bool {
+  if self == :pilot { should_seal(voyage) } else { voyage.foot.air >= least_air and not voyage.is_foot_exposed() }
+}
+
+// A voyage that the page sails too. The page only catches up with it for a key or a look, and its
+// window is small between looks, since that's quicker to paint.
 pub type Escort {
   pub readonly voyage: Voyage,
+  style: Style,
   tab: BrowserTab,
   framing: Framing,
   page_ms: Int,
   is_window_small: Bool,
 }
 
-pub fn Escort.new() -> Escort {
+pub fn Escort.new(sea: u16 = seed, style: Style = :pilot) -> Escort {
   Escort {
-    voyage: Voyage(Sea { seed }),
-    tab: set_sail(frames_a_second: 10),
+    voyage: Voyage(Sea { seed: sea }),
+    style,
+    tab: set_sail(frames_a_second: 10, sea: sea),
     framing: Framing {},
     page_ms: 0,
     is_window_small: false,
@@ -101,13 +114,13 @@ pub fn Escort.new() -> Escort {
 pub fn Escort.pass_frame(edit self) -> List<Loss> {
   if not @is_window_small { @tab.resize(200, 200) }
   @is_window_small = true
-  if should_seal(@voyage) {
+  if @style.lets_go(@voyage) {
     @catch_up(@voyage.ms)
     @tab.key_up("space")
     _ = @voyage.release()
   }
 
-  if not @voyage.foot.is_cupped {
+  if @style != :idle and not @voyage.foot.is_cupped {
     @tab.key_down("space")
     @voyage.hold()
   }
@@ -118,12 +131,12 @@ pub fn Escort.pass_frame(edit self) -> List<Loss> {
 }
 
 // Has the page paint the frame that has just passed, at full size.
-pub fn Escort.look(edit self) -> Picture {
+pub fn Escort.look(edit self, width: Int = 780, height: Int = 900) -> Picture {
   @catch_up(@voyage.ms - 100)
-  @tab.resize(780, 900)
+  @tab.resize(width, height)
   @is_window_small = false
   @catch_up(@voyage.ms)
-  Picture { tab: @tab, voyage: @voyage, framing: @framing }
+  Picture(@tab, @voyage, framing: @framing)
 }
 
 fn Escort.catch_up(edit self, until_ms: Int) {

@@ -88,12 +88,12 @@ test "a snail that's afloat but low sees gold in the noon calm, and fills its fo
   tab.resize(780, 900)
   while not voyage.is_gold_at(foot_x) { pass_frames(edit voyage, 1) }
   crest = Point { x: foot_x + 300.0, y: voyage.sea.height_at(foot_x + 300.0, voyage.ms) }
-  expect voyage.pose.depth > 800.0 and is_gold(Picture { tab, voyage }.color_in_world(crest))
+  expect voyage.pose.depth > 800.0 and is_gold(Picture(tab, voyage).color_in_world(crest))
 
   tab.key_down("space")
   voyage.hold()
   while voyage.is_gold_at(foot_x + 200.0) { pass_frames(edit voyage, 1) }
-  (picture, mouth) = (Picture { tab, voyage }, voyage.cup_at())
+  (picture, mouth) = (Picture(tab, voyage), voyage.cup_at())
   expect mouth.y > voyage.sea.height_at(foot_x, voyage.ms)
 
   radius = F64((voyage.release() else panic("the foot has air")).circle.radius)
@@ -138,7 +138,7 @@ test "a sinking snail is drawn as far under the surface as it has gone" {
     // The snail's eye is nearly black, and its head is violet all around that.
     grip = Point { y: voyage.sea.height_at(0.0, voyage.ms) - voyage.pose.depth }
     eye = grip + Point { x: 320.0, y: -505.0 }.turned(voyage.pose.tilt)
-    picture = Picture { tab, voyage }
+    picture = Picture(tab, voyage)
     expect picture.color_in_world(eye).b < 120
     for up in [-60.0, 70.0] { expect picture.color_in_world(eye + Point { y: up }).b > 180 }
   }

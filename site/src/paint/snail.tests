@@ -20,7 +20,7 @@ test "two bubbles, their bead and the upper one's red show through a pocket that
   voyage.hold()
   pass_frames(edit voyage, 15)
 
-  picture = Picture { tab, voyage }
+  picture = Picture(tab, voyage)
   (lower, upper) = (voyage.raft.bubbles[1].circle, voyage.raft.bubbles[4].circle)
   (bead, red) = (bead_between(lower, upper), on_rim(upper, -0.8, out: -100.0))
   (mouth, pocket) = (voyage.cup_from_grip(), voyage.foot.pocket_radius())

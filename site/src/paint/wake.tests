@@ -42,7 +42,7 @@ test "each bubble that's set adrift is seen where it hung, and then going astern
   for in_sight in [6, 6, 4, 2, 1] {
     for _ in 0..5 { _ = pass_frame(edit escort, edit wake) }
     picture = escort.look()
-    drifters = wake.drifters[..6].filter(one => one.center.x - one.radius > picture.camera().left)
+    drifters = wake.drifters[..6].filter(one => one.center.x - one.radius > picture.camera.left)
     expect drifters.size == in_sight
     for drifter in drifters { expect picture.shows_bubble(drifter.center, drifter.radius) }
     for (center, radius) in hung { expect not picture.shows_bubble(center, radius) }
@@ -61,7 +61,7 @@ test "a new bubble rolls from the foot to its ring, and the others stay put" wit
 
   // A frame later, it has 23% of the way still to go.
   pass_frames(edit voyage, 1)
-  picture = Picture { tab, voyage }
+  picture = Picture(tab, voyage)
   (berth, radius) = (center_of(circle), F64(circle.radius))
   expect picture.shows_bubble(picture.in_world(berth.toward(mouth, 0.233)), radius)
   expect not picture.shows_bubble(picture.in_world(berth), radius)
@@ -83,13 +83,13 @@ test "a new voyage doesn't show a pop from the one before" with test_tabs {
   while voyage.raft.bubbles.size == 6 { pass_frames(edit voyage, 1) }
   burst = remnant_of(circle, voyage)
   drop = burst.center + at(burst.radius, 0.0)
-  expect Picture { tab, voyage }.color_in_world(drop).b > 235
+  expect Picture(tab, voyage).color_in_world(drop).b > 235
 
   tab.click("Pause")
   tab.click("Start over")
   var next = Voyage(Sea { seed })
   pass_frames(edit next, voyage.ms / 100)
-  expect Picture { tab, voyage: next }.color_in_world(drop).b < 200
+  expect Picture(tab, next).color_in_world(drop).b < 200
 }
 
 fn pass_frame(edit escort: Escort, edit wake: Wake) -> List<Loss> {
