@@ -73,3 +73,34 @@ test "on a phone on its side, no gauge covers a tall raft or its ring" with test
     if escort.voyage.ms >= 37_000 { expect_clear_view(escort.look(width: 844, height: 340)) }
   }
 }
+
+// The smallest windows, some common ones, a long slit, and some that are nearly square.
+const windows = [
+  (568, 320),
+  (320, 568),
+  (667, 375),
+  (390, 844),
+  (1600, 320),
+  (568, 568),
+  (720, 576),
+  (722, 577),
+  (641, 577),
+  (768, 1024),
+  (1280, 720),
+]
+
+test "from dawn to dawn, nothing covers the snail, a bubble or the ring in any window"
+    with test_tabs {
+  set_time_limit(6m)
+  var escort = Escort(sea: 42, style: :whole_crests), looks = 0
+  while escort.voyage.ending() is none {
+    _ = escort.pass_frame()
+    if escort.voyage.ms % 1300 == 0 and escort.voyage.ending() is none {
+      (width, height) = windows[looks % windows.size]
+      expect_clear_view(escort.look(width: width, height: height))
+      looks += 1
+    }
+  }
+
+  expect escort.voyage.ending() == :saw_dawn
+}
