@@ -101,6 +101,12 @@ surface. A sinking snail has no such help, so its foot can drop back the moment 
 the pocket and its glow, and the rims there get a dark outline. The pocket's edge stays gold in front
 of a red bubble. This is only tested, by reading pixels back through a whole voyage.
 
+**No gauge, button or coach's line covers the snail, a joined bubble or the ring.** That goes for any
+window from 568 × 320 up on its side, or 320 × 568 up when upright, apart from under a second while the
+view catches up with a change. In a short, wide window the panels go to the sides. The view slides to
+keep the snail and its raft clear of them on the highest crest and in the lowest trough, and only
+shrinks if that isn't enough. This is only tested, in a dozen windows and with one machine's fonts.
+
 **The chart has every raft.** It's proved that the log starts at the launch and ends with the present
 raft, that earlier entries are kept, and that each differs from the one before by just the seal or the
 pop that it names. A seal is proved to be logged at the voyage's time and distance. A pop's time and

@@ -38,24 +38,40 @@ canvas {
 
 /* A long press is the whole game, so it mustn't select anything. */
 
-canvas, .deck, .coach, .curtain {
+canvas, .deck, .curtain {
   -webkit-user-select: none;
   user-select: none;
   -webkit-touch-callout: none;
 }
 
+/* The last row is kept for the coach's longest line, so that the stage stays put as lines change. */
 .deck {
+  --edge: 0.9rem;
+  --coach-height: 2.85rem;
   position: absolute;
-  inset: 0.9rem 0.9rem auto;
+  inset: var(--edge);
   display: grid;
-  grid-template-columns: 1fr minmax(0, 22rem) 1fr;
-  gap: 0.5rem;
-  align-items: start;
-  justify-items: start;
+  grid-template:
+    "readings day controls" auto
+    "readings . ." auto
+    "stage stage stage" minmax(0, 1fr)
+    "coach coach coach" minmax(var(--coach-height), auto)
+    / 1fr minmax(0, 22rem) 1fr;
+  gap: 0 0.5rem;
+  place-items: start;
   pointer-events: none;
 }
 
-.controls { display: flex; gap: 0.5rem; justify-self: end; pointer-events: auto }
+/* In a window that's too small for the game, the stage goes under the panels and doesn't vanish. */
+.stage {
+  grid-area: stage;
+  place-self: stretch;
+  min-width: 30vw;
+  min-height: 30vh;
+  margin-inline: calc(-1 * var(--edge));
+}
+
+.controls { grid-area: controls; display: flex; gap: 0.5rem; justify-self: end; pointer-events: auto }
 
 .controls button {
   width: 2.75rem;
@@ -67,13 +83,7 @@ canvas, .deck, .coach, .curtain {
   color: white;
 }
 
-.coach {
-  position: absolute;
-  inset: auto 1rem 1.2rem;
-  display: grid;
-  justify-items: center;
-  pointer-events: none;
-}
+.coach { grid-area: coach; place-self: end center; margin-bottom: 0.3rem }
 
 .coach p {
   margin: 0;
@@ -120,6 +130,45 @@ dialog ul { padding: 0; list-style: none }
 dialog li { margin-block: 0.4rem }
 dialog b { color: var(--gold) }
 
+/* A wide window has room for the raft beside the readings. */
+@media (min-aspect-ratio: 5/4) {
+  .stage { grid-row-start: 2; margin-left: 13.5rem }
+}
+
+@media (max-width: 48rem) {
+  .deck { --coach-height: 4.4rem }
+}
+
 @media (max-width: 40rem) {
-  .deck { inset: 0.5rem 0.5rem auto; grid-template-columns: auto 1fr }
+  .deck {
+    --edge: 0.5rem;
+    --coach-height: 5.2rem;
+    grid-template:
+      "readings day" auto
+      "readings controls" auto
+      "stage stage" minmax(0, 1fr)
+      "coach coach" minmax(var(--coach-height), auto)
+      / auto 1fr;
+  }
+
+  .controls { margin-top: 0.5rem }
+  .coach p { padding-inline: 0.8rem; font-size: 0.95rem; line-height: 1.3 }
+}
+
+/* A phone on its side has no height to spare, so the panels go astern, and the buttons to the edge. */
+@media (min-aspect-ratio: 5/4) and (max-height: 36rem) {
+  .deck {
+    --edge: 0.5rem;
+    grid-template:
+      "readings stage controls" auto
+      "day stage controls" auto
+      "coach stage controls" minmax(0, 1fr)
+      / 11.5rem minmax(0, 1fr) auto;
+    gap: 0.4rem 0;
+  }
+
+  .stage { grid-area: stage; margin: calc(-1 * var(--edge)) 0 }
+  .controls { flex-direction: column; margin-top: 0 }
+  .coach { place-self: end stretch; margin-bottom: 0 }
+  .coach p { padding-inline: 0.7rem; border-radius: 0.9rem; font-size: 0.95rem; line-height: 1.25 }
 }

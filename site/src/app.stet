@@ -1,6 +1,7 @@
 // The Bubble Raft: a game in which a violet sea snail builds the raft that it sails on.
 import browser
 import icons { Icon }
+import page { Rect }
 import widgets/tooltips
 import ./coach
 import ./game
@@ -20,12 +21,14 @@ claim never uses sound.start_note except [sound.play]
 // Time only passes just before a frame is painted, so a release always seals the air on the screen.
 fn animate(canvas: HTMLCanvasElement) {
   pen = canvas.get_context("2d") else return
-  var last_frame = await next_frame_ms()
+  var last_frame = await next_frame_ms(), stage: Rect? = none
   loop {
     now = await next_frame_ms()
     game.pass_time(now - last_frame)
     if game.phase != :charted {
-      scene.paint(canvas, pen, game.voyage, game.wake, game.framing)
+      // The stage outlasts the deck, so that the view doesn't jump as a voyage ends.
+      if page.rect(".stage") is some(rect) { stage = rect }
+      scene.paint(canvas, pen, game.voyage, game.wake, game.framing, stage)
     }
 
     last_frame = now
@@ -50,7 +53,7 @@ view Page() {
     if game.phase is :sailing | :paused { <Deck/> }
     match game.phase {
       :title => <Title/>
-      :sailing => <Coach/>
+      :sailing => {}
       :paused => <Pause/>
       :ending => <p class="curtain">
         if game.voyage.ending() == :sank { "Sunk" } else { "Dawn" }
@@ -61,8 +64,10 @@ view Page() {
   </main>
 }
 
+// The panels are laid out around an empty stage, and the camera keeps the snail and its raft on
+// that.
 view Deck() {
-  <header class="deck">
+  <div class="deck">
     <Gauges/>
     <div class="controls">
       <button
@@ -83,7 +88,9 @@ view Deck() {
         <Icon name={icons.pause}/>
       </button>
     </div>
-  </header>
+    <div class="stage"></div>
+    if game.phase == :sailing { <Coach/> }
+  </div>
 }
 
 view Coach() {

@@ -99,7 +99,7 @@ pub fn pass_time(frame_ms: Int) {
   }
 
   @wake.advance(@voyage, ms)
-  @framing.follow(@voyage.raft.circles(), ms)
+  @framing.follow(@voyage, ms)
   if @phase == :title {
     let_pilot_steer()
   } else if @voyage.ending() is some(ending) {

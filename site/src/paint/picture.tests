@@ -1,6 +1,7 @@
 // What the tests that read the canvas's pixels share.
 import math { tau }
-import test_tabs { BrowserTab, TestColor, css, wait }
+import page { Rect }
+import test_tabs { BoundingBox, BrowserTab, TestColor, css, wait }
 import ../helpers { seed, set_sail }
 import ../rules/circle { Circle }
 import ../rules/foot { least_air }
@@ -17,8 +18,13 @@ import ./camera { Camera, Framing }
 pub data Picture { tab: BrowserTab, voyage: Voyage, camera: Camera }
 
 pub fn Picture.new(tab: BrowserTab, voyage: Voyage, framing: Framing = Framing {}) -> Picture {
-  window = tab.bounding_box(css("canvas"))
-  Picture { tab, voyage, camera: framing.camera(window.width, window.height, voyage.pose.depth) }
+  camera = framing.camera(voyage, rect_of(tab, "canvas"), rect_of(tab, ".stage"))
+  Picture { tab, voyage, camera }
+}
+
+pub fn rect_of(tab: BrowserTab, selector: Str) -> Rect {
+  BoundingBox { x, y, width, height } = tab.bounding_box(css(selector))
+  Rect { x, y, width, height }
 }
 
 pub fn Picture.in_world(self, place: Point) -> Point {
@@ -85,16 +91,20 @@ pub fn beads_of(bodies: [Circle]) -> List<Point> {
 pub type Style = pilot | whole_crests | idle
 
 pub fn Style.lets_go(self, voyage: Voyage) -> Bool {
-  if self == :pilot { should_seal(voyage) } else { voyage.foot.air >= least_air and not voyage.is_foot_exposed() }
+  if self == :pilot {
+    should_seal(voyage)
+  } else {
+    voyage.foot.air >= least_air and not voyage.is_foot_exposed()
+  }
 }
 
 // A voyage that the page sails too. The page only catches up with it for a key or a look, and its
 // window is small between looks, since that's quicker to paint.
 pub type Escort {
   pub readonly voyage: Voyage,
+  pub readonly framing: Framing,
   style: Style,
   tab: BrowserTab,
-  framing: Framing,
   page_ms: Int,
   is_window_small: Bool,
 }
@@ -126,7 +136,7 @@ pub fn Escort.pass_frame(edit self) -> List<Loss> {
   }
 
   losses = @voyage.advance(100)
-  @framing.follow(@voyage.raft.circles(), 100)
+  @framing.follow(@voyage, 100)
   losses
 }
 

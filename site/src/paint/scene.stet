@@ -1,5 +1,6 @@
 // Paints one frame, from the back to the front.
 import browser
+import page { Rect }
 import ../rules/lookout { Outlook, outlook_for }
 import ../rules/voyage { Voyage }
 import ../rules/weather { weather_at }
@@ -17,10 +18,24 @@ import ./water
 // More pixels than this cost time, and hardly show.
 const sharpest_ratio = 2.0
 
-pub fn paint(canvas: HTMLCanvasElement, pen: Pen, voyage: Voyage, wake: Wake, framing: Framing) {
-  (width, height) = (F64(canvas.client_width), F64(canvas.client_height))
-  if width == 0.0 or height == 0.0 { return }
-  frame = Frame(voyage, framing.camera(width, height, voyage.pose.depth))
+// `stage` is the part of the canvas that no panel covers, if there are any panels.
+pub fn paint(
+  canvas: HTMLCanvasElement,
+  pen: Pen,
+  voyage: Voyage,
+  wake: Wake,
+  framing: Framing,
+  stage: Rect?,
+) {
+  whole = Rect {
+    x: 0.0,
+    y: 0.0,
+    width: F64(canvas.client_width),
+    height: F64(canvas.client_height),
+  }
+
+  if whole.width == 0.0 or whole.height == 0.0 { return }
+  frame = Frame(voyage, framing.camera(voyage, whole, stage else whole))
   look_through(canvas, pen, frame.camera)
   surface = water.surface_of(voyage, frame.camera)
 

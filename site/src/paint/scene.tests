@@ -1,4 +1,4 @@
-// These read the canvas's pixels back. The window is 780 by 900, which is 5 units to a pixel.
+// These read the canvas's pixels back.
 import test_tabs { BrowserTab, TestColor, css, wait }
 import ../helpers { is_gold, pass_frames, raft_size, seed, set_sail }
 import ../rules/point { Point, center_of }
@@ -9,6 +9,7 @@ import ./picture { Picture }
 
 with test_tabs
 
+// The window is 780 by 900, which is 5 units to a pixel until the view has to make room.
 fn color_of(tab: BrowserTab, place: Point) -> TestColor {
   tab.color_at(css("canvas"), 335.4 + place.x / 5.0, 477.0 - place.y / 5.0)
 }
@@ -116,11 +117,10 @@ test "no water is gold once the snail is too deep for any crest" {
   expect voyage.ending() is none and not shows_gold_water(tab, voyage)
 }
 
-// The camera follows a snail that sinks.
 fn shows_gold_water(tab: BrowserTab, voyage: Voyage) -> Bool {
-  drop = 0.55 * (voyage.pose.depth - 300.0)
+  picture = Picture(tab, voyage)
   List.filled_by(38, index => F64(index * 100 - 1600)).any(x => {
-    is_gold(color_of(tab, Point { x, y: voyage.sea.height_at(x, voyage.ms) + drop }))
+    is_gold(picture.color_in_world(Point { x, y: voyage.sea.height_at(x, voyage.ms) }))
   })
 }
 
@@ -169,14 +169,14 @@ test "a bubble turns red before it pops, and then isn't drawn" {
   pass_frames(edit voyage, 350)
   (sound, thin) = (voyage.raft.bubbles[1], voyage.raft.bubbles[4])
   expect voyage.ms_left(thin) < 3000
-  expect is_coral(color_of(tab, middle_of(thin, voyage)))
-  expect not is_coral(color_of(tab, middle_of(sound, voyage)))
+  expect is_coral(Picture(tab, voyage).color_in_world(middle_of(thin, voyage)))
+  expect not is_coral(Picture(tab, voyage).color_in_world(middle_of(sound, voyage)))
 
   // It leaves a ring of white drops where its rim was.
   while voyage.raft.bubbles.size == 5 { pass_frames(edit voyage, 1) }
-  expect is_white(color_of(tab, middle_of(thin, voyage) + Point { x: 200.0 }))
+  expect is_white(Picture(tab, voyage).color_in_world(middle_of(thin, voyage) + Point { x: 200.0 }))
   pass_frames(edit voyage, 7)
-  expect not is_coral(color_of(tab, middle_of(thin, voyage)))
+  expect not is_coral(Picture(tab, voyage).color_in_world(middle_of(thin, voyage)))
 }
 
 fn middle_of(bubble: Bubble, voyage: Voyage) -> Point {

@@ -2,7 +2,8 @@ import ./pilot { should_seal }
 import ./sea { Sea }
 
 test "a new raft is in no danger" {
-  expect outlook_for(Voyage(Sea { seed: 1 })) == Outlook { thin: [], stranded: [], lift_left: 173_725 }
+  expect outlook_for(Voyage(Sea { seed: 1 }))
+    == Outlook { thin: [], stranded: [], lift_left: 173_725 }
 }
 
 test "if nothing is added, what's lost in the next two seconds has been marked" {

@@ -7,6 +7,9 @@ pub const wave_speed = 2.0
 
 const wave_ms = 2700.0
 
+// No crest's swell is higher than this, and no trough's is deeper.
+pub const highest_swell = 1.24
+
 // Seas that have different seeds have different runs of high and low waves.
 pub data Sea { seed: u16 }
 
@@ -53,4 +56,8 @@ test "every sea starts in a trough, and brings a crest within two and a half sec
   sea = Sea { seed }
   expect sea.swell_at(0.0, 0) < -0.6
   expect any tenths in 0..25 { sea.swell_at(0.0, tenths * 100) > 0.6 }
+}
+
+test "no wave is higher than the highest swell" (seed: u16, tens: u16) {
+  expect Sea { seed }.swell_at(0.0, 10 * Int(tens)).abs() <= highest_swell
 }

@@ -8,6 +8,7 @@ p { margin: 0 }
   font-variant-numeric: tabular-nums;
 }
 
+.readings { grid-area: readings }
 .distance { font: 2rem/1.15 var(--font-heading) }
 
 .gauge {
@@ -25,8 +26,14 @@ p { margin: 0 }
 .low { color: #ffb4aa }
 .low .bar > span { background: var(--coral) }
 
-.day { width: min(22rem, 100%); justify-self: center }
-.day p { display: flex; justify-content: space-between; gap: 0.5rem; white-space: nowrap }
+.day { grid-area: day; width: min(22rem, 100%); justify-self: center }
+.day p {
+  display: flex;
+  flex-wrap: wrap;
+  justify-content: space-between;
+  gap: 0 0.5rem;
+  white-space: nowrap;
+}
 
 .watches {
   display: grid;
@@ -39,8 +46,18 @@ p { margin: 0 }
 .watches .bar > span { background: var(--watch) }
 
 @media (max-width: 40rem) {
-  .readings { grid-row: span 2 }
   .distance { font-size: 1.6rem }
   .gauge { grid-template-columns: 2.2rem 2.6rem 2.1rem }
   .day { width: 100% }
+}
+
+@media (max-width: 22rem) {
+  .readings, .day { padding-inline: 0.6rem }
+  .gauge { grid-template-columns: 2.2rem 1.7rem 2.1rem }
+}
+
+@media (min-aspect-ratio: 5/4) and (max-height: 36rem) {
+  .readings, .day { width: 100%; padding: 0.45rem 0.7rem 0.55rem }
+  .distance { font-size: 1.6rem }
+  .gauge { grid-template-columns: 2.2rem 1fr 2.3rem }
 }
