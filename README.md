@@ -117,22 +117,25 @@ with the snail.
 **An unfinished voyage doesn't count, and has no chart.** Start over and a reload drop it at once, and
 leave the best as it was. This is only tested.
 
+**Only the mouse's main button cups the foot.** It's proved that the page never passes a press of
+another button to the game, so `stet prove` fails if the canvas drops its check. No page test could
+catch that, since one can only click the right button, and can't press the middle one. While another
+button is also down, the page doesn't hear the main one, so the foot opens when the last is let go.
+
 It's also proved that holding, letting go and the passing of time never change a voyage's sea, and
 that no note is queued while the page is muted. A short tune that was already queued plays out.
 
 The rest is only tested: how a shape floats, leans and sails, where a bubble rolls, the waves, the
-coach, the gauges, the controls and the saved best. Page tests read back the canvas's pixels and the
+coach's other lines, the gauges, the controls and the saved best. Page tests read back the canvas's pixels and the
 chart's figures, and two sail until dawn. The scenery was only looked at. The sounds run in the tests,
-but nobody has listened to them, and the difficulty was tuned with simulated players. That only the
-mouse's main button cups the foot was only tried by hand. While another button is also down, the page
-doesn't hear the main one, so the foot opens when the last is let go.
+but nobody has listened to them, and the difficulty was tuned with simulated players.
 
 ## The code
 
 | In site/src | What's there |
 |-|-|
 | rules/ | The game itself, with no vars or views. Start with raft.stet, foot.stet and voyage.stet. chains.stet and losses.stet are only for proofs |
-| paint/ | The canvas, which scene.stet paints from back to front |
+| paint/ | The canvas, which scene.stet paints from back to front. camera.stet keeps the raft clear of the panels |
 | views/ | The title, the gauges, the pause dialog and the chart |
 | game.stet, keys.stet, app.stet | The page's state, its keyboard, and its pointer and frame loop |
 | coach.stet, words.stet, sound.stet, saved.stet | Advice, wording, sound and storage |

@@ -44,7 +44,7 @@ view Page() {
       role="img"
       aria-label="A snail under a raft of {words.bubbles(game.voyage.raft.bubbles.size)}"
       on.mount={await animate(element)}
-      on.pointerdown={if event.button == 0 { game.press(:pointer(event.id)) }}
+      on.pointerdown={if event.button == 0 { game.press_pointer(event) }}
       on.pointermove={}
       on.pointerup={game.let_go(:pointer(event.id))}
       on.pointercancel={game.let_go(:pointer(event.id))}

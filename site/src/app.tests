@@ -89,6 +89,15 @@ test "the mouse does the same, even if it's let go over a button" {
   expect raft_size(tab) == 6 and not tab.is_visible(role(:dialog))
 }
 
+// A test can only click the right button. That no hold of it cups the foot is proved in game.stet.
+test "the right button does nothing on a crest" {
+  tab = set_sail()
+  wait(1s)
+  tab.right_click(css("canvas"))
+  wait(500ms)
+  expect tab.is_visible("Press and hold as a golden crest reaches you.") and raft_size(tab) == 5
+}
+
 test "a press that ends under water makes nothing" {
   tab = set_sail()
   tab.key_down("space")

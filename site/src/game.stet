@@ -53,7 +53,16 @@ pub fn set_sail() {
   @phase = :sailing
 }
 
-pub fn press(holder: Holder) {
+pub fn press_space_bar() { press(:space_bar) }
+
+pub fn press_pointer(event: PointerEvent) {
+  // Only the mouse's main button cups the foot. A finger or a pen counts as that.
+  proved require event.button == 0
+
+  press(:pointer(event.id))
+}
+
+fn press(holder: Holder) {
   if @phase != :sailing or @holders.has(holder) { return }
   @holders.push(holder)
   @voyage.hold()

@@ -20,7 +20,7 @@ pub fn key_down(event: KeyEvent) {
 
   if is_for_foot(event) {
     event.prevent_default()
-    game.press(:space_bar)
+    game.press_space_bar()
   } else if not event.repeat and @listener.press(event, commands) is some(command) {
     match command {
       :pause => if game.phase == :paused { game.resume() } else { game.pause() }
