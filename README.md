@@ -117,18 +117,20 @@ with the snail.
 **An unfinished voyage doesn't count, and has no chart.** Start over and a reload drop it at once, and
 leave the best as it was. This is only tested.
 
-**Only the mouse's main button cups the foot.** It's proved that the page never passes a press of
-another button to the game, so `stet prove` fails if the canvas drops its check. No page test could
-catch that, since one can only click the right button, and can't press the middle one. While another
-button is also down, the page doesn't hear the main one, so the foot opens when the last is let go.
+**Only the mouse's main button cups the foot.** It's proved that the game is only told of a pointer's
+press if it's of that button, so `stet prove` fails if the canvas drops its check. No page test can hold
+another button through a crest, since it can only click the right one and can't press the middle one.
+While another button is also down, the page doesn't hear the main one, so the foot opens when the last
+is let go.
 
 It's also proved that holding, letting go and the passing of time never change a voyage's sea, and
 that no note is queued while the page is muted. A short tune that was already queued plays out.
 
 The rest is only tested: how a shape floats, leans and sails, where a bubble rolls, the waves, the
-coach's other lines, the gauges, the controls and the saved best. Page tests read back the canvas's pixels and the
-chart's figures, and two sail until dawn. The scenery was only looked at. The sounds run in the tests,
-but nobody has listened to them, and the difficulty was tuned with simulated players.
+coach's other lines, the gauges, the other controls and the saved best. Page tests read back the
+canvas's pixels and the chart's figures, and three sail until dawn. The scenery was only looked at. The
+sounds run in the tests, but nobody has listened to them, and the difficulty was tuned with simulated
+players.
 
 ## The code
 
