@@ -20,9 +20,29 @@ of the distance and of every raft along the way.
   again soon has less time.
 - P or Escape pauses or sails on, and M mutes. If a tooltip is showing, Escape only closes that.
   Leaving the window pauses too. A pause seals any air in the foot.
-- Your best distance is kept in the browser. An address with any number or name for its sea, such as
-  `/?sea=42`, always gives the same waves, for racing a friend.
 - Under ten frames a second, the game slows down and skips nothing.
+
+## Racing
+
+- **Seas.** A sea has a number, and always the same waves. An address names one by any number or name,
+  as `/?sea=42` does, and otherwise one is drawn. You stay on it until you pick another on the title or
+  press New sea, which draws a different one and shows its title. Those, and setting sail, put the sea's
+  number in the address.
+- **Bests.** The browser keeps your best distance over all seas. It also keeps your longest finished
+  voyage, sunk or not, on each of the ten seas where you last finished one. Voyages are compared in
+  whole meters, rounded down, and a tie keeps the older.
+- **The rival** is the voyage that was kept for the sea when you set sail. It's the pale snail, whose
+  bubbles are flat and hatched. It's in sight within half a kilometer, and out of sight an arrow at the
+  edge points to it. One that sank goes on down, and the arrow then points to where it was lost. The
+  gap is yours, so "0.5 km ahead" means that you lead. The chart has both lines, and says who won.
+- **Challenges.** "Challenge a friend" copies a link, of at most 4,000 characters after the site's
+  address, that holds the voyage just sailed. Whoever opens it races that voyage until they pick a
+  sea, even the same one, or open another address. It never becomes a best of theirs. A link that's cut
+  short or changed, even in its sea, can't be read, and they sail as if it had no challenge.
+- **A cheat can forge a challenge.** Its checksum only catches accidents, and nothing checks that the
+  voyage could have been sailed.
+
+## Running it
 
 It's written in Stet, whose pages are experimental. It has only been tried in Chromium.
 
@@ -113,6 +133,13 @@ pop that it names. A seal is proved to be logged at the voyage's time and distan
 distance, how the distance grows, and the drawing are only tested. Each raft is drawn as it would sit
 in flat water when it was logged, and one that can't bear the snail is wholly under the waterline,
 with the snail.
+
+**The rival is the voyage that was really sailed.** At every moment it has the same bubbles in the same
+places, and its distance within 10 meters, whatever the frame rate of either voyage.
+
+**A rival never changes your voyage, or hides your snail, raft, ring or warnings.**
+
+**A kept sea's best only changes when you finish a longer voyage on it.**
 
 **An unfinished voyage doesn't count, and has no chart.** Start over and a reload drop it at once, and
 leave the best as it was. This is only tested.
