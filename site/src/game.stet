@@ -4,7 +4,7 @@ import router
 import ./paint/camera { Framing }
 import ./paint/wake { Wake }
 import ./rules/pilot
-import ./rules/sea { Sea }
+import ./rules/sea { Sea, other_seas }
 import ./rules/voyage { Ending, Voyage }
 import ./saved
 import ./sound
@@ -19,7 +19,7 @@ pub type Phase = title | sailing | paused | ending | charted
 pub type Holder = space_bar | pointer(id: Int)
 
 pub var phase = Phase.title
-pub var voyage = new_voyage()
+pub var voyage = Voyage(sea_in_address())
 pub var wake = Wake()
 pub var framing = Framing {}
 
@@ -30,9 +30,8 @@ pub var is_record = false
 var holders = List<Holder>()
 
 // An address such as /?sea=42 gives everyone who opens it the same waves.
-fn new_voyage() -> Voyage {
-  seed = router.query("sea").map(name => seed_named(name)) else u16(Random.below(65_536))
-  Voyage(Sea { seed })
+fn sea_in_address() -> Sea {
+  Sea { seed: router.query("sea").map(name => seed_named(name)) else u16(Random.below(65_536)) }
 }
 
 // A name that isn't itself a seed still stands for one sea.
@@ -41,17 +40,28 @@ fn seed_named(name: Str) -> u16 {
   u16.wrap(crc.crc32(0, name))
 }
 
-fn launch() {
-  @voyage = new_voyage()
+fn launch(sea: Sea) {
+  @voyage = Voyage(sea)
   @wake = Wake()
   @framing = Framing {}
   @holders = []
 }
 
 pub fn set_sail() {
-  launch()
+  launch(@voyage.sea)
+  name_sea_in_address()
   @phase = :sailing
 }
+
+fn pick_sea(sea: Sea) {
+  launch(sea)
+  name_sea_in_address()
+  @phase = :title
+}
+
+pub fn draw_new_sea() { pick_sea(@voyage.sea.other(Random.below(other_seas))) }
+
+fn name_sea_in_address() { router.replace("/?sea={@voyage.sea.seed}") }
 
 pub fn press_space_bar() { press(:space_bar) }
 
@@ -128,7 +138,7 @@ action finish(ending: Ending) {
 }
 
 fn let_pilot_steer() {
-  if @voyage.ending() is not none { launch() }
+  if @voyage.ending() is not none { launch(@voyage.sea) }
   if pilot.should_seal(@voyage) { seal() }
   @voyage.hold()
 }

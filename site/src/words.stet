@@ -1,11 +1,14 @@
 // How the page writes its figures, and tells what happened.
 import ./rules/circle { Circle }
 import ./rules/logbook { Entry }
+import ./rules/sea { Sea }
 import ./rules/sightings { met_by, next_after }
 import ./rules/voyage { Voyage }
 import ./rules/weather { Watch, watch_at }
 
 pub fn kilometers(meters: F64) -> Text { "{((meters / 100.0).round() / 10.0).to_fixed(1)} km" }
+
+pub fn sea_name(sea: Sea) -> Text { "Sea {sea.seed}" }
 
 pub fn clock(ms: Int) -> Text { "{ms / 60_000}:{(ms / 1000 % 60).zero_pad(2)}" }
 

@@ -13,6 +13,16 @@ pub const highest_swell = 1.24
 // Seas that have different seeds have different runs of high and low waves.
 pub data Sea { seed: u16 }
 
+pub const other_seas = 65_535
+
+// Each choice gives one of the other seas.
+pub fn Sea.other(self, choice: Int) -> Sea {
+  require 0 <= choice < other_seas
+  claim result != self
+
+  Sea { seed: u16(if choice < @seed { choice } else { choice + 1 }) }
+}
+
 // How far up its own wave a place is, from -1 in any trough to 1 on any crest. x is how far the
 // place is ahead of the snail.
 pub fn Sea.rise_at(self, x: F64, ms: Int) -> F64 {

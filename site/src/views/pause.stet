@@ -2,10 +2,11 @@
 import widgets/dialog
 import ../game
 import ../keys { key_down }
+import ../words
 
 pub view Pause() {
   <dialog.Dialog aria-label="Paused" on.close={game.resume()} on.keydown={key_down(event)}>
-    <h2>"Paused"</h2>
+    <hgroup><h2>"Paused"</h2><p>{words.sea_name(game.voyage.sea)}</p></hgroup>
     <ul>
       <li>
         <b>"Catch."</b>" Your foot fills while it's held above the water, and spills below it."

@@ -18,7 +18,11 @@ pub view Title() {
       <p>
         <b>"Hold"</b>" as a wave lifts your foot. "<b>"Let go"</b>" to seal a bubble."
       </p>
-      <button class="launch" autofocus on.click={game.set_sail()}>"Set sail"</button>
+      <div class="row">
+        <h2>{words.sea_name(game.voyage.sea)}</h2>
+        <button on.click={game.draw_new_sea()}>"New sea"</button>
+        <button class="launch" autofocus on.click={game.set_sail()}>"Set sail"</button>
+      </div>
       <small>"Touch, click or use the space bar. A voyage takes three minutes."</small>
     </footer>
   </section>

@@ -15,12 +15,16 @@ pub view VoyageChart(voyage: Voyage) {
     <div class="sheet">
       <header>
         <hgroup>
+          <p>{words.sea_name(voyage.sea)}</p>
           // The focus starts here, so that a late press of the space bar doesn't leave the chart.
           <h1 tabindex="-1" autofocus>"{words.kilometers(voyage.meters)} sailed"</h1>
           <p>{words.outcome(voyage)}</p>
           <p>{words.sightings(voyage.meters)}</p>
         </hgroup>
-        <button class="launch" on.click={game.set_sail()}>"Sail again"</button>
+        <div class="row">
+          <button class="launch" on.click={game.set_sail()}>"Sail again"</button>
+          <button on.click={game.draw_new_sea()}>"New sea"</button>
+        </div>
       </header>
       <Totals voyage={voyage}/>
       <div class="panels">
