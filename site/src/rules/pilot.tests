@@ -1,5 +1,6 @@
 import ./logbook { totals_of }
 import ./sea { Sea }
+import ./track { meters_at }
 
 fn sail(seed: u16, is_ready: fn(Voyage) -> Bool) -> Voyage {
   var voyage = Voyage(Sea { seed })
@@ -92,4 +93,20 @@ test "a bubble that isn't enough to save a snail doesn't push it down" {
   _ = sealed.advance(1000)
   _ = idle.advance(1000)
   expect sealed.pose.depth <= idle.pose.depth
+}
+
+// Frames of 20 ms are single steps, so this sees every moment at which the speed changes.
+test "a voyage's track is within five meters of it after every step" {
+  var voyage = Voyage(Sea { seed: each(8, 24, 42) }), sailed: List<(Int, F64)> = []
+  while voyage.ending() is none {
+    voyage.hold()
+    _ = voyage.advance(20)
+    sailed.push((voyage.ms, voyage.meters))
+    if should_seal(voyage) { _ = voyage.release() }
+  }
+
+  expect voyage.track.corners.size < 150
+  for (ms, meters) in sailed {
+    expect meters_at(voyage.track.corners, ms).is_near(meters, 5.0)
+  }
 }

@@ -9,6 +9,7 @@ import ./point { Point }
 import ./pose { Pose, foot_x, least_clearance }
 import ./raft { Bubble, Loss, Raft, circles_of }
 import ./sea { Sea }
+import ./track { Fix, Track }
 import ./wear { lifespan, wear_rate }
 import ./weather { voyage_ms, weather_at }
 
@@ -33,6 +34,7 @@ pub type Voyage {
   pub readonly trim: Trim,
   pub readonly sunk_ms: Size,
   pub readonly log: List<Entry>,
+  pub readonly track: Track,
   next_id: Int,
 }
   // The raft never changes without an entry in the log.
@@ -83,7 +85,19 @@ pub fn Voyage.new(sea: Sea) -> Voyage {
   pose = Pose { depth: trim.draft, tilt: trim.lean }
   next_id = first_bubbles.size
   log: List<Entry> = [Entry { ms: 0, meters: 0.0, change: :launched, circles: raft.circles() }]
-  Voyage { sea, ms: 0, meters: 0.0, raft, foot: Foot(), pose, trim, sunk_ms: 0, log, next_id }
+  Voyage {
+    sea,
+    ms: 0,
+    meters: 0.0,
+    raft,
+    foot: Foot(),
+    pose,
+    trim,
+    sunk_ms: 0,
+    log,
+    track: Track(),
+    next_id,
+  }
 }
 
 pub fn Voyage.ending(self) -> Ending? {
@@ -266,6 +280,7 @@ fn Voyage.step(edit self, ms: Size) {
   @sunk_ms = if @is_sinking() { @sunk_ms + ms } else { @sunk_ms - min(2 * ms, @sunk_ms) }
   @meters += @speed() * F64(ms)
   @ms += ms
+  @track.add(Fix { ms: @ms, meters: @meters.floor().to_int_clamped() })
 
   trim = trim_of(@raft.circles(), weight_at(@ms))
   harshness = weather_at(@ms).harshness
