@@ -1,0 +1,36 @@
+// Voyages that several files' tests share.
+import ./circle { Circle }
+import ./sea { Sea }
+import ./voyage { Voyage }
+
+// Three ways to sail sea 7, which are lost after 2,423, 3,344 and 5,012 meters.
+pub type Script = a | b | c
+
+// When each press begins and ends.
+pub fn Script.holds(self) -> List<(Int, Int)> {
+  match self {
+    :a => []
+    :b => [(400, 1600)]
+    :c => [(19_000, 20_500), (22_000, 23_000), (24_800, 25_800)]
+  }
+}
+
+// Presses or lets go if that's due, and then sails for a frame of 100 ms.
+pub fn Script.pass_frame(self, edit voyage: Voyage) {
+  for (from_ms, until_ms) in @holds() {
+    if voyage.ms == from_ms { voyage.hold() }
+    if voyage.ms == until_ms { _ = voyage.release() }
+  }
+
+  _ = voyage.advance(100)
+}
+
+pub fn Script.sail(self, seed: u16 = 7) -> Voyage {
+  var voyage = Voyage(Sea { seed })
+  while voyage.ending() is none { @pass_frame(edit voyage) }
+  voyage
+}
+
+pub fn are_same_bubbles(one: [Circle], other: [Circle]) -> Bool {
+  one.size == other.size and one.all(it => other.has(it)) and other.all(it => one.has(it))
+}
