@@ -1,5 +1,7 @@
 // Voyages that several files' tests share.
 import ./circle { Circle }
+import ./foot { least_air }
+import ./pilot { should_seal }
 import ./sea { Sea }
 import ./voyage { Voyage }
 
@@ -28,6 +30,25 @@ pub fn Script.pass_frame(self, edit voyage: Voyage) {
 pub fn Script.sail(self, seed: u16 = 7) -> Voyage {
   var voyage = Voyage(Sea { seed })
   while voyage.ending() is none { @pass_frame(edit voyage) }
+  voyage
+}
+
+// Seals the smallest bubbles that it can, as fast as it can. When those would sink it, it takes
+// the pilot's advice.
+pub fn is_greedy_for_seal(voyage: Voyage) -> Bool {
+  if voyage.raft.bubbles.size < 12 { should_seal(voyage) } else { voyage.foot.air >= least_air }
+}
+
+// The frames' lengths go round and round.
+pub fn sail(seed: u16, frames_ms: [Int], is_ready: fn(Voyage) -> Bool) -> Voyage {
+  var voyage = Voyage(Sea { seed }), frame = 0
+  while voyage.ending() is none {
+    voyage.hold()
+    _ = voyage.advance(frames_ms[frame % frames_ms.size])
+    if is_ready(voyage) { _ = voyage.release() }
+    frame += 1
+  }
+
   voyage
 }
 
