@@ -53,7 +53,7 @@ pub fn set_sail() {
   @phase = :sailing
 }
 
-fn pick_sea(sea: Sea) {
+pub fn pick_sea(sea: Sea) {
   launch(sea)
   name_sea_in_address()
   @phase = :title
@@ -131,7 +131,7 @@ action finish(ending: Ending) {
   skip if running
 
   @phase = :ending
-  @is_record = saved.record_voyage(@voyage.meters)
+  @is_record = saved.record_voyage(@voyage)
   sound.ending(ending)
   await sleep(1800ms)
   @phase = :charted

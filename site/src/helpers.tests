@@ -1,6 +1,10 @@
 // What the page tests share.
+import json
 import test_tabs { BrowserTab, TestColor, becomes_true, css, open_tab, wait }
+import ./rules/bests { Best, Bests }
 import ./rules/pilot { should_seal }
+import ./rules/recording { Recording }
+import ./rules/sailors { Script }
 import ./rules/sea { Sea }
 import ./rules/voyage { Voyage }
 
@@ -64,3 +68,46 @@ pub fn follow_pilot(tab: BrowserTab, until_ms: Int) -> Voyage {
   tab.resize(1100, 800)
   voyage
 }
+
+// Saves these voyages as the bests of their seas, as another tab would.
+pub fn keep(tab: BrowserTab, voyages: [Voyage]) {
+  var bests = Bests()
+  for voyage in voyages { bests.record(Best(Recording(voyage))) }
+  tab.store(:local, "bubble-raft-seas", json.encode(bests))
+}
+
+// The window is small, since that's quicker to paint.
+pub fn open_title(address: Str, browser: Str = "tab") -> BrowserTab {
+  tab = open_tab(address, browser: browser)
+  settle(tab)
+  tab
+}
+
+// A page that has just loaded needs this before it's sailed by a script.
+pub fn settle(tab: BrowserTab) {
+  tab.resize(200, 200)
+  tab.set_frame_rate(10)
+  wait(200ms)
+}
+
+// Works the space bar by a script, between two of the voyage's times.
+pub fn play(tab: BrowserTab, script: Script, from_ms: Int, until_ms: Int) {
+  var now_ms = from_ms
+  for (down_ms, up_ms) in script.holds() {
+    for at_ms in [down_ms, up_ms] {
+      if not (from_ms <= at_ms < until_ms) { continue }
+      wait(Duration.from_ms(at_ms - now_ms))
+      if at_ms == down_ms { tab.key_down("space") } else { tab.key_up("space") }
+      now_ms = at_ms
+    }
+  }
+
+  wait(Duration.from_ms(until_ms - now_ms))
+}
+
+pub fn play_to_chart(tab: BrowserTab, script: Script, from_ms: Int = 0) {
+  play(tab, script, from_ms, max(from_ms, 53_000))
+  while tab.count(css(".chart")) == 0 { wait(1s) }
+}
+
+pub fn seas_listed(tab: BrowserTab) -> List<Text> { tab.texts(css(".seas button")) }

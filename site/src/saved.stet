@@ -1,17 +1,28 @@
 // What the browser remembers between visits.
 import json { Json }
 import storage
+import ./rules/bests { Best, Bests }
+import ./rules/recording { Recording }
+import ./rules/voyage { Voyage }
 
 data Saved { best_meters: Int = 0, is_muted: Bool = false }
 Saved is Json
 
 live saved = storage.slot("bubble-raft", Saved {})
 
+// These have a slot of their own, which a tab that still has an older page open won't overwrite.
+live seas = storage.slot("bubble-raft-seas", Bests())
+
+pub live sea_bests = @seas.value
 pub live best_meters = F64(@saved.value.best_meters)
 pub live is_muted = @saved.value.is_muted
 
-// Returns true if this beats an earlier voyage's record.
-pub fn record_voyage(meters: F64) -> Bool { @saved.change(it => it.record(meters)) }
+// Returns true if this beats an earlier voyage's record over all seas.
+pub fn record_voyage(voyage: Voyage) -> Bool {
+  (finished, meters) = (Best(Recording(voyage)), voyage.meters)
+  @seas.change(it => it.record(finished))
+  @saved.change(it => it.record(meters))
+}
 
 fn Saved.record(edit self, meters: F64) -> Bool {
   // Rounding up could make the best read as more than the voyage did.

@@ -1,5 +1,5 @@
 import test_tabs { becomes_true, css, open_tab, wait }
-import ./helpers { raft_size, sail_to_chart, set_sail }
+import ./helpers { open_title, raft_size, sail_to_chart, seas_listed, set_sail }
 import ./words { kilometers }
 
 with test_tabs
@@ -11,7 +11,7 @@ test "a longer voyage becomes the best, and is remembered" {
   sail_to_chart(tab)
   expect tab.texts(css(".best > *")) == ["A new best!", "3.5 km"]
   tab.reload()
-  expect tab.is_visible("Your best is 3.5 km.")
+  expect tab.is_visible("Your best is 3.5 km.") and seas_listed(tab) == ["Sea 7 3.5 km"]
 }
 
 test "a shorter voyage leaves the best as it was" {
@@ -36,7 +36,7 @@ test "an unfinished voyage sets no best, and has no chart" {
   }
 
   wait(2s)
-  expect tab.count(css(".chart")) == 0 and tab.stored(:local, "bubble-raft") is none
+  expect tab.count(css(".chart")) == 0 and tab.stored_keys(:local) == []
 }
 
 // This voyage is 3,249.7 meters long.
@@ -71,13 +71,13 @@ test "the pilot's voyage behind the title is never the player's best" {
   wait(60s)
   expect becomes_true(30s, () => raft_size(tab) < 3)
   expect becomes_true(30s, () => raft_size(tab) > 5)
-  expect tab.stored(:local, "bubble-raft") is none and tab.is_visible("Set sail")
+  expect tab.stored_keys(:local) == [] and tab.is_visible("Set sail")
 }
 
 test "the game can be played with damaged or full storage" {
   set_time_limit(2m)
   tab = set_sail(frames_a_second: 10)
-  tab.store(:local, "bubble-raft", "not json")
+  for key in ["bubble-raft", "bubble-raft-seas"] { tab.store(:local, key, "not json") }
   tab.set_storage_full(true)
   sail_to_chart(tab)
   expect tab.texts(css("h1")) == ["3.5 km sailed"]
@@ -92,4 +92,22 @@ test "muting is remembered, and the key undoes it" {
   expect tab.attribute("Mute", "aria-pressed") == "true"
   tab.press("m")
   expect tab.attribute("Mute", "aria-pressed") == "false"
+}
+
+test "a best and a mute from before seas were kept carry over, with no seas listed" {
+  tab = open_tab("/")
+  tab.store(:local, "bubble-raft", `{"best_meters":54000,"is_muted":true}`)
+  tab.visit("/?sea=regatta")
+  expect tab.is_visible("Your best is 54.0 km.") and tab.count(css(".seas")) == 0
+  tab.click("Set sail")
+  expect tab.attribute("Mute", "aria-pressed") == "true"
+}
+
+test "two tabs that finish on different seas at the same moment both keep their voyages" {
+  set_time_limit(2m)
+  tabs = [open_title("/?sea=1"), open_title("/?sea=2")]
+  for tab in tabs { tab.click("Set sail") }
+  wait(56s)
+  tabs[0].click("New sea")
+  expect seas_listed(tabs[0]).sorted() == ["Sea 1 2.4 km", "Sea 2 2.4 km"]
 }

@@ -1,5 +1,7 @@
 import test_tabs { BrowserTab, css, open_tab, wait }
-import ./helpers { sail_to_chart, set_sail }
+import ./helpers { keep, open_title, play_to_chart, sail_to_chart, seas_listed, set_sail, settle }
+import ./rules/sailors { Script }
+import ./words { kilometers }
 
 with test_tabs
 
@@ -49,4 +51,51 @@ test "the chart names its sea, which Sail again keeps and New sea leaves" {
     tab.click("Pause")
     expect tab.is_visible(name) and tab.is_visible("3:00 to go")
   }
+}
+
+// A snail that's left alone goes about 2.4 km on any sea, and one that seals a bubble goes further.
+test "the title lists the last ten seas that were finished, each with its longest voyage" {
+  set_time_limit(3m)
+  first_ten = List.filled_by(10, at => Script.b.sail(seed: u16(at + 1)))
+  tab = open_title("/?sea=3")
+  keep(tab, first_ten)
+  tab.store(:local, "bubble-raft", `{"best_meters": 9000}`)
+  tab.click(css(".seas li:last-child button"))
+  expect sea_on_title(tab) == "Sea 1" and tab.address() == "/?sea=1"
+  for address in ["/?sea=1", "/?sea=11"] {
+    tab.visit(address)
+    settle(tab)
+    tab.click("Set sail")
+    play_to_chart(tab, :a)
+    expect tab.texts(css("h1")) == ["2.4 km sailed"]
+  }
+
+  tab.click("New sea")
+  older = [1, 10, 9, 8, 7, 6, 5, 4, 3].map(number => {
+    "Sea {number} {kilometers(first_ten[number - 1].meters)}"
+  })
+
+  expect first_ten[0].meters > 2500.0 and seas_listed(tab) == ["Sea 11 2.4 km"] + older
+  expect tab.is_visible("Your best is 9.0 km.")
+}
+
+test "on a small phone, every button and all ten seas on the title can be reached" {
+  set_time_limit(2m)
+  (width, height) = each((568, 320), (320, 568))
+  tab = open_title("/?sea=regatta")
+  keep(tab, List.filled_by(10, at => Script.a.sail(seed: u16(65_535 - at))))
+  tab.resize(width, height)
+  expect not tab.overflows_horizontally(css(".title, .title button"))
+
+  // Chromium refuses a click on a button that's covered or can't be scrolled to.
+  for at in 1..=10 {
+    tab.click(css(".seas li:nth-child({at}) button"))
+    expect sea_on_title(tab) == "Sea {65_525 + at}"
+    expect tab.texts(css(`.seas [aria-pressed="true"]`)) == ["Sea {65_525 + at} 2.4 km"]
+  }
+
+  tab.click("New sea")
+  expect tab.count(css(`.seas [aria-pressed="true"]`)) == 0
+  tab.click("Set sail")
+  expect tab.is_visible("3:00 to go")
 }

@@ -1,5 +1,6 @@
 // The first screen, which lies over the pilot's voyage.
 import ../game
+import ../rules/sea { Sea }
 import ../saved
 import ../words
 
@@ -25,5 +26,22 @@ pub view Title() {
       </div>
       <small>"Touch, click or use the space bar. A voyage takes three minutes."</small>
     </footer>
+    if not saved.sea_bests.latest_first.is_empty() { <KeptSeas/> }
+  </section>
+}
+
+view KeptSeas() {
+  <section class="seas">
+    <h3>"Race your best"</h3>
+    <ol>
+      for best in saved.sea_bests.latest_first {
+        sea = Sea { seed: best.seed }
+        <li>
+          <button aria-pressed={sea == game.voyage.sea} on.click={game.pick_sea(sea)}>
+            "{words.sea_name(sea)} "<b>{words.kilometers(F64(best.meters))}</b>
+          </button>
+        </li>
+      }
+    </ol>
   </section>
 }
