@@ -8,6 +8,7 @@
   --lilac: #d9c8ff;
   --gold: #ffd76a;
   --coral: #ff6f61;
+  --rival: #cdf2e4;
   --violet: #6534c4;
   --paper: #f7f1e3;
   --ink: #2a1d5c;

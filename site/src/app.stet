@@ -37,12 +37,18 @@ fn animate(canvas: HTMLCanvasElement) {
 
 fn next_frame_ms() -> Int { (await Window.next_frame()).round().to_int_clamped() }
 
+fn scene_label() -> Text {
+  mine = "A snail under a raft of {words.bubbles(game.voyage.raft.bubbles.size)}"
+  rival = game.rival else return mine
+  "{mine}, and a rival with {rival.raft().size}"
+}
+
 view Page() {
   <main class="dark" on.keydown={key_down(event)} on.keyup={key_up(event)}>
     // With a handler for moves, the canvas hears a pointer let go even outside the window.
     <canvas
       role="img"
-      aria-label="A snail under a raft of {words.bubbles(game.voyage.raft.bubbles.size)}"
+      aria-label={scene_label()}
       on.mount={await animate(element)}
       on.pointerdown={if event.button == 0 { game.press_pointer(event) }}
       on.pointermove={}

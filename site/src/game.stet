@@ -4,6 +4,7 @@ import router
 import ./paint/camera { Framing }
 import ./paint/wake { Wake }
 import ./rules/pilot
+import ./rules/rival { Rival }
 import ./rules/sea { Sea, other_seas }
 import ./rules/voyage { Ending, Voyage }
 import ./saved
@@ -22,6 +23,9 @@ pub var phase = Phase.title
 pub var voyage = Voyage(sea_in_address())
 pub var wake = Wake()
 pub var framing = Framing {}
+
+// It's chosen as the player sets sail, and stays for the chart even if its voyage is then replaced.
+pub var rival: Rival? = none
 
 // Whether the voyage that has just ended beat the best so far.
 pub var is_record = false
@@ -45,10 +49,12 @@ fn launch(sea: Sea) {
   @wake = Wake()
   @framing = Framing {}
   @holders = []
+  @rival = none
 }
 
 pub fn set_sail() {
   launch(@voyage.sea)
+  @rival = saved.sea_bests.recording_on(@voyage.sea.seed).map(best => Rival(best, :own))
   name_sea_in_address()
   @phase = :sailing
 }
@@ -119,6 +125,7 @@ pub fn pass_time(frame_ms: Int) {
 
   @wake.advance(@voyage, ms)
   @framing.follow(@voyage, ms)
+  if edit @rival is some(rival) { rival.keep_up_with(@voyage) }
   if @phase == :title {
     let_pilot_steer()
   } else if @voyage.ending() is some(ending) {

@@ -10,6 +10,13 @@ pub fn kilometers(meters: F64) -> Text { "{((meters / 100.0).round() / 10.0).to_
 
 pub fn sea_name(sea: Sea) -> Text { "Sea {sea.seed}" }
 
+// `lead` is how many meters the player is ahead.
+pub fn gap(lead: F64) -> Text {
+  distance = kilometers(lead.abs())
+  if distance == kilometers(0.0) { return "Level" }
+  if lead > 0.0 { "{distance} ahead" } else { "{distance} behind" }
+}
+
 pub fn clock(ms: Int) -> Text { "{ms / 60_000}:{(ms / 1000 % 60).zero_pad(2)}" }
 
 pub fn bubbles(count: Int) -> Text { count.with_noun("bubble", "bubbles") }
@@ -61,6 +68,10 @@ fn size_of(circle: Circle) -> Str {
 }
 
 expect kilometers(0.0) == "0.0 km" and kilometers(12_360.0) == "12.4 km"
+
+expect [-50.0, -49.9, 0.0, 49.9, 50.0].map(gap)
+  == ["0.1 km behind", "Level", "Level", "Level", "0.1 km ahead"]
+
 expect clock(0) == "0:00" and clock(65_999) == "1:05" and clock(180_000) == "3:00"
 
 expect sightings(7000.0) == "It met by-the-wind sailors. Something is waiting at 18 km."

@@ -274,10 +274,10 @@ fn Voyage.step(edit self, ms: Size) {
   claim accounts_for([], old @raft.bubbles, @raft.bubbles)
   claim has_worn_for(ms, [], old @raft.bubbles, @raft.bubbles)
 
-  (depth_before, sunk_before) = (@pose.depth, sunk_depth(@sunk_ms))
+  sunk_before = @sunk_ms
   is_exposed = @is_foot_exposed()
   @foot.advance(ms, is_exposed)
-  @sunk_ms = if @is_sinking() { @sunk_ms + ms } else { @sunk_ms - min(2 * ms, @sunk_ms) }
+  @sunk_ms = sunk_after(@sunk_ms, @is_sinking(), ms)
   @meters += @speed() * F64(ms)
   @ms += ms
   @track.add(Fix { ms: @ms, meters: @meters.floor().to_int_clamped() })
@@ -286,15 +286,33 @@ fn Voyage.step(edit self, ms: Size) {
   harshness = weather_at(@ms).harshness
   @raft.weather(circle => ms * wear_rate(trim.dry_share(circle), harshness))
   @trim = trim
+  @pose = settled(@pose, trim, @is_sinking(), (sunk_before, @sunk_ms), @sea.slope_at(0.0, @ms), ms)
+}
+
+pub fn sunk_after(sunk_ms: Size, is_sinking: Bool, ms: Size) -> Size {
+  if is_sinking { sunk_ms + ms } else { sunk_ms - min(2 * ms, sunk_ms) }
+}
+
+// How a snail hangs after `ms` more. `sunk_ms` is its time spent sinking, before and after that.
+pub fn settled(
+  take pose: Pose,
+  trim: Trim,
+  is_sinking: Bool,
+  sunk_ms: (Size, Size),
+  slope: F64,
+  ms: Size,
+) -> Pose {
+  (depth_before, sunk_before, sunk) = (pose.depth, sunk_depth(sunk_ms.0), sunk_depth(sunk_ms.1))
 
   // A raft that can't bear the snail neither lifts it to its draft nor drags it there. The grip
   // goes under, and the snail goes on down from wherever it was.
-  draft = if @is_sinking() { F64(grip.radius) } else { trim.draft }
-  @pose.follow(draft + sunk_depth(@sunk_ms), trim.lean, @sea.slope_at(0.0, @ms), ms)
-  if @is_sinking() {
-    fall = max(sunk_depth(@sunk_ms) - sunk_before, 0.0)
-    @pose.depth = max(@pose.depth, depth_before + fall)
+  draft = if is_sinking { F64(grip.radius) } else { trim.draft }
+  pose.follow(draft + sunk, trim.lean, slope, ms)
+  if is_sinking {
+    pose.depth = max(pose.depth, depth_before + max(sunk - sunk_before, 0.0))
   }
+
+  pose
 }
 
 // The snail goes down slowly at first, which leaves a wave or two in which to save it.

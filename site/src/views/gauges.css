@@ -20,6 +20,18 @@ p { margin: 0 }
 
 .gauge b { text-align: end }
 
+/* It takes its width from the gauges, so that the panel keeps its size as the reading changes. */
+.gap {
+  display: flex;
+  justify-content: space-between;
+  align-items: baseline;
+  contain: inline-size;
+  color: var(--rival);
+  white-space: nowrap;
+}
+
+.gap small { color: inherit; font-size: 0.75rem }
+
 .bar { height: 0.4rem; border-radius: 1rem; background: rgb(255 255 255 / 0.22); overflow: hidden }
 .bar > span { display: block; height: 100%; background: var(--lilac) }
 .gauge .bar > span { transition: width 0.3s }
@@ -49,6 +61,7 @@ p { margin: 0 }
   .distance { font-size: 1.6rem }
   .gauge { grid-template-columns: 2.2rem 2.6rem 2.1rem }
   .day { width: 100% }
+  .gap { flex-direction: column; line-height: 1.2 }
 }
 
 @media (max-width: 22rem) {
@@ -60,4 +73,5 @@ p { margin: 0 }
   .readings, .day { width: 100%; padding: 0.45rem 0.7rem 0.55rem }
   .distance { font-size: 1.6rem }
   .gauge { grid-template-columns: 2.2rem 1fr 2.3rem }
+  .gap { flex-direction: row }
 }

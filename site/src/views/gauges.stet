@@ -25,6 +25,14 @@ pub view Gauges() {
       reading={game.voyage.trim.sail.to_fixed(0)}
       share={game.voyage.trim.sail / fullest_sail}
     />
+    if game.rival is some(rival) {
+      <p class="gap">
+        <b>{words.gap(rival.lead)}</b>
+        <small>
+          if rival.whose == :friend { "vs. friend" } else { "vs. best" }
+        </small>
+      </p>
+    }
   </div>
   <Day ms={game.voyage.ms / 250 * 250}/>
 }

@@ -1,0 +1,53 @@
+// A recorded voyage that sails beside the player's, by that one's clock.
+import ./circle { Circle }
+import ./hull { can_bear, trim_of }
+import ./point { Point }
+import ./pose { Pose }
+import ./recording { Recording }
+import ./voyage { Voyage, settled, sunk_after, weight_at }
+
+// Half a kilometer is no further from the snail than the camera always keeps in sight.
+const units_a_meter = 2.0
+
+pub type Whose = own | friend
+
+// `lead` is how many meters the player is ahead. The rival's pose is only for the picture, and
+// follows the waves where it's drawn.
+pub type Rival {
+  pub readonly recording: Recording,
+  pub readonly whose: Whose,
+  pub readonly ms: Size,
+  pub readonly lead: F64,
+  pub readonly pose: Pose,
+  sunk_ms: Size,
+}
+
+pub fn Rival.new(take recording: Recording, whose: Whose) -> Rival {
+  trim = trim_of(recording.raft_at(0), weight_at(0))
+  pose = Pose { depth: trim.draft, tilt: trim.lean }
+  Rival { recording, whose, ms: 0, lead: 0.0, pose, sunk_ms: 0 }
+}
+
+pub fn Rival.raft(self) -> List<Circle> { @recording.raft_at(@ms) }
+
+// Where it is from the player's snail.
+pub fn Rival.grip_at(self) -> Point {
+  Point { x: @x(), y: @recording.sea.height_at(@x(), @ms) - @pose.depth }
+}
+
+fn Rival.x(self) -> F64 { -@lead * units_a_meter }
+
+// A rival that was lost still has a raft that can't bear it, so it goes on down.
+pub fn Rival.keep_up_with(edit self, voyage: Voyage) {
+  require voyage.ms >= @ms
+
+  ms = voyage.ms - @ms
+  @ms = voyage.ms
+  @lead = voyage.meters - @recording.meters_at(@ms)
+
+  (circles, weight, sunk_before) = (@raft(), weight_at(@ms), @sunk_ms)
+  (trim, is_sinking) = (trim_of(circles, weight), not can_bear(circles, weight))
+  @sunk_ms = sunk_after(@sunk_ms, is_sinking, ms)
+  slope = @recording.sea.slope_at(@x(), @ms)
+  @pose = settled(@pose, trim, is_sinking, (sunk_before, @sunk_ms), slope, ms)
+}
