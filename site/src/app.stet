@@ -28,7 +28,7 @@ fn animate(canvas: HTMLCanvasElement) {
     if game.phase != :charted {
       // The stage outlasts the deck, so that the view doesn't jump as a voyage ends.
       if page.rect(".stage") is some(rect) { stage = rect }
-      scene.paint(canvas, pen, game.voyage, game.wake, game.framing, stage)
+      scene.paint(canvas, pen, game.voyage, game.rival, game.wake, game.framing, stage)
     }
 
     last_frame = now

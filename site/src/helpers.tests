@@ -11,8 +11,9 @@ import ./rules/voyage { Voyage }
 // The sea that the page tests sail on.
 pub const seed: u16 = 7
 
-pub fn set_sail(frames_a_second: Int = 20, sea: u16 = seed) -> BrowserTab {
+pub fn set_sail(frames_a_second: Int = 20, sea: u16 = seed, best: Voyage? = none) -> BrowserTab {
   tab = open_tab("/?sea={sea}")
+  if best is some(voyage) { keep(tab, [voyage]) }
   tab.resize(780, 900)
   tab.set_frame_rate(frames_a_second)
 
@@ -92,12 +93,19 @@ pub fn settle(tab: BrowserTab) {
 
 // Works the space bar by a script, between two of the voyage's times.
 pub fn play(tab: BrowserTab, script: Script, from_ms: Int, until_ms: Int) {
+  play_all([tab], script, from_ms, until_ms)
+}
+
+pub fn play_all(tabs: [BrowserTab], script: Script, from_ms: Int, until_ms: Int) {
   var now_ms = from_ms
   for (down_ms, up_ms) in script.holds() {
     for at_ms in [down_ms, up_ms] {
       if not (from_ms <= at_ms < until_ms) { continue }
       wait(Duration.from_ms(at_ms - now_ms))
-      if at_ms == down_ms { tab.key_down("space") } else { tab.key_up("space") }
+      for tab in tabs {
+        if at_ms == down_ms { tab.key_down("space") } else { tab.key_up("space") }
+      }
+
       now_ms = at_ms
     }
   }

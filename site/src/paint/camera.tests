@@ -3,6 +3,7 @@ import test_tabs { BoundingBox, BrowserTab, css, wait }
 import ../coach { advice_for }
 import ../rules/circle { grip }
 import ../rules/point { Point }
+import ../rules/sailors { Script }
 import ../rules/sea { Sea }
 import ./picture { Escort, Picture, Style, rect_of }
 
@@ -139,7 +140,7 @@ fn expect_panels_to_fit(tab: BrowserTab, width: Int, height: Int) -> Rect {
     expect not panels[..at].any(other => other.overlaps(panel))
   }
 
-  expect not tab.overflows_horizontally(css(".readings, .day, .coach p"))
+  expect not tab.overflows_horizontally(css(".readings, .gap, .day, .coach p"))
   readings = tab.bounding_boxes(css(".distance, .gauge b, .day p > *"))
   expect readings.size == 5 and readings.all(reading => reading.height >= 14.0)
   rect_of(tab, ".stage")
@@ -147,13 +148,15 @@ fn expect_panels_to_fit(tab: BrowserTab, width: Int, height: Int) -> Rect {
 
 test "whatever the coach says, the panels fit around a stage that stays put" with test_tabs {
   set_time_limit(6m)
-  var escort = Escort(), heard = Set<Text>(), stages = Map<(Int, Int), Rect>()
+  best = if each(false, true) { Script.a.sail() } else { none }
+  var escort = Escort(best: best), heard = Set<Text>(), stages = Map<(Int, Int), Rect>()
   while escort.voyage.ms < 96_000 {
     _ = escort.pass_frame()
     line = advice_for(escort.voyage)?.text else ""
     if heard.has(line) { continue }
     heard.add(line)
     tab = escort.look().tab
+    expect tab.count(css(".readings .gap")) == if best is none { 0 } else { 1 }
     for (width, height) in windows {
       stage = expect_panels_to_fit(tab, width, height)
       expect stage == stages.get_or_insert((width, height), stage)

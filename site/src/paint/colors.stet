@@ -14,6 +14,11 @@ pub const white = rgb(0xffffff)
 pub const gold = rgb(0xffd76a)
 pub const coral = rgb(0xff6f61)
 
+// Only a rival has this color.
+pub const mint = rgb(0xcdf2e4)
+
+pub fn Color.paled(self, pallor: F64) -> Color { @mixed(mint, pallor) }
+
 pub fn Color.mixed(self, other: Color, share: F64) -> Color { self + (other - self) * share }
 
 pub fn Color.css(self, opacity: F64 = 1.0) -> Text {

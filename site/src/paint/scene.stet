@@ -2,6 +2,8 @@
 import browser
 import page { Rect }
 import ../rules/lookout { Outlook, outlook_for }
+import ../rules/point { Point, center_of }
+import ../rules/rival { Rival }
 import ../rules/voyage { Voyage }
 import ../rules/weather { weather_at }
 import ./brush { Pen }
@@ -9,6 +11,7 @@ import ./bubbles
 import ./camera { Camera, Framing }
 import ./creatures
 import ./frame { Frame }
+import ./ghost
 import ./guides
 import ./sky
 import ./snail
@@ -23,6 +26,7 @@ pub fn paint(
   canvas: HTMLCanvasElement,
   pen: Pen,
   voyage: Voyage,
+  rival: Rival?,
   wake: Wake,
   framing: Framing,
   stage: Rect?,
@@ -45,6 +49,13 @@ pub fn paint(
   sky.paint_rain(pen, frame)
   water.paint_depths(pen, frame, surface)
   creatures.paint_creatures(pen, frame, voyage)
+  if rival is some(shown) {
+    ghost.paint_rival(pen, shown, frame.camera, see_through_parts(voyage, wake))
+    if ghost.arrow_to(shown, frame.camera, stage else whole) is some(arrow) {
+      ghost.paint_arrow(pen, arrow, frame.camera)
+    }
+  }
+
   wake.paint(pen, voyage.ms)
   in_raft_frame(pen, voyage, () => paint_snail_and_raft(pen, voyage, wake))
   snail.paint_foot(pen, voyage)
@@ -65,6 +76,14 @@ pub fn paint(
   }
 
   in_raft_frame(pen, voyage, () => paint_marks(pen, voyage, wake, outlook))
+}
+
+// The middle and the radius of each bubble and of the ring, in the world's frame.
+fn see_through_parts(voyage: Voyage, wake: Wake) -> List<(Point, F64)> {
+  var parts = voyage.raft.bubbles.map(it => (wake.place_of(it, voyage.ms), it.circle.radius))
+  if voyage.next_berth() is some(ring) { parts.push((center_of(ring), ring.radius)) }
+  grip = voyage.grip_at()
+  parts.map(((center, radius)) => (grip + center.turned(voyage.pose.tilt), F64(radius)))
 }
 
 fn in_raft_frame(pen: Pen, voyage: Voyage, paint_part: fn()) {

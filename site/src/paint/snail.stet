@@ -11,22 +11,22 @@ const flesh = rgb(0x9a6fe0)
 const dark_flesh = rgb(0x5c35a8)
 const pale_flesh = rgb(0xd9c2ff)
 
-// The pen is at the grip, and turned with the raft.
-pub fn paint_body(pen: Pen, ms: F64) {
-  paint_trunk(pen)
-  paint_grip(pen)
-  paint_head(pen, ms)
+// The pen is at the grip, and turned with the raft. `pallor` is from 0 to 1, and is for a rival.
+pub fn paint_body(pen: Pen, ms: F64, pallor: F64 = 0.0) {
+  paint_trunk(pen, pallor)
+  paint_grip(pen, pallor)
+  paint_head(pen, ms, pallor)
 
   // The shell swings a little, like any weight that's hung in moving water.
   pen.save()
   pen.translate(-20, -330)
   pen.rotate(0.05 * (ms / 430.0).sin())
   pen.translate(-170, -330)
-  paint_shell(pen)
+  paint_shell(pen, pallor)
   pen.restore()
 }
 
-fn paint_trunk(pen: Pen) {
+fn paint_trunk(pen: Pen, pallor: F64) {
   pen.begin_path()
   pen.move_to(-215, -40)
   pen.bezier_curve_to(-190, -200, -170, -280, -260, -420)
@@ -34,15 +34,15 @@ fn paint_trunk(pen: Pen) {
   pen.quadratic_curve_to(100, -580, 280, -580)
   pen.line_to(300, -375)
   pen.bezier_curve_to(150, -340, 190, -200, 215, -40)
-  pen.fill_style = flesh.css()
+  pen.fill_style = flesh.paled(pallor).css()
   pen.fill()
 }
 
-fn paint_grip(pen: Pen) {
+fn paint_grip(pen: Pen, pallor: F64) {
   radius = F64(grip.radius)
   skin = pen.create_linear_gradient(0, radius, 0, -radius)
-  skin.add_color_stop(0, pale_flesh.css())
-  skin.add_color_stop(0.6, flesh.css())
+  skin.add_color_stop(0, pale_flesh.paled(pallor).css())
+  skin.add_color_stop(0.6, flesh.paled(pallor).css())
   trace_circle(pen, Point {}, radius)
   pen.fill_style = skin
   pen.fill()
@@ -54,26 +54,26 @@ fn paint_grip(pen: Pen) {
       outward * (radius * 0.6),
       outward * (radius * 0.45) - at(0.0, 50.0),
     )
-    stroke(pen, 9.0, dark_flesh.css(opacity: 0.22))
+    stroke(pen, 9.0, dark_flesh.paled(pallor).css(opacity: 0.22))
   }
 }
 
-fn paint_head(pen: Pen, ms: F64) {
+fn paint_head(pen: Pen, ms: F64, pallor: F64) {
   sway = 35.0 * (ms / 380.0).sin()
   trace_curve(pen, at(330.0, -530.0), at(470.0, -600.0), at(500.0 - sway, -740.0))
-  stroke(pen, 36.0, dark_flesh.css())
+  stroke(pen, 36.0, dark_flesh.paled(pallor).css())
 
   trace_curve(pen, at(0.0, -380.0), at(150.0, -480.0), at(300.0, -480.0))
-  stroke(pen, 215.0, flesh.css())
+  stroke(pen, 215.0, flesh.paled(pallor).css())
   trace_curve(pen, at(300.0, -480.0), at(400.0, -480.0), at(455.0, -455.0))
-  stroke(pen, 125.0, flesh.css())
-  fill_oval(pen, at(495.0, -442.0), 22.0, 44.0, 0.35, pale_flesh.css())
+  stroke(pen, 125.0, flesh.paled(pallor).css())
+  fill_oval(pen, at(495.0, -442.0), 22.0, 44.0, 0.35, pale_flesh.paled(pallor).css())
 
   // A violet snail's tentacles are forked.
   trace_curve(pen, at(270.0, -550.0), at(300.0, -700.0), at(370.0 + sway, -800.0))
-  stroke(pen, 38.0, flesh.css())
+  stroke(pen, 38.0, flesh.paled(pallor).css())
   trace_curve(pen, at(290.0, -640.0), at(270.0, -700.0), at(250.0 + sway * 0.5, -745.0))
-  stroke(pen, 28.0, flesh.css())
+  stroke(pen, 28.0, flesh.paled(pallor).css())
 
   is_blinking = ms.floor_mod(4300.0) > 4170.0
   fill_oval(pen, at(325.0, -495.0), 31.0, if is_blinking { 6.0 } else { 33.0 }, 0.0, "#1d1040")
@@ -81,11 +81,11 @@ fn paint_head(pen: Pen, ms: F64) {
 }
 
 // The side that faces the sky is deep violet and the side below is pale, which hides it both ways.
-fn paint_shell(pen: Pen) {
+fn paint_shell(pen: Pen, pallor: F64) {
   shading = pen.create_linear_gradient(60, 380, -80, -400)
-  shading.add_color_stop(0, "#4a1f9e")
-  shading.add_color_stop(0.45, "#8a55e0")
-  shading.add_color_stop(1, "#eadcff")
+  shading.add_color_stop(0, rgb(0x4a1f9e).paled(pallor).css())
+  shading.add_color_stop(0.45, rgb(0x8a55e0).paled(pallor).css())
+  shading.add_color_stop(1, rgb(0xeadcff).paled(pallor).css())
   trace_whorl(pen, 0.0, 1.0)
   pen.fill_style = shading
   pen.fill()
@@ -102,14 +102,14 @@ fn paint_shell(pen: Pen) {
   }
 
   trace_whorl(pen, 0.0, 3.4)
-  stroke(pen, 13.0, "#38167d")
+  stroke(pen, 13.0, rgb(0x38167d).paled(pallor / 2.0).css())
   trace_curve(
     pen,
     whorl_at(0.0),
     (whorl_at(0.0) + whorl_at(1.0)) * 0.5 + at(45.0, -20.0),
     whorl_at(1.0),
   )
-  stroke(pen, 30.0, pale_flesh.css())
+  stroke(pen, 30.0, pale_flesh.paled(pallor).css())
   pen.begin_path()
   pen.arc(-10, 20, 290, 0.55 * pi, 0.85 * pi)
   stroke(pen, 26.0, white.css(opacity: 0.3))
