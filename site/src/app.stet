@@ -64,7 +64,7 @@ view Page() {
       :ending => <p class="curtain">
         if game.voyage.ending() == :sank { "Sunk" } else { "Dawn" }
       </p>
-      :charted => <VoyageChart voyage={game.voyage}/>
+      :charted => <VoyageChart voyage={game.voyage} rival={game.rival}/>
     }
     <tooltips.Tooltips/>
   </main>

@@ -2,6 +2,7 @@
 import test_tabs { BrowserTab, css, wait }
 import ./helpers { keep, open_title, play, play_to_chart, seas_listed, settle }
 import ./rules/sailors { Script }
+import ./words { kilometers }
 
 with test_tabs
 
@@ -10,6 +11,13 @@ fn gap(tab: BrowserTab) -> List<Text> { tab.texts(css(".gap b")) }
 fn rival_bubbles(tab: BrowserTab) -> Int? {
   label = tab.attribute(css("canvas"), "aria-label") else panic("the canvas has no label")
   (try label.cut_text("a rival with ").1).to_int()
+}
+
+fn verdict(tab: BrowserTab) -> List<Text> { tab.texts(css(".verdict, .rival-label")) }
+
+fn line(tab: BrowserTab, kind: Str) -> List<Text> {
+  points = tab.attribute(css("{kind} polyline"), "points") else panic("the line has no points")
+  points.words().list().map(point => Text(point))
 }
 
 fn race_against(rival: Script) -> BrowserTab {
@@ -26,14 +34,18 @@ test "a first voyage has no rival, and one that's just the same is level with it
   wait(20s)
   expect gap(tab) == [] and rival_bubbles(tab) is none
   play_to_chart(tab, :a, from_ms: 20_000)
+  expect verdict(tab) == [] and tab.count(css("polyline")) == 1
   tab.click("Sail again")
   for _ in 0..106 {
     wait(500ms)
     expect gap(tab) == ["Level"]
   }
+
+  play_to_chart(tab, :a, from_ms: 53_000)
+  expect verdict(tab) == ["It was a dead heat.", "Your previous best, 2.4 km"]
 }
 
-test "the gap and the rival's raft go by my voyage's clock" {
+test "the gap and the rival's raft go by my voyage's clock, and the chart has both voyages" {
   set_time_limit(2m)
   tab = race_against(:a)
   play(tab, :b, 0, 20_000)
@@ -48,6 +60,19 @@ test "the gap and the rival's raft go by my voyage's clock" {
     wait(time)
     expect rival_bubbles(tab) == bubbles
   }
+
+  // The best is now this voyage, but the chart has the one that was raced.
+  play_to_chart(tab, :b, from_ms: 50_000)
+  expect verdict(tab) == ["You won by 0.9 km.", "Your previous best, 2.4 km"]
+
+  // The chart is 60 seconds wide and 5 km high. The rival ends at 53.14 seconds and 2,423 meters.
+  expect line(tab, ".rival-course").size == 5 and line(tab, ".rival-course")[4] == "88.57,51.54"
+
+  alone = Script.b.sail()
+  expect tab.texts(css(".gallery small")) == alone.log.map(entry => kilometers(entry.meters))
+  expect tab.count(css(".gallery .bubble")) == alone.log.sum(entry => entry.circles.size)
+  expect tab.texts(css(".totals dd")) == ["0:55", "1", "4", "0", "6", "3.3 km"]
+  expect line(tab, ".course").last() == "92.03,33.11"
 }
 
 test "a longer voyage that's given up leaves the rival as it was" {
@@ -67,6 +92,20 @@ test "a longer voyage that's given up leaves the rival as it was" {
   expect gap(tab) == ["0.5 km behind"]
   play(tab, :c, 20_000, 43_000)
   expect gap(tab) == ["0.9 km ahead"]
+  play_to_chart(tab, :c, from_ms: 43_000)
+  expect verdict(tab) == ["You won by 1.7 km.", "Your previous best, 3.3 km"]
+}
+
+test "the chart has room for a rival that went on after I was lost" {
+  set_time_limit(2m)
+  tab = race_against(:c)
+  play_to_chart(tab, :a)
+  expect verdict(tab) == ["You lost by 2.6 km.", "Your previous best, 5.0 km"]
+  expect tab.texts(css(".bands span")) == ["Dawn", "Trade wind", "Noon calm"]
+  expect tab.texts(css(".gridline span")).last() == "8 km"
+  expect line(tab, ".rival-course").last() == "71.29,37.35"
+  tab.resize(320, 568)
+  expect not tab.overflows_horizontally(css(".chart"))
 }
 
 test "the pilot behind the title has no rival, and nor has a sea with no kept voyage" {

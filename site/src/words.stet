@@ -1,6 +1,7 @@
 // How the page writes its figures, and tells what happened.
 import ./rules/circle { Circle }
 import ./rules/logbook { Entry }
+import ./rules/rival { Whose }
 import ./rules/sea { Sea }
 import ./rules/sightings { met_by, next_after }
 import ./rules/voyage { Voyage }
@@ -15,6 +16,19 @@ pub fn gap(lead: F64) -> Text {
   distance = kilometers(lead.abs())
   if distance == kilometers(0.0) { return "Level" }
   if lead > 0.0 { "{distance} ahead" } else { "{distance} behind" }
+}
+
+pub table rival_label(whose: Whose) -> Str {
+  :own    => "Your previous best"
+  :friend => "Your friend"
+}
+
+// `margin` is how many whole meters further the player went.
+pub fn verdict(margin: Int) -> Text {
+  if margin == 0 { return "It was a dead heat." }
+  meters = margin.abs()
+  distance = if meters < 100 { "{meters} m" } else { kilometers(F64(meters)) }
+  if margin > 0 { "You won by {distance}." } else { "You lost by {distance}." }
 }
 
 pub fn clock(ms: Int) -> Text { "{ms / 60_000}:{(ms / 1000 % 60).zero_pad(2)}" }
@@ -71,6 +85,15 @@ expect kilometers(0.0) == "0.0 km" and kilometers(12_360.0) == "12.4 km"
 
 expect [-50.0, -49.9, 0.0, 49.9, 50.0].map(gap)
   == ["0.1 km behind", "Level", "Level", "Level", "0.1 km ahead"]
+
+expect [-100, -99, 0, 1, 99, 100].map(verdict) == [
+  "You lost by 0.1 km.",
+  "You lost by 99 m.",
+  "It was a dead heat.",
+  "You won by 1 m.",
+  "You won by 99 m.",
+  "You won by 0.1 km.",
+]
 
 expect clock(0) == "0:00" and clock(65_999) == "1:05" and clock(180_000) == "3:00"
 

@@ -51,3 +51,8 @@ pub fn Rival.keep_up_with(edit self, voyage: Voyage) {
   slope = @recording.sea.slope_at(@x(), @ms)
   @pose = settled(@pose, trim, is_sinking, (sunk_before, @sunk_ms), slope, ms)
 }
+
+// How many whole meters further a finished voyage went than the rival did in all.
+pub fn Rival.beaten_by(self, voyage: Voyage) -> Int {
+  voyage.meters.floor().to_int_clamped() - @recording.end().meters
+}

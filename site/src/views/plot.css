@@ -36,14 +36,28 @@
   translate: 0 -50%;
 }
 
-.course { inset: 0; width: 100%; height: 100%; overflow: visible }
+.course, .rival-course { inset: 0; width: 100%; height: 100%; overflow: visible }
 .course polygon { fill: rgb(101 52 196 / 0.13) }
 
-.course polyline {
+polyline {
   fill: none;
   stroke: var(--violet);
   stroke-width: 2;
   vector-effect: non-scaling-stroke;
+}
+
+.plot { --rival-ink: #1d7566 }
+.rival-course polyline { stroke: var(--rival-ink); stroke-dasharray: 6 4 }
+.rival-end { width: 8px; height: 8px; background: var(--rival-ink); rotate: 45deg; translate: -50% -50% }
+.rival-label { top: 0.4rem; left: 0.5rem; margin: 0; color: var(--rival-ink); font-weight: 700 }
+
+.rival-label::before {
+  content: "";
+  display: inline-block;
+  width: 1.4rem;
+  margin-inline-end: 0.4rem;
+  border-top: 2px dashed;
+  vertical-align: middle;
 }
 
 .landmark { --portrait-water: none; width: 11%; aspect-ratio: 1; translate: -50% -96% }

@@ -2,15 +2,19 @@
 // its words stay the same size on a phone.
 import ../rules/axes { Axes, Spot, axes_for, landmarks, nearest_entry }
 import ../rules/logbook { Entry }
+import ../rules/rival { Rival }
+import ../rules/track { Fix }
 import ../rules/voyage { Voyage }
 import ../rules/weather { Watch }
+import ../words
 import ./portrait { Extent, Portrait }
 
-pub view Plot(voyage: Voyage, extent: Extent, edit chosen: Int) {
-  live axes = axes_for(voyage.ms, voyage.meters)
+pub view Plot(voyage: Voyage, rival: Rival?, extent: Extent, edit chosen: Int) {
+  live rival_end = rival.map(raced => raced.recording.end()) else Fix { ms: 0, meters: 0 }
+  live axes = axes_for(max(voyage.ms, @rival_end.ms), max(voyage.meters, F64(@rival_end.meters)))
   live spots = voyage.log.map(entry => @axes.spot(entry.ms, entry.meters))
   live end = @axes.spot(voyage.ms, voyage.meters)
-  live course = (@spots + [@end]).map(spot => "{spot.left},{spot.top}").join(" ")
+  live course = points_of(@spots + [@end])
 
   fn choose(event: PointerEvent) {
     ms = (F64(@axes.ms()) * event.x / event.width).to_int_clamped(0, @axes.ms())
@@ -30,6 +34,7 @@ pub view Plot(voyage: Voyage, extent: Extent, edit chosen: Int) {
         <polygon points="{@course} {@end.left},100"/>
         <polyline points={@course}/>
       </svg>
+      if rival is some(raced) { <RivalLine rival={raced} axes={@axes}/> }
       for at in landmarks(voyage.log, @axes) {
         <Pin spot={@spots[at]} class="landmark">
           <Portrait entry={voyage.log[at]} extent={extent}/>
@@ -41,6 +46,23 @@ pub view Plot(voyage: Voyage, extent: Extent, edit chosen: Int) {
       <Pin spot={@spots[@chosen]} class="chosen"/>
     </div>
   </div>
+}
+
+fn points_of(spots: [Spot]) -> Text { spots.map(spot => "{spot.left},{spot.top}").join(" ") }
+
+// Like the player's line, it goes straight from raft to raft, so the same voyage has the same line.
+// Its label is in the top left corner, which no line reaches.
+view RivalLine(rival: Rival, axes: Axes) {
+  live end = rival.recording.end()
+  live spots = rival.recording.moments().map(ms => axes.spot(ms, rival.recording.meters_at(ms)))
+
+  <svg class="rival-course" viewBox="0 0 100 100" preserveAspectRatio="none">
+    <polyline points={points_of(@spots)}/>
+  </svg>
+  <Pin spot={axes.spot(@end.ms, F64(@end.meters))} class="rival-end"/>
+  <p class="rival-label">
+    "{words.rival_label(rival.whose)}, {words.kilometers(F64(@end.meters))}"
+  </p>
 }
 
 type Kind = grown | popped | broken

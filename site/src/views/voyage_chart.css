@@ -28,6 +28,7 @@ h2 { margin: 0; font: 1.3rem var(--font-heading) }
 p { margin: 0 }
 hgroup { flex: 1 1 20rem }
 hgroup p { color: var(--faded-ink); font-size: 1.05rem }
+hgroup .verdict { color: var(--violet); font: 1.4rem/1.4 var(--font-heading) }
 header button { border-radius: 2rem }
 
 .totals {

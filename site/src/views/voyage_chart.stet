@@ -1,13 +1,14 @@
 // The last screen: how far the snail sailed, and every raft that it had.
 import ../game
 import ../rules/logbook { Entry, totals_of }
+import ../rules/rival { Rival }
 import ../rules/voyage { Voyage }
 import ../saved
 import ../words
 import ./plot { Plot }
 import ./portrait { Extent, Portrait, extent_of }
 
-pub view VoyageChart(voyage: Voyage) {
+pub view VoyageChart(voyage: Voyage, rival: Rival?) {
   var chosen = largest_raft(voyage.log)
   live extent = extent_of(voyage.log)
 
@@ -18,6 +19,7 @@ pub view VoyageChart(voyage: Voyage) {
           <p>{words.sea_name(voyage.sea)}</p>
           // The focus starts here, so that a late press of the space bar doesn't leave the chart.
           <h1 tabindex="-1" autofocus>"{words.kilometers(voyage.meters)} sailed"</h1>
+          if rival is some(raced) { <p class="verdict">{words.verdict(raced.beaten_by(voyage))}</p> }
           <p>{words.outcome(voyage)}</p>
           <p>{words.sightings(voyage.meters)}</p>
         </hgroup>
@@ -28,7 +30,7 @@ pub view VoyageChart(voyage: Voyage) {
       </header>
       <Totals voyage={voyage}/>
       <div class="panels">
-        <Plot voyage={voyage} extent={@extent} chosen={edit @chosen}/>
+        <Plot voyage={voyage} rival={rival} extent={@extent} chosen={edit @chosen}/>
         <Inspector log={voyage.log} extent={@extent} chosen={edit @chosen}/>
         <Gallery log={voyage.log} extent={@extent} chosen={edit @chosen}/>
       </div>
