@@ -8,12 +8,15 @@ import ./game
 import ./keys { key_down, key_up }
 import ./paint/scene
 import ./saved
+import ./sharing { BrowserSharing, Sharing }
 import ./sound
 import ./views/gauges { Gauges }
 import ./views/pause { Pause }
 import ./views/title { Title }
 import ./views/voyage_chart { VoyageChart }
 import ./words
+
+with Sharing = BrowserSharing {}
 
 // Every note goes through the one function that heeds Mute.
 claim never uses sound.start_note except [sound.play]

@@ -3,7 +3,9 @@ import crc
 import router
 import ./paint/camera { Framing }
 import ./paint/wake { Wake }
+import ./rules/packing { pack, unpack }
 import ./rules/pilot
+import ./rules/recording { Recording }
 import ./rules/rival { Rival }
 import ./rules/sea { Sea, other_seas }
 import ./rules/voyage { Ending, Voyage }
@@ -19,10 +21,14 @@ pub type Phase = title | sailing | paused | ending | charted
 // Something that can hold the foot cupped.
 pub type Holder = space_bar | pointer(id: Int)
 
+// A friend's voyage that the address holds.
+pub type Challenge = offered(Recording) | unreadable
+
 pub var phase = Phase.title
 pub var voyage = Voyage(sea_in_address())
 pub var wake = Wake()
 pub var framing = Framing {}
+pub var challenge = challenge_in_address(@voyage.sea)
 
 // It's chosen as the player sets sail, and stays for the chart even if its voyage is then replaced.
 pub var rival: Rival? = none
@@ -44,6 +50,17 @@ fn seed_named(name: Str) -> u16 {
   u16.wrap(crc.crc32(0, name))
 }
 
+fn challenge_in_address(sea: Sea) -> Challenge? {
+  packed = try router.query("challenge")
+  if unpack(packed) is some(friend) and friend.sea == sea { return :offered(friend) }
+  :unreadable
+}
+
+// The sea is also named outside the voyage, so that a link that's damaged still leads to it.
+pub fn challenge_address(recording: Recording) -> Href {
+  "/?sea={recording.sea.seed}&challenge={pack(recording)}"
+}
+
 fn launch(sea: Sea) {
   @voyage = Voyage(sea)
   @wake = Wake()
@@ -54,13 +71,20 @@ fn launch(sea: Sea) {
 
 pub fn set_sail() {
   launch(@voyage.sea)
-  @rival = saved.sea_bests.recording_on(@voyage.sea.seed).map(best => Rival(best, :own))
-  name_sea_in_address()
+  if @challenge is some(:offered(friend)) {
+    // The address already has the sea, and has to keep the challenge for a reload.
+    @rival = Rival(friend, :friend)
+  } else {
+    @rival = saved.sea_bests.recording_on(@voyage.sea.seed).map(best => Rival(best, :own))
+    name_sea_in_address()
+  }
+
   @phase = :sailing
 }
 
 pub fn pick_sea(sea: Sea) {
   launch(sea)
+  @challenge = none
   name_sea_in_address()
   @phase = :title
 }

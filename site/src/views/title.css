@@ -19,10 +19,11 @@ h1 { margin: 0; font: italic clamp(2.4rem, 10vmin, 5rem)/1 var(--font-heading) }
 h2 { margin: 0; font: italic 1.5rem var(--font-heading) }
 p { margin: 0; max-width: 31rem; font-size: clamp(0.95rem, 2.6vmin, 1.2rem); line-height: 1.45 }
 header p { text-shadow: 0 1px 8px rgb(16 14 56 / 0.6) }
-b { color: var(--gold) }
+b { color: var(--gold); white-space: nowrap }
 small { color: var(--lilac) }
 
 footer { grid-area: footer; align-self: end; justify-items: end; text-align: end }
+.challenge { padding: 0.4rem 0.9rem; border: 1px solid var(--rival); border-radius: 0.9rem; background: var(--glass) }
 .row { justify-content: center }
 button:not(.launch) { border-radius: 2rem; background: var(--glass) }
 
@@ -42,9 +43,9 @@ h3 { margin: 0 0 0.4rem; color: var(--lilac); font-size: 0.9rem }
 .seas button { width: 100%; justify-content: space-between; padding-inline: 0.6rem; font-size: 0.8rem }
 .seas [aria-pressed="true"] { box-shadow: inset 0 0 0 2px var(--gold) }
 
-/* In a small window the seas push the words over the bright horizon, so the scene is dimmed. */
+/* In a small window the seas or a challenge push the words over the bright horizon, so the scene is dimmed. */
 @media (max-width: 40rem), (max-height: 36rem) {
-  .title:has(.seas) { background: rgb(16 14 56 / 0.6) }
+  .title:has(.seas, .challenge) { background: rgb(16 14 56 / 0.6) }
 }
 
 /* The seas go last, so that Set sail is in sight and they're a scroll away. */

@@ -16,6 +16,17 @@ pub view Title() {
       }
     </header>
     <footer>
+      match game.challenge {
+        some(:offered(friend)) => <p class="challenge">
+          "A friend challenges you to beat "
+          <b>{words.kilometers(F64(friend.end().meters))}</b>
+          " on {words.sea_name(friend.sea)}."
+        </p>
+        some(:unreadable) => <p class="challenge">
+          "This challenge can't be read. You can sail without it."
+        </p>
+        none => {}
+      }
       <p>
         <b>"Hold"</b>" as a wave lifts your foot. "<b>"Let go"</b>" to seal a bubble."
       </p>

@@ -1,16 +1,30 @@
 // The last screen: how far the snail sailed, and every raft that it had.
+import browser
+import widgets/toasts
 import ../game
 import ../rules/logbook { Entry, totals_of }
+import ../rules/recording { Recording }
 import ../rules/rival { Rival }
 import ../rules/voyage { Voyage }
 import ../saved
+import ../sharing { Sharing }
 import ../words
 import ./plot { Plot }
 import ./portrait { Extent, Portrait, extent_of }
 
 pub view VoyageChart(voyage: Voyage, rival: Rival?) {
   var chosen = largest_raft(voyage.log)
+  var uncopied_link: Text? = none
   live extent = extent_of(voyage.log)
+
+  action challenge_friend() {
+    skip if running
+
+    link = "{window.origin}{game.challenge_address(Recording(voyage))}"
+    is_copied = (await Sharing.copy_link(link)) is :copied
+    @uncopied_link = if is_copied { none } else { link }
+    if is_copied { toasts.show("Link copied. Send it to a friend.", kind: :success) }
+  }
 
   <article class="chart light">
     <div class="sheet">
@@ -26,8 +40,10 @@ pub view VoyageChart(voyage: Voyage, rival: Rival?) {
         <div class="row">
           <button class="launch" on.click={game.set_sail()}>"Sail again"</button>
           <button on.click={game.draw_new_sea()}>"New sea"</button>
+          <button on.click={challenge_friend()}>"Challenge a friend"</button>
         </div>
       </header>
+      if @uncopied_link is some(link) { <LinkToCopy link={link}/> }
       <Totals voyage={voyage}/>
       <div class="panels">
         <Plot voyage={voyage} rival={rival} extent={@extent} chosen={edit @chosen}/>
@@ -35,7 +51,15 @@ pub view VoyageChart(voyage: Voyage, rival: Rival?) {
         <Gallery log={voyage.log} extent={@extent} chosen={edit @chosen}/>
       </div>
     </div>
+    <toasts.ToastList/>
   </article>
+}
+
+view LinkToCopy(link: Str) {
+  <label>
+    "The browser wouldn't copy the link. Copy it from here, and send it to a friend."
+    <input readonly autofocus value={link} on.mount={element.select()}/>
+  </label>
 }
 
 fn largest_raft(log: [Entry]) -> Int {

@@ -1,0 +1,146 @@
+import test_tabs { BrowserTab, css, open_tab, wait }
+import ./game { challenge_address }
+import ./helpers { keep, open_title, play, play_to_chart, seas_listed, settle }
+import ./rules/recording { Recording }
+import ./rules/sailors { Script, is_greedy_for_seal, sail }
+import ./sharing { Sharing }
+import ./words { kilometers }
+
+with test_tabs
+
+fn address_of(script: Script) -> Text { "{challenge_address(Recording(script.sail()))}" }
+
+fn after_site(link: Str) -> Text {
+  "/?{link.cut_text("/?").1 else panic("{link} has no query")}"
+}
+
+fn offer(tab: BrowserTab) -> List<Text> { tab.texts(css(".challenge")) }
+
+fn gap(tab: BrowserTab) -> List<Text> { tab.texts(css(".gap > *")) }
+
+test "a challenge holds the voyage just sailed, even if it's neither the best nor the rival" {
+  set_time_limit(2m)
+  tab = open_title("/?sea=7")
+  keep(tab, [Script.c.sail()])
+  tab.click("Set sail")
+  play_to_chart(tab, :b)
+  tab.resize(780, 900)
+  tab.click("Challenge a friend")
+  expect tab.is_visible("Link copied. Send it to a friend.") and tab.count(css("label")) == 0
+  link = tab.copied() else panic("nothing was copied")
+  expect link.starts_with("http") and after_site(link) == address_of(:b)
+
+  // The notice would lie over the sea, and isn't true of the next voyage.
+  tab.click("Sail again")
+  expect not tab.is_visible("Link copied. Send it to a friend.") and tab.address() == "/?sea=7"
+  settle(tab)
+  play_to_chart(tab, :a)
+  expect not tab.is_visible("Link copied. Send it to a friend.")
+}
+
+data RefusingClipboard {}
+
+RefusingClipboard is Sharing {
+  fn copy_link(self, _link: Str) -> Sharing.copy_link { :refused }
+}
+
+test "a link that can't be copied is shown" with Sharing = RefusingClipboard {} {
+  set_time_limit(2m)
+  tab = open_title("/?sea=7")
+  tab.click("Set sail")
+  play_to_chart(tab, :a)
+  tab.resize(320, 568)
+  tab.click("Challenge a friend")
+  expect tab.copied() is none and not tab.is_visible("Link copied. Send it to a friend.")
+  expect after_site(tab.value(css("label input"))) == address_of(:a)
+  expect tab.is_focused(css("label input")) and not tab.overflows_horizontally(css(".chart"))
+}
+
+test "a friend's voyage is raced in another browser, where only my own becomes a best" {
+  set_time_limit(3m)
+  sender = open_title("/?sea=7")
+  sender.click("Set sail")
+  play_to_chart(sender, :c)
+  sender.click("Challenge a friend")
+  link = sender.copied() else panic("nothing was copied")
+  sender.close()
+
+  tab = open_title(after_site(link), browser: "friend")
+  keep(tab, [Script.a.sail()])
+  expect offer(tab) == ["A friend challenges you to beat 5.0 km on Sea 7."]
+  tab.click("Set sail")
+  play(tab, :b, 0, 43_000)
+  expect gap(tab) == ["0.9 km behind", "vs. friend"]
+  play_to_chart(tab, :b, from_ms: 43_000)
+  expect tab.texts(css(".verdict, .rival-label")) == ["You lost by 1.7 km.", "Your friend, 5.0 km"]
+  tab.click("Sail again")
+  expect gap(tab) == ["Level", "vs. friend"]
+
+  tab.visit("/?sea=7")
+  expect offer(tab) == [] and seas_listed(tab) == ["Sea 7 3.3 km"]
+  expect tab.is_visible("Your best is 3.3 km.")
+  settle(tab)
+  tab.click("Set sail")
+  wait(20s)
+  expect gap(tab) == ["0.5 km behind", "vs. best"]
+}
+
+test "a challenge outranks a longer best through Start over and a reload, until a sea is picked" {
+  tab = open_tab(address_of(:a))
+  keep(tab, [Script.c.sail()])
+  for button in ["Set sail", "Start over"] {
+    tab.click(button)
+    expect gap(tab) == ["Level", "vs. friend"]
+    tab.click("Pause")
+  }
+
+  tab.reload()
+  expect offer(tab) == ["A friend challenges you to beat 2.4 km on Sea 7."]
+  is_same_sea = each(true, false)
+  tab.click(if is_same_sea { "Sea 7 5.0 km" } else { "New sea" })
+  expect offer(tab) == []
+  if each(false, true) { tab.reload() }
+  tab.click("Set sail")
+  expect gap(tab) == if is_same_sea { ["Level", "vs. best"] } else { [] }
+}
+
+test "a link that's cut short or changed can't be read, and the sea can be sailed without it" {
+  set_time_limit(2m)
+  address = address_of(:c)
+  (start, end) = (address[..address.size / 2], address[address.size / 2 + 1..])
+  expect address != "{start}x{end}"
+  tab = open_tab(
+    each(
+      address[..address.size - 1],
+      "{start}x{end}",
+      "{start}%{end}",
+      "{start}#{end}",
+      "/?sea=7&challenge=",
+      address.replace("sea=7", "sea=8"),
+    )
+  )
+
+  expect offer(tab) == ["This challenge can't be read. You can sail without it."]
+  tab.click("Set sail")
+  expect tab.is_visible("3:00 to go") and gap(tab) == []
+  expect tab.address() is "/?sea=7" | "/?sea=8"
+}
+
+test "a day of as many bubbles as can be sealed at 60 frames a second is raced at 10" {
+  set_time_limit(4m)
+  friend = sail(42, [17, 16, 17], is_greedy_for_seal)
+  address = "{challenge_address(Recording(friend))}"
+  expect friend.ending() == :saw_dawn and address.size <= 4000
+  tab = open_title(address)
+  tab.click("Set sail")
+  for second in 1..=50 {
+    wait(1s)
+    entry = friend.log.last_where(it => it.ms <= 1000 * second) else panic("it has a launch")
+    label = tab.attribute(css("canvas"), "aria-label") else panic("the canvas has no label")
+    expect label.ends_with("a rival with {entry.circles.size}")
+  }
+
+  play_to_chart(tab, :a, from_ms: 50_000)
+  expect tab.texts(css(".rival-label")) == ["Your friend, {kilometers(friend.meters)}"]
+  expect tab.count(css(".bands span")) == 6
+}
