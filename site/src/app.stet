@@ -7,6 +7,7 @@ import ./coach
 import ./game
 import ./keys { key_down, key_up }
 import ./paint/scene
+import ./rules/bests { Bests }
 import ./saved
 import ./sharing { BrowserSharing, Sharing }
 import ./sound
@@ -20,6 +21,9 @@ with Sharing = BrowserSharing {}
 
 // Every note goes through the one function that heeds Mute.
 claim never uses sound.start_note except [sound.play]
+
+// A best is only recorded as a voyage finishes.
+claim never uses Bests.record except [saved.record_voyage]
 
 // Time only passes just before a frame is painted, so a release always seals the air on the screen.
 fn animate(canvas: HTMLCanvasElement) {

@@ -153,6 +153,7 @@ pub fn pass_time(frame_ms: Int) {
   if @phase == :title {
     let_pilot_steer()
   } else if @voyage.ending() is some(ending) {
+    @is_record = saved.record_voyage(@voyage)
     finish(ending)
   }
 }
@@ -162,7 +163,6 @@ action finish(ending: Ending) {
   skip if running
 
   @phase = :ending
-  @is_record = saved.record_voyage(@voyage)
   sound.ending(ending)
   await sleep(1800ms)
   @phase = :charted

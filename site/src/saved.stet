@@ -19,6 +19,8 @@ pub live is_muted = @saved.value.is_muted
 
 // Returns true if this beats an earlier voyage's record over all seas.
 pub fn record_voyage(voyage: Voyage) -> Bool {
+  proved require voyage.ending() is not none
+
   (finished, meters) = (Best(Recording(voyage)), voyage.meters)
   @seas.change(it => it.record(finished))
   @saved.change(it => it.record(meters))

@@ -14,6 +14,14 @@ pub fn Best.new(recording: Recording) -> Best {
 }
 
 pub type Bests { pub readonly latest_first: List<Best> }
+  // At most ten seas are kept, and each just once.
+  claim @latest_first.size <= 10
+
+  // allow(slow-guard): there are at most ten.
+  claim every later, best in @latest_first {
+    every earlier in 0..later { @latest_first[earlier].seed != best.seed }
+  }
+
 pub Bests is Json
 
 pub fn Bests.new() -> Bests { Bests { latest_first: [] } }
@@ -24,6 +32,23 @@ pub fn Bests.recording_on(self, seed: u16) -> Recording? { unpack((try @on(seed)
 
 // The sea becomes the latest even if its best stays.
 pub fn Bests.record(edit self, finished: Best) {
+  spec others_before = (old @latest_first).filter(other => other.seed != finished.seed)
+  claim @latest_first.size == min(others_before.size + 1, 10)
+  claim @latest_first[1..] == others_before[..@latest_first.size - 1]
+  claim @latest_first[0] == match old @on(finished.seed) {
+    some(older) => if finished.meters > older.meters { finished } else { older }
+    none => finished
+  }
+
+  // No sea's best changes, unless a longer voyage was finished on it.
+  claim every before in old @latest_first {
+    every after in @latest_first {
+      if after.seed == before.seed and after != before {
+        after == finished and after.meters > before.meters
+      }
+    }
+  }
+
   best = if @on(finished.seed) is some(older) and older.meters >= finished.meters {
     older
   } else {

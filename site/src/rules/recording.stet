@@ -13,16 +13,51 @@ pub data Stay { circle: Circle, sealed_ms: Int, lost_ms: Int? = none }
 pub data Recording { sea: Sea, stays: List<Stay>, corners: List<Fix> }
 
 pub fn Recording.new(voyage: Voyage) -> Recording {
+  claim result.sea == voyage.sea and result.corners == voyage.track.corners
+
+  // From each entry of the log until the next, it has just that entry's bubbles.
+  claim every at, entry in voyage.log {
+    every ms: Int {
+      if entry.ms <= ms and (at + 1 == voyage.log.size or ms < voyage.log[at + 1].ms) {
+        every circle: Circle { result.raft_at(ms).has(circle) == entry.circles.has(circle) }
+      }
+    }
+  }
+
   Recording { sea: voyage.sea, stays: stays_in(voyage.log), corners: voyage.track.corners }
 }
 
 fn stays_in(log: [Entry]) -> List<Stay> {
+  proved require every at in 1..log.size { log[at - 1].ms <= log[at].ms }
+  claim agrees_with(result, log, log.size)
+
   var stays = List<Stay>()
-  for entry in log { stays = stays_after(stays, entry) }
+  for at, entry in log {
+    invariant agrees_with(stays, log, at)
+    invariant if at == 0 { stays.is_empty() } else { are_no_later(stays, log[at - 1].ms) }
+    invariant every earlier in 0..at { log[earlier].ms <= log[at - 1].ms }
+
+    stays = stays_after(stays, entry)
+  }
+
   stays
 }
 
 fn stays_after(stays: [Stay], entry: Entry) -> List<Stay> {
+  proved require are_no_later(stays, entry.ms)
+  claim are_no_later(result, entry.ms)
+  claim every ms: Int {
+    every circle: Circle {
+      if ms < entry.ms { is_held(result, ms, circle) == is_held(stays, ms, circle) }
+    }
+  }
+
+  claim every ms: Int {
+    every circle: Circle {
+      if ms >= entry.ms { is_held(result, ms, circle) == entry.circles.has(circle) }
+    }
+  }
+
   sealed = entry.circles.filter(circle => {
     not stays.any(stay => stay.lost_ms is none and stay.circle == circle)
   })
@@ -40,6 +75,8 @@ fn Stay.includes(self, ms: Int) -> Bool {
 }
 
 pub fn Recording.raft_at(self, ms: Int) -> List<Circle> {
+  claim every circle: Circle { result.has(circle) == is_held(@stays, ms, circle) }
+
   @stays.filter(stay => stay.includes(ms)).map(stay => stay.circle)
 }
 
@@ -54,4 +91,23 @@ pub fn Recording.moments(self) -> List<Int> {
   var moments = Set.of([0] + changes.filter(ms => ms < @end().ms).sorted())
   moments.add(@end().ms)
   moments.keys()
+}
+
+spec fn is_held(stays: [Stay], ms: Int, circle: Circle) -> Bool {
+  any stay in stays { stay.circle == circle and stay.includes(ms) }
+}
+
+spec fn are_no_later(stays: [Stay], ms: Int) -> Bool {
+  every stay in stays { stay.sealed_ms <= ms and (stay.lost_ms else ms) <= ms }
+}
+
+// Whether the stays give the rafts of the log's first `count` entries, each until the next.
+spec fn agrees_with(stays: [Stay], log: [Entry], count: Int) -> Bool {
+  every at in 0..min(count, log.size) {
+    every ms: Int {
+      if log[at].ms <= ms and (at + 1 == min(count, log.size) or ms < log[at + 1].ms) {
+        every circle: Circle { is_held(stays, ms, circle) == log[at].circles.has(circle) }
+      }
+    }
+  }
 }

@@ -40,6 +40,7 @@ fn Rival.x(self) -> F64 { -@lead * units_a_meter }
 // A rival that was lost still has a raft that can't bear it, so it goes on down.
 pub fn Rival.keep_up_with(edit self, voyage: Voyage) {
   require voyage.ms >= @ms
+  claim @ms == voyage.ms and @recording == old @recording and @whose == old @whose
 
   ms = voyage.ms - @ms
   @ms = voyage.ms

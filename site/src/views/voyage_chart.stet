@@ -23,7 +23,9 @@ pub view VoyageChart(voyage: Voyage, rival: Rival?) {
     link = "{window.origin}{game.challenge_address(Recording(voyage))}"
     is_copied = (await Sharing.copy_link(link)) is :copied
     @uncopied_link = if is_copied { none } else { link }
-    if is_copied { toasts.show("Link copied. Send it to a friend.", kind: :success) }
+    if is_copied {
+      toasts.show("Link copied. Send it to a friend.", kind: :success)
+    }
   }
 
   <article class="chart light">
@@ -33,7 +35,9 @@ pub view VoyageChart(voyage: Voyage, rival: Rival?) {
           <p>{words.sea_name(voyage.sea)}</p>
           // The focus starts here, so that a late press of the space bar doesn't leave the chart.
           <h1 tabindex="-1" autofocus>"{words.kilometers(voyage.meters)} sailed"</h1>
-          if rival is some(raced) { <p class="verdict">{words.verdict(raced.beaten_by(voyage))}</p> }
+          if rival is some(raced) {
+            <p class="verdict">{words.verdict(raced.beaten_by(voyage))}</p>
+          }
           <p>{words.outcome(voyage)}</p>
           <p>{words.sightings(voyage.meters)}</p>
         </hgroup>
