@@ -35,7 +35,6 @@ fn stays_in(log: [Entry]) -> List<Stay> {
   for at, entry in log {
     invariant agrees_with(stays, log, at)
     invariant if at == 0 { stays.is_empty() } else { are_no_later(stays, log[at - 1].ms) }
-    invariant every earlier in 0..at { log[earlier].ms <= log[at - 1].ms }
 
     stays = stays_after(stays, entry)
   }

@@ -42,8 +42,6 @@ pub fn Track.add(edit self, fix: Fix) {
   @fastest = if is_stretched { min(@fastest, fastest) } else { fastest }
   @corners.push(fix)
   prove allows(fix, start, slowest, fastest)
-  prove allows(fix, start, @slowest, @fastest)
-  prove is_near_leg(fix, start, fix)
   prove every earlier: Fix {
     if is_stretched and allows(earlier, start, old @slowest, old @fastest) {
       allows(earlier, start, @slowest, @fastest) and is_near_leg(earlier, start, fix)
@@ -103,9 +101,4 @@ proof fn stretching_is_allowed(fix: Fix, from: Fix, to: Fix, slowest: Int, faste
 proof fn speeds_are_ordered(meters: Int, ms: Int, speed: Int, other_meters: Int, other_ms: Int) {
   spec is_between = meters * speed_ms <= speed * ms and speed * other_ms <= other_meters * speed_ms
   claim if ms > 0 and other_ms > 0 and is_between { meters * other_ms <= other_meters * ms }
-
-  if ms > 0 and other_ms > 0 and is_between {
-    prove meters * speed_ms * other_ms <= speed * ms * other_ms
-    prove speed * other_ms * ms <= other_meters * speed_ms * ms
-  }
 }
