@@ -3,6 +3,7 @@ import ./game { challenge_address }
 import ./helpers { keep, open_title, play, play_to_chart, seas_listed, settle }
 import ./rules/recording { Recording }
 import ./rules/sailors { Script, is_greedy_for_seal, sail }
+import ./rules/track { Fix }
 import ./sharing { Sharing }
 import ./words { kilometers }
 
@@ -143,4 +144,16 @@ test "a day of as many bubbles as can be sealed at 60 frames a second is raced a
   play_to_chart(tab, :a, from_ms: 50_000)
   expect tab.texts(css(".rival-label")) == ["Your friend, {kilometers(friend.meters)}"]
   expect tab.count(css(".bands span")) == 6
+}
+
+test "the longest reading of the gap fits its panel on a small phone" {
+  corners = [Fix { ms: 0, meters: 0 }, Fix { ms: 100, meters: 88_800 }]
+  tab = open_title("{challenge_address(Recording { ..Recording(Script.a.sail()), corners })}")
+  tab.click("Set sail")
+  wait(200ms)
+  expect gap(tab) == ["88.8 km behind", "vs. friend"]
+  for (width, height) in [(568, 320), (320, 568)] {
+    tab.resize(width, height)
+    expect not tab.overflows_horizontally(css(".gap"))
+  }
 }

@@ -77,6 +77,11 @@ test "the title lists the last ten seas that were finished, each with its longes
 
   expect first_ten[0].meters > 2500.0 and seas_listed(tab) == ["Sea 11 2.4 km"] + older
   expect tab.is_visible("Your best is 9.0 km.")
+  for (address, rivals) in [("/?sea=3", 1), ("/?sea=2", 0)] {
+    tab.visit(address)
+    tab.click("Set sail")
+    expect tab.count(css(".gap")) == rivals
+  }
 }
 
 test "on a small phone, every button and all ten seas on the title can be reached" {
