@@ -135,11 +135,26 @@ in flat water when it was logged, and one that can't bear the snail is wholly un
 with the snail.
 
 **The rival is the voyage that was really sailed.** At every moment it has the same bubbles in the same
-places, and its distance within 10 meters, whatever the frame rate of either voyage.
+places, and its distance within 10 meters, whatever the frame rate of either voyage. A recording holds
+what happened, and not the presses. It's proved that from each entry of the log until the next, the
+recording has just that entry's bubbles, and that a track's straight legs stay within four meters of
+every distance that it was given. That it's given one after each step, that a distance is read back
+within five meters, that a recording comes out of a link or storage as it went in, and that the canvas
+draws it are only tested. How deep the rival hangs and how it rocks aren't recorded. They follow the
+waves where it's drawn, by the same rules as yours.
 
-**A rival never changes your voyage, or hides your snail, raft, ring or warnings.**
+**A link fits in 4,000 characters, and shows any damage.** This is only tested. The longest that a
+search of ways to sail found was under 1,900, with 150 seals, and a made-up voyage with 300 still fits.
 
-**A kept sea's best only changes when you finish a longer voyage on it.**
+**A rival never changes your voyage, or hides your snail, raft, ring or warnings.** Its code only reads
+your voyage. It's painted before anything of yours, and doesn't show through your bubbles or ring. This
+is only tested, by comparing the pixels and the chart with those of the same voyage with no rival.
+
+**A kept sea's best only changes when you finish a longer voyage on it.** It's proved that bests are
+only recorded from a voyage that has ended, and that recording one changes no sea's best except to that
+longer voyage. Its sea goes first, the others keep their order, and only the eleventh is dropped. That
+the voyage is yours and not the pilot's, that it's kept with its own sea and distance, and the saving
+itself are only tested. If nothing can be saved, bests last until a reload.
 
 **An unfinished voyage doesn't count, and has no chart.** Start over and a reload drop it at once, and
 leave the best as it was. This is only tested.
@@ -150,12 +165,14 @@ another button through a crest, since it can only click the right one and can't 
 While another button is also down, the page doesn't hear the main one, so the foot opens when the last
 is let go.
 
-It's also proved that holding, letting go and the passing of time never change a voyage's sea, and
-that no note is queued while the page is muted. A short tune that was already queued plays out.
+It's also proved that holding, letting go and the passing of time never change a voyage's sea, that
+the sea that New sea works out is never the present one, and that no note is queued while the page is
+muted. A short tune that was already queued plays out.
 
 The rest is only tested: how a shape floats, leans and sails, where a bubble rolls, the waves, the
-coach's other lines, the gauges, the other controls and the saved best. Page tests read back the
-canvas's pixels and the chart's figures, and three sail until dawn. The scenery was only looked at. The
+coach's other lines, the gauges, the other controls, the address, the gap, who won and the best over
+all seas. Page tests read back the canvas's pixels and the chart's figures, and three sail until dawn.
+A refusal to copy is tested with a stand-in for the clipboard. The scenery was only looked at. The
 sounds run in the tests, but nobody has listened to them, and the difficulty was tuned with simulated
 players.
 
@@ -163,13 +180,14 @@ players.
 
 | In site/src | What's there |
 |-|-|
-| rules/ | The game itself, with no vars or views. Start with raft.stet, foot.stet and voyage.stet. chains.stet and losses.stet are only for proofs |
-| paint/ | The canvas, which scene.stet paints from back to front. camera.stet keeps the raft clear of the panels |
+| rules/ | The game itself, with no vars or views. Start with raft.stet, foot.stet and voyage.stet. chains.stet and losses.stet are only for proofs. For racing, start with recording.stet, which packing.stet turns into text |
+| paint/ | The canvas, which scene.stet paints from back to front. camera.stet keeps the raft clear of the panels, and ghost.stet paints the rival |
 | views/ | The title, the gauges, the pause dialog and the chart |
 | game.stet, keys.stet, app.stet | The page's state, its keyboard, and its pointer and frame loop |
-| coach.stet, words.stet, sound.stet, saved.stet | Advice, wording, sound and storage |
+| coach.stet, words.stet, sound.stet, saved.stet, sharing.stet | Advice, wording, sound, storage and the clipboard |
 
-It uses Stet's look, icons, dialog, tooltips and shortcuts. It leaves three parts that might have fit.
-The rafts are a gallery of pictures in a fixed order, with no columns for extra/data_table. The coach's
-line follows the foot from frame to frame, where toasts would pile up and take presses meant for the
-sea. And the chart fits the screen and has an enlarged raft beside it, so it has no extra/zoomable.
+It uses Stet's look, icons, dialog, tooltips and shortcuts, and a toast for a link that's copied. It
+leaves parts that might have fit in three places. The rafts are a gallery of pictures, and the kept
+seas a set of buttons, each in a fixed order with no columns for extra/data_table. The coach's line
+follows the foot from frame to frame, where toasts would pile up and take presses meant for the sea.
+And the chart fits the screen and has an enlarged raft beside it, so it has no extra/zoomable.
