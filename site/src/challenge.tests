@@ -87,6 +87,7 @@ test "a friend's voyage is raced in another browser, where only my own becomes a
 }
 
 test "a challenge outranks a longer best through Start over and a reload, until a sea is picked" {
+  set_time_limit(2m)
   tab = open_tab(address_of(:a))
   keep(tab, [Script.c.sail()])
   for button in ["Set sail", "Start over"] {

@@ -81,6 +81,8 @@ test "the game can be played with damaged or full storage" {
   tab.set_storage_full(true)
   sail_to_chart(tab)
   expect tab.texts(css("h1")) == ["3.5 km sailed"]
+  tab.click("Sail again")
+  expect tab.texts(css(".gap b")) == ["Level"]
 }
 
 test "muting is remembered, and the key undoes it" {
