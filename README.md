@@ -38,9 +38,19 @@ of the distance and of every raft along the way.
 - **Challenges.** "Challenge a friend" copies a link, of at most 4,000 characters after the site's
   address, that holds the voyage just sailed. Whoever opens it races that voyage until they pick a
   sea, even the same one, or open another address. It never becomes a best of theirs. A link that's cut
-  short or changed, even in its sea, can't be read, and they sail as if it had no challenge.
+  short or changed, even in its sea or its name, can't be read, and they sail as if it had no challenge.
+- **Your name.** A link is signed with what's in the chart's "Your name" box when you ask for it, by
+  the button or by Enter in the box. Spaces at either end are dropped, and with nothing left the link
+  is from "A friend". The browser remembers what you last left in the box, even if that's nothing, and
+  opening a challenge never changes it.
+- **The box takes 24 characters,** counted as Unicode code points, spaces included. So "A", "ë", "海"
+  and "🐌" are one each. An accent or a vowel sign that's a code point of its own adds one, a flag is
+  usually two, and "👨‍👩‍👧" is five. What you type or paste is cut to the room that's left, and never in
+  the middle of an emoji or between a letter and its marks.
+- **A friend's name** is on the title, the gap and the chart for as long as their challenge lasts, and
+  only ever as plain text. The title has all of it, and the other two end it with "…" if it's too wide.
 - **A cheat can forge a challenge.** Its checksum only catches accidents, and nothing checks that the
-  voyage could have been sailed.
+  voyage could have been sailed, or that the name is the sender's own.
 
 ## Running it
 
