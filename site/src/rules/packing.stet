@@ -1,9 +1,10 @@
 // A recording as a short text, for a link or the browser's storage. Old links and bests have to go
-// on opening, so this format can't change.
+// on opening, so this format can only be added to.
 import codec
 import crc
 import cursor/bits { Reader, Writer }
 import ./circle { Circle, Coordinate, Radius }
+import ./names { Name, name_in }
 import ./recording { Recording, Stay }
 import ./sea { Sea }
 import ./track { Fix }
@@ -23,35 +24,51 @@ table Field   | bits: Int {
 
 const checksum_size = 4
 
-pub fn pack(recording: Recording) -> Text {
+// A link may also say who sent it.
+pub data Signed { recording: Recording, sender: Name? }
+
+// A name is the bytes between the recording and the checksum, so that it can't be cut off or
+// changed unnoticed.
+pub fn pack(recording: Recording, sender: Name? = none) -> Text {
   var writer = Writer()
   writer.put(recording.sea.seed, 16)
   put_corners(edit writer, recording.corners)
   put_stays(edit writer, recording.stays)
   var bytes = writer.finish()
+  if sender is some(name) { bytes.extend(name) }
   bytes.put_be32(crc.crc32(0, bytes))
   codec.base64_url(bytes)
 }
 
-// The checksum catches any one character that's changed, and the counts any text that's cut short.
-pub fn unpack(packed: Str) -> Recording? {
+pub fn unpack(packed: Str) -> Recording? { unpack_signed(packed)?.recording }
+
+// The checksum catches any one character that's changed, and all but one in four billion cuts in a
+// name. The counts catch any cut before that.
+pub fn unpack_signed(packed: Str) -> Signed? {
   bytes = try codec.from_base64_exact(packed, codec.base64_url_safe)
   if bytes.size < checksum_size { return none }
   body = bytes[..bytes.size - checksum_size]
   if bytes.be32(body.size) != crc.crc32(0, body) { return none }
-  read_recording(body) catch _ { none }
+  read_signed(body) catch _ { none }
 }
 
 // Something that has the right checksum, but can't be from a voyage.
 type Forged {}
 
-fn read_recording(body: [u8]) -> Recording {
+fn read_signed(body: [u8]) -> Signed {
   var reader = bits.reader(body)
   sea = Sea { seed: u16(reader.unsigned(16)) }
   corners = read_corners(edit reader)
   stays = read_stays(edit reader)
-  if reader.remaining() >= 8 { fail Forged {} }
-  Recording { sea, stays, corners }
+  sender = read_sender(body[reader.bytes_read().size..])
+  Signed { recording: Recording { sea, stays, corners }, sender }
+}
+
+fn read_sender(bytes: [u8]) -> Name? {
+  if bytes.is_empty() { return none }
+  text = bytes.utf8() else fail Forged {}
+  name = name_in(text) else fail Forged {}
+  name
 }
 
 fn put_corners(edit writer: Writer, corners: [Fix]) {

@@ -7,6 +7,9 @@ const longest_packed = 4000 - 22
 
 const alphabet = "ABCDEFGHIJKLMNOPQRSTUVWXYZabcdefghijklmnopqrstuvwxyz0123456789-_"
 
+// No name has more bytes.
+const longest_name: Name = "🐌".repeat(24)
+
 test "a voyage that was packed by the first version still opens" {
   packed = "AAeKbzrQACmYQkAB2MIu-fmdnz0mniji-5Hi90BTvzAJp92GgCAALDY2l7AEAAVpQ-JWAFAewnWAKmAF"
     + "w68WyJNaAEiU2UWVMcSB7pu0m5xFgEMUdW4"
@@ -26,6 +29,12 @@ test "any voyage reads back just as it was, and fits in a link" (seed: u16, fram
 
   packed = pack(recording)
   expect unpack(packed) == recording and packed.size <= longest_packed
+}
+
+test "any name reads back with its voyage" (letters: List<Char>) {
+  sender = name_in(letters.map(letter => "{letter}").join("").first_chars(24))
+  recording = Recording(each(Script.a, Script.b, Script.c).sail())
+  expect unpack_signed(pack(recording, sender: sender)) == Signed { recording, sender }
 }
 
 test "a day of as many bubbles as can be sealed, at 60 frames a second, keeps every raft" {
@@ -49,11 +58,12 @@ test "a voyage that's twice as busy as any that has been sailed still fits in a 
   stays =
     List.filled_by(300, at => Stay { circle, sealed_ms: 600 * at, lost_ms: 600 * at + 60_000 })
   corners = List.filled_by(181, at => Fix { ms: 1000 * at, meters: 600 * at })
-  expect pack(Recording { sea: Sea { seed: 65_535 }, stays, corners }).size <= longest_packed
+  recording = Recording { sea: Sea { seed: 65_535 }, stays, corners }
+  expect pack(recording, sender: longest_name).size <= longest_packed
 }
 
 test "a voyage can't be read if it's cut anywhere, or if any character is changed or added" {
-  packed = pack(Recording(Script.c.sail()))
+  packed = pack(Recording(Script.c.sail()), sender: name_in(each("", "Ann", "Zoë & 海 #1 🐌")))
   expect unpack(packed) is not none
   for at in 0..packed.size {
     expect unpack(packed[..at]) is none and unpack(packed[at + 1..]) is none
@@ -90,4 +100,14 @@ test "a forged voyage can't outlast the day" {
   corners = [Fix { ms: 0, meters: 0 }, Fix { ms, meters: 9 }]
   packed = pack(Recording { sea: Sea { seed: 7 }, stays: [], corners })
   expect (unpack(packed) is none) == (ms > 180_000)
+}
+
+test "a forged name is refused if it's too long, blank or not text" {
+  packed = codec.from_base64_exact(pack(Recording(Script.b.sail())), codec.base64_url_safe)
+    else panic("it's base64")
+  body = packed[..packed.size - checksum_size]
+  expect unpack_signed(with_checksum(concat([body, longest_name])))?.sender == longest_name
+  for name in [concat(["a".repeat(25)]), concat(["  "]), [0x41, 0xff]] {
+    expect unpack_signed(with_checksum(concat([body, name]))) is none
+  }
 }
