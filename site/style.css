@@ -112,6 +112,9 @@ canvas, .deck, .curtain {
   to { background: var(--paper); color: var(--ink) }
 }
 
+/* A friend's name has a box of its own, so that nothing in it can turn or cover the words around it. */
+bdi { display: inline-block; overflow: clip; overflow-clip-margin: 0.2em; text-overflow: ellipsis; white-space: pre }
+
 .launch {
   height: auto;
   padding: 0.75rem 2.2rem;

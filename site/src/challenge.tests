@@ -1,6 +1,6 @@
-import test_tabs { BrowserTab, css, open_tab, wait }
+import test_tabs { css, open_tab, wait }
 import ./game { challenge_address }
-import ./helpers { keep, open_title, play, play_to_chart, seas_listed, settle }
+import ./helpers { after_site, gap, keep, offer, open_title, play, play_to_chart, seas_listed, settle }
 import ./rules/recording { Recording }
 import ./rules/sailors { Script, is_greedy_for_seal, sail }
 import ./rules/track { Fix }
@@ -10,14 +10,6 @@ import ./words { kilometers }
 with test_tabs
 
 fn address_of(script: Script) -> Text { "{challenge_address(Recording(script.sail()))}" }
-
-fn after_site(link: Str) -> Text {
-  "/?{link.cut_text("/?").1 else panic("{link} has no query")}"
-}
-
-fn offer(tab: BrowserTab) -> List<Text> { tab.texts(css(".challenge")) }
-
-fn gap(tab: BrowserTab) -> List<Text> { tab.texts(css(".gap > *")) }
 
 test "a challenge holds the voyage just sailed, even if it's neither the best nor the rival" {
   set_time_limit(2m)

@@ -3,7 +3,8 @@ import crc
 import router
 import ./paint/camera { Framing }
 import ./paint/wake { Wake }
-import ./rules/packing { pack, unpack }
+import ./rules/names { Name }
+import ./rules/packing { Signed, pack, unpack_signed }
 import ./rules/pilot
 import ./rules/recording { Recording }
 import ./rules/rival { Rival }
@@ -22,7 +23,7 @@ pub type Phase = title | sailing | paused | ending | charted
 pub type Holder = space_bar | pointer(id: Int)
 
 // A friend's voyage that the address holds.
-pub type Challenge = offered(Recording) | unreadable
+pub type Challenge = offered(Signed) | unreadable
 
 pub var phase = Phase.title
 pub var voyage = Voyage(sea_in_address())
@@ -52,13 +53,13 @@ fn seed_named(name: Str) -> u16 {
 
 fn challenge_in_address(sea: Sea) -> Challenge? {
   packed = try router.query("challenge")
-  if unpack(packed) is some(friend) and friend.sea == sea { return :offered(friend) }
+  if unpack_signed(packed) is some(friend) and friend.recording.sea == sea { return :offered(friend) }
   :unreadable
 }
 
 // The sea is also named outside the voyage, so that a link that's damaged still leads to it.
-pub fn challenge_address(recording: Recording) -> Href {
-  "/?sea={recording.sea.seed}&challenge={pack(recording)}"
+pub fn challenge_address(recording: Recording, sender: Name? = none) -> Href {
+  "/?sea={recording.sea.seed}&challenge={pack(recording, sender: sender)}"
 }
 
 fn launch(sea: Sea) {
@@ -73,7 +74,7 @@ pub fn set_sail() {
   launch(@voyage.sea)
   if @challenge is some(:offered(friend)) {
     // The address already has the sea, and has to keep the challenge for a reload.
-    @rival = Rival(friend, :friend)
+    @rival = Rival(friend.recording, :friend(friend.sender))
   } else {
     @rival = saved.sea_bests.recording_on(@voyage.sea.seed).map(best => Rival(best, :own))
     name_sea_in_address()

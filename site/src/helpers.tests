@@ -11,8 +11,8 @@ import ./rules/voyage { Voyage }
 // The sea that the page tests sail on.
 pub const seed: u16 = 7
 
-pub fn set_sail(frames_a_second: Int = 20, sea: u16 = seed, best: Voyage? = none) -> BrowserTab {
-  tab = open_tab("/?sea={sea}")
+pub fn set_sail(frames_a_second: Int = 20, sea: u16 = seed, best: Voyage? = none, query: Str = "") -> BrowserTab {
+  tab = open_tab("/?sea={sea}{query}")
   if best is some(voyage) { keep(tab, [voyage]) }
   tab.resize(780, 900)
   tab.set_frame_rate(frames_a_second)
@@ -119,3 +119,11 @@ pub fn play_to_chart(tab: BrowserTab, script: Script, from_ms: Int = 0) {
 }
 
 pub fn seas_listed(tab: BrowserTab) -> List<Text> { tab.texts(css(".seas button")) }
+
+pub fn after_site(link: Str) -> Text {
+  "/?{link.cut_text("/?").1 else panic("{link} has no query")}"
+}
+
+pub fn offer(tab: BrowserTab) -> List<Text> { tab.texts(css(".challenge")) }
+
+pub fn gap(tab: BrowserTab) -> List<Text> { tab.texts(css(".gap > *")) }

@@ -20,7 +20,7 @@ pub fn gap(lead: F64) -> Text {
 
 pub table rival_label(whose: Whose) -> Str {
   :own    => "Your previous best"
-  :friend => "Your friend"
+  :friend(_) => "Your friend"
 }
 
 // `margin` is how many whole meters further the player went.

@@ -3,6 +3,9 @@ import test_tabs { BoundingBox, BrowserTab, css, wait }
 import ../coach { advice_for }
 import ../rules/circle { grip }
 import ../rules/point { Point }
+import ../rules/names { name_in }
+import ../rules/packing { pack }
+import ../rules/recording { Recording }
 import ../rules/sailors { Script }
 import ../rules/sea { Sea }
 import ./picture { Escort, Picture, Style, rect_of }
@@ -148,8 +151,17 @@ fn expect_panels_to_fit(tab: BrowserTab, width: Int, height: Int) -> Rect {
 
 test "whatever the coach says, the panels fit around a stage that stays put" with test_tabs {
   set_time_limit(6m)
-  best = if each(false, true) { Script.a.sail() } else { none }
-  var escort = Escort(best: best), heard = Set<Text>(), stages = Map<(Int, Int), Rect>()
+  (has_best, friend) = each((false, ""), (true, ""), (true, "W".repeat(24)))
+  best = if has_best { Script.a.sail() } else { none }
+  query = if name_in(friend) is some(name) {
+    "&challenge={pack(Recording(Script.a.sail()), sender: name)}"
+  } else {
+    ""
+  }
+
+  var escort = Escort(best: best, query: query)
+  var heard = Set<Text>()
+  var stages = Map<(Int, Int), Rect>()
   while escort.voyage.ms < 96_000 {
     _ = escort.pass_frame()
     line = advice_for(escort.voyage)?.text else ""

@@ -109,11 +109,11 @@ pub type Escort {
   is_window_small: Bool,
 }
 
-pub fn Escort.new(sea: u16 = seed, style: Style = :pilot, best: Voyage? = none) -> Escort {
+pub fn Escort.new(sea: u16 = seed, style: Style = :pilot, best: Voyage? = none, query: Str = "") -> Escort {
   Escort {
     voyage: Voyage(Sea { seed: sea }),
     style,
-    tab: set_sail(frames_a_second: 10, sea: sea, best: best),
+    tab: set_sail(frames_a_second: 10, sea: sea, best: best, query: query),
     framing: Framing {},
     page_ms: 0,
     is_window_small: false,

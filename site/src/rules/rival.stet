@@ -1,6 +1,7 @@
 // A recorded voyage that sails beside the player's, by that one's clock.
 import ./circle { Circle }
 import ./hull { can_bear, trim_of }
+import ./names { Name }
 import ./point { Point }
 import ./pose { Pose }
 import ./recording { Recording }
@@ -9,7 +10,7 @@ import ./voyage { Voyage, settled, sunk_after, weight_at }
 // Half a kilometer is no further from the snail than the camera always keeps in sight.
 const units_a_meter = 2.0
 
-pub type Whose = own | friend
+pub type Whose = own | friend(name: Name?)
 
 // `lead` is how many meters the player is ahead. The rival's pose is only for the picture, and
 // follows the waves where it's drawn.

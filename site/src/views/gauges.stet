@@ -29,7 +29,11 @@ pub view Gauges() {
       <p class="gap">
         <b>{words.gap(rival.lead)}</b>
         <small>
-          if rival.whose == :friend { "vs. friend" } else { "vs. best" }
+          match rival.whose {
+            :own => "vs. best"
+            :friend(none) => "vs. friend"
+            :friend(some(name)) => { "vs. "<bdi>{name}</bdi> }
+          }
         </small>
       </p>
     }

@@ -51,6 +51,9 @@ polyline {
 .rival-end { width: 8px; height: 8px; background: var(--rival-ink); rotate: 45deg; translate: -50% -50% }
 .rival-label { top: 0.4rem; left: 0.5rem; margin: 0; color: var(--rival-ink); font-weight: 700 }
 
+.rival-label { right: 0; white-space: nowrap }
+.rival-label bdi { max-width: calc(100% - 6rem) }
+
 .rival-label::before {
   content: "";
   display: inline-block;

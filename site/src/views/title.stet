@@ -18,9 +18,10 @@ pub view Title() {
     <footer>
       match game.challenge {
         some(:offered(friend)) => <p class="challenge">
-          "A friend challenges you to beat "
-          <b>{words.kilometers(F64(friend.end().meters))}</b>
-          " on {words.sea_name(friend.sea)}."
+          <bdi>{friend.sender else "A friend"}</bdi>
+          " challenges you to beat "
+          <b>{words.kilometers(F64(friend.recording.end().meters))}</b>
+          " on {words.sea_name(friend.recording.sea)}."
         </p>
         some(:unreadable) => <p class="challenge">
           "This challenge can't be read. You can sail without it."

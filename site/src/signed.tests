@@ -1,0 +1,76 @@
+// What someone sees who opens a link that has a name.
+import test_tabs { css, open_tab }
+import ./game { challenge_address }
+import ./helpers { gap, offer, open_title, play, play_to_chart }
+import ./rules/names { name_in }
+import ./rules/recording { Recording }
+import ./rules/sailors { Script }
+
+with test_tabs
+
+fn address_from(name: Str) -> Text {
+  "{challenge_address(Recording(Script.c.sail()), sender: name_in(name))}"
+}
+
+test "a friend's name is on the title, the gap and the chart, for as long as the challenge lasts" {
+  set_time_limit(2m)
+  tab = open_title(address_from("Ann"))
+  expect offer(tab) == ["Ann challenges you to beat 5.0 km on Sea 7."]
+  tab.click("Set sail")
+  play(tab, :b, 0, 43_000)
+  expect gap(tab) == ["0.9 km behind", "vs. Ann"]
+  play_to_chart(tab, :b, from_ms: 43_000)
+  expect tab.texts(css(".verdict, .rival-label")) == ["You lost by 1.7 km.", "Ann, 5.0 km"]
+  tab.click("Sail again")
+  expect gap(tab) == ["Level", "vs. Ann"]
+  tab.reload()
+  expect offer(tab) == ["Ann challenges you to beat 5.0 km on Sea 7."]
+  tab.click("Sea 7 3.3 km")
+  expect offer(tab) == []
+  tab.click("Set sail")
+  expect gap(tab) == ["Level", "vs. best"]
+}
+
+test "a name is only shown as plain text" {
+  set_time_limit(2m)
+  tab = open_title(address_from("<b>Al</b>&amp;"))
+  expect offer(tab) == ["<b>Al</b>&amp; challenges you to beat 5.0 km on Sea 7."]
+  expect tab.texts(css(".challenge b")) == ["5.0 km"]
+  tab.click("Set sail")
+  expect gap(tab) == ["Level", "vs. <b>Al</b>&amp;"] and tab.count(css(".gap b")) == 1
+  play_to_chart(tab, :a)
+  expect tab.texts(css(".rival-label")) == ["<b>Al</b>&amp;, 5.0 km"]
+  expect tab.count(css(".rival-label b")) == 0
+}
+
+// The second of these tries to end its own stretch of text, and to reverse what follows.
+test "a name that reads from the right leaves the words after it in their order" {
+  tab = open_tab(address_from(each("שרה!", "Al\u{2069}\u{202e}")))
+  tab.resize(1280, 720)
+  (name, distance) =
+    (tab.bounding_box(css(".challenge bdi")), tab.bounding_box(css(".challenge b")))
+  expect distance.x - (name.x + name.width) > 150.0
+}
+
+test "the widest name is whole on the title, and stays inside the gap and the chart on a phone" {
+  set_time_limit(2m)
+  name = "W".repeat(24)
+  tab = open_title(address_from(name))
+  tab.resize(320, 568)
+  expect offer(tab) == ["{name} challenges you to beat 5.0 km on Sea 7."]
+  expect not tab.overflows_horizontally(css(".title, .challenge, .challenge bdi"))
+  tab.click("Set sail")
+  expect not tab.overflows_horizontally(css(".readings, .gap"))
+  tab.resize(200, 200)
+  play_to_chart(tab, :a)
+  tab.resize(320, 568)
+  expect not tab.overflows_horizontally(css(".chart, .rival-label"))
+}
+
+test "a link whose name is cut off or changed can't be read" {
+  (address, unsigned) = (address_from("Pam Moss"), address_from(""))
+  at = address.size - 8
+  expect address[at] != 'x'
+  tab = open_tab(each(address[..unsigned.size], "{address[..at]}x{address[at + 1..]}"))
+  expect offer(tab) == ["This challenge can't be read. You can sail without it."]
+}
