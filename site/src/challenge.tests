@@ -1,6 +1,8 @@
 import test_tabs { css, open_tab, wait }
 import ./game { challenge_address }
-import ./helpers { after_site, gap, keep, offer, open_title, play, play_to_chart, seas_listed, settle }
+import ./helpers {
+  after_site, gap, keep, offer, open_title, play, play_to_chart, seas_listed, settle,
+}
 import ./rules/recording { Recording }
 import ./rules/sailors { Script, is_greedy_for_seal, sail }
 import ./rules/track { Fix }
@@ -8,6 +10,8 @@ import ./sharing { Sharing }
 import ./words { kilometers }
 
 with test_tabs
+
+const shown_link = css("input[readonly]")
 
 fn address_of(script: Script) -> Text { "{challenge_address(Recording(script.sail()))}" }
 
@@ -19,7 +23,7 @@ test "a challenge holds the voyage just sailed, even if it's neither the best no
   play_to_chart(tab, :b)
   tab.resize(780, 900)
   tab.click("Challenge a friend")
-  expect tab.is_visible("Link copied. Send it to a friend.") and tab.count(css("label")) == 0
+  expect tab.is_visible("Link copied. Send it to a friend.") and tab.count(shown_link) == 0
   link = tab.copied() else panic("nothing was copied")
   expect link.starts_with("http") and after_site(link) == address_of(:b)
 
@@ -45,8 +49,15 @@ test "a link that can't be copied is shown" with Sharing = RefusingClipboard {} 
   tab.resize(320, 568)
   tab.click("Challenge a friend")
   expect tab.copied() is none and not tab.is_visible("Link copied. Send it to a friend.")
-  expect after_site(tab.value(css("label input"))) == address_of(:a)
-  expect tab.is_focused(css("label input")) and not tab.overflows_horizontally(css(".chart"))
+  expect after_site(tab.value(shown_link)) == address_of(:a)
+  expect tab.is_focused(shown_link) and not tab.overflows_horizontally(css(".chart"))
+
+  // It has the name from when it was last asked for.
+  tab.type("Your name", "Ann")
+  expect after_site(tab.value(shown_link)) == address_of(:a)
+  tab.press("enter")
+  signed = challenge_address(Recording(Script.a.sail()), sender: "Ann")
+  expect after_site(tab.value(shown_link)) == "{signed}" and tab.is_focused(shown_link)
 }
 
 test "a friend's voyage is raced in another browser, where only my own becomes a best" {
@@ -149,4 +160,15 @@ test "the longest reading of the gap fits its panel on a small phone" {
     tab.resize(width, height)
     expect not tab.overflows_horizontally(css(".gap"))
   }
+}
+
+test "a link from before there were names is from a friend, whatever my own name is" {
+  address = "/?sea=7&challenge=AAeNAADAYk40PsQUXb0EE3rRzxCJeiXvQo3e_QumTQKrmGcH3QBnNhwGn_XEQA22Gw2N"
+    + "pewBAAFaUPiVgBP7MJ1gCpgBZEPFsiTWgBJUtlFlTHAAAAAACFOk9k85yKIPEQMTibYciQXh7TNPukTaTF9TqQ"
+  tab = open_tab("/")
+  tab.store(:local, "bubble-raft-name", `"Ann"`)
+  tab.visit(address)
+  expect offer(tab) == ["A friend challenges you to beat 5.0 km on Sea 7."]
+  tab.click("Set sail")
+  expect gap(tab) == ["Level", "vs. friend"]
 }

@@ -13,6 +13,10 @@ live saved = storage.slot("bubble-raft", Saved {})
 // These have a slot of their own, which a tab that still has an older page open won't overwrite.
 live seas = storage.slot("bubble-raft-seas", Bests())
 
+// It's what was last left in the box, spaces and all.
+live name = storage.slot("bubble-raft-name", Text(""))
+
+pub live typed_name = @name.value
 pub live sea_bests = @seas.value
 pub live best_meters = F64(@saved.value.best_meters)
 pub live is_muted = @saved.value.is_muted
@@ -33,5 +37,7 @@ fn Saved.record(edit self, meters: F64) -> Bool {
   @best_meters = max(@best_meters, sailed)
   is_record
 }
+
+pub fn remember_name(typed: Str) { @name.set(Text(typed)) }
 
 pub fn toggle_sound() { @saved.change(it => it.is_muted = not it.is_muted) }

@@ -14,6 +14,26 @@ pub fn name_in(text: Str) -> Name? {
   Name.of(Text(unicode.trim(text)))
 }
 
+// What the box holds on each side of its caret.
+pub data Entry { before: Text, after: Text }
+
+// The box held `previous`, and something has just been put in before its caret. That's cut to the
+// room that's left.
+pub fn Entry.fitted(self, previous: Str) -> Entry {
+  claim result.before.char_count() + result.after.char_count() <= 24
+  claim if @before.char_count() + @after.char_count() <= 24 { result == self }
+  claim @before.starts_with(result.before)
+  claim if @after.char_count() <= 24 { result.after == @after }
+
+  after = @after.first_chars(most_characters)
+  most = @before.first_chars(most_characters - after.char_count())
+  if most.size == @before.size { return Entry { before: most, after } }
+
+  // A mark that has no room doesn't take away a letter that was already there.
+  end = max(unicode.grapheme_start(@before, most.size), most.common_prefix(previous).size)
+  Entry { before: most[..end], after }
+}
+
 expect name_in(" Bo ") == "Bo" and name_in("\u{3000}Pam  Moss\u{a0}") == "Pam  Moss"
 expect ["", "   ", "\u{3000}\t"].all(blank => name_in(blank) is none)
 expect name_in("🐌".repeat(24)) is not none and name_in("a".repeat(25)) is none

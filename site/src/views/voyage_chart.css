@@ -30,6 +30,8 @@ hgroup { flex: 1 1 20rem }
 hgroup p { color: var(--faded-ink); font-size: 1.05rem }
 hgroup .verdict { color: var(--violet); font: 1.4rem/1.4 var(--font-heading) }
 header button { border-radius: 2rem }
+header > .row { column-gap: 0.9rem }
+form { display: flex; flex-wrap: wrap; gap: 0.5rem; align-items: center }
 
 .totals {
   display: flex;

@@ -3,12 +3,14 @@ import browser
 import widgets/toasts
 import ../game
 import ../rules/logbook { Entry, totals_of }
+import ../rules/names { name_in }
 import ../rules/recording { Recording }
 import ../rules/rival { Rival }
 import ../rules/voyage { Voyage }
 import ../saved
 import ../sharing { Sharing }
 import ../words
+import ./name_box { NameBox }
 import ./plot { Plot }
 import ./portrait { Extent, Portrait, extent_of }
 
@@ -18,9 +20,10 @@ pub view VoyageChart(voyage: Voyage, rival: Rival?) {
   live extent = extent_of(voyage.log)
 
   action challenge_friend() {
-    skip if running
+    restart if running
 
-    link = "{window.origin}{game.challenge_address(Recording(voyage))}"
+    address = game.challenge_address(Recording(voyage), sender: name_in(saved.typed_name))
+    link = "{window.origin}{address}"
     is_copied = (await Sharing.copy_link(link)) is :copied
     @uncopied_link = if is_copied { none } else { link }
     if is_copied {
@@ -44,10 +47,13 @@ pub view VoyageChart(voyage: Voyage, rival: Rival?) {
         <div class="row">
           <button class="launch" on.click={game.set_sail()}>"Sail again"</button>
           <button on.click={game.draw_new_sea()}>"New sea"</button>
-          <button on.click={challenge_friend()}>"Challenge a friend"</button>
+          <form on.submit={challenge_friend()}>
+            <NameBox/>
+            <button>"Challenge a friend"</button>
+          </form>
         </div>
       </header>
-      if @uncopied_link is some(link) { <LinkToCopy link={link}/> }
+      if @uncopied_link is some(link) { <LinkToCopy key={link} link={link}/> }
       <Totals voyage={voyage}/>
       <div class="panels">
         <Plot voyage={voyage} rival={rival} extent={@extent} chosen={edit @chosen}/>

@@ -1,0 +1,33 @@
+// What the box keeps when `added` is put between two parts of what it holds.
+fn after_adding(start: Str, added: Str, end: Str = "") -> Text {
+  entry = Entry { before: start + added, after: end }.fitted(start + end)
+  entry.before + entry.after
+}
+
+test "the box takes 24 characters of any size" {
+  letter = each("a", "ë", "海", "🐌")
+  expect after_adding("", letter.repeat(24)) == letter.repeat(24)
+  expect after_adding("", letter.repeat(25)) == letter.repeat(24)
+}
+
+test "an emoji or a letter with its marks goes in whole, or not at all" {
+  (whole, size) = each(("👨‍👩‍👧", 5), ("🇳🇿", 2), ("👍🏽", 2), ("e\u{308}", 2), ("कि", 2))
+  (roomy, tight) = ("a".repeat(24 - size), "a".repeat(25 - size))
+  expect after_adding(roomy, whole + "z") == roomy + whole
+  expect after_adding(tight, whole + "z") == tight
+}
+
+test "a mark that's typed into a full box leaves its last letter" {
+  expect after_adding("क".repeat(24), "\u{93f}") == "क".repeat(24)
+}
+
+test "what's added loses its own end, and never what was there" (
+  one: Text,
+  added: Text,
+  other: Text,
+) {
+  (start, end) = (one.first_chars(14), other.first_chars(10))
+  kept = after_adding(start, added, end: end)
+  middle = kept.strip_prefix(start)?.strip_suffix(end) else panic("{kept} lost something")
+  expect added.starts_with(middle) and kept.char_count() <= 24
+}
