@@ -53,7 +53,10 @@ fn seed_named(name: Str) -> u16 {
 
 fn challenge_in_address(sea: Sea) -> Challenge? {
   packed = try router.query("challenge")
-  if unpack_signed(packed) is some(friend) and friend.recording.sea == sea { return :offered(friend) }
+  if unpack_signed(packed) is some(friend) and friend.recording.sea == sea {
+    return :offered(friend)
+  }
+
   :unreadable
 }
 

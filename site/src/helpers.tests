@@ -11,7 +11,12 @@ import ./rules/voyage { Voyage }
 // The sea that the page tests sail on.
 pub const seed: u16 = 7
 
-pub fn set_sail(frames_a_second: Int = 20, sea: u16 = seed, best: Voyage? = none, query: Str = "") -> BrowserTab {
+pub fn set_sail(
+  frames_a_second: Int = 20,
+  sea: u16 = seed,
+  best: Voyage? = none,
+  query: Str = "",
+) -> BrowserTab {
   tab = open_tab("/?sea={sea}{query}")
   if best is some(voyage) { keep(tab, [voyage]) }
   tab.resize(780, 900)

@@ -19,7 +19,7 @@ pub fn gap(lead: F64) -> Text {
 }
 
 pub table rival_label(whose: Whose) -> Str {
-  :own    => "Your previous best"
+  :own       => "Your previous best"
   :friend(_) => "Your friend"
 }
 

@@ -109,7 +109,12 @@ pub type Escort {
   is_window_small: Bool,
 }
 
-pub fn Escort.new(sea: u16 = seed, style: Style = :pilot, best: Voyage? = none, query: Str = "") -> Escort {
+pub fn Escort.new(
+  sea: u16 = seed,
+  style: Style = :pilot,
+  best: Voyage? = none,
+  query: Str = "",
+) -> Escort {
   Escort {
     voyage: Voyage(Sea { seed: sea }),
     style,

@@ -61,7 +61,11 @@ view RivalLine(rival: Rival, axes: Axes) {
   </svg>
   <Pin spot={axes.spot(@end.ms, F64(@end.meters))} class="rival-end"/>
   <p class="rival-label">
-    if rival.whose is :friend(some(name)) { <bdi>{name}</bdi> } else { {words.rival_label(rival.whose)} }
+    if rival.whose is :friend(some(name)) {
+      <bdi>{name}</bdi>
+    } else {
+      {words.rival_label(rival.whose)}
+    }
     ", {words.kilometers(F64(@end.meters))}"
   </p>
 }
