@@ -12,6 +12,7 @@ import ./saved
 import ./sharing { BrowserSharing, Sharing }
 import ./sound
 import ./views/gauges { Gauges }
+import ./views/name_box { NameBox }
 import ./views/pause { Pause }
 import ./views/title { Title }
 import ./views/voyage_chart { VoyageChart }
@@ -24,6 +25,9 @@ claim never uses sound.start_note except [sound.play]
 
 // A best is only recorded as a voyage finishes.
 claim never uses Bests.record except [saved.record_voyage]
+
+// Only the box changes the player's name, so opening a friend's challenge never does.
+claim never uses saved.remember_name except [NameBox]
 
 // Time only passes just before a frame is painted, so a release always seals the air on the screen.
 fn animate(canvas: HTMLCanvasElement) {
