@@ -2,6 +2,7 @@
 import json { Json }
 import storage
 import ./rules/bests { Best, Bests }
+import ./rules/names { TypedName }
 import ./rules/recording { Recording }
 import ./rules/voyage { Voyage }
 
@@ -10,11 +11,9 @@ Saved is Json
 
 live saved = storage.slot("bubble-raft", Saved {})
 
-// These have a slot of their own, which a tab that still has an older page open won't overwrite.
+// These have slots of their own, which a tab that still has an older page open won't overwrite.
 live seas = storage.slot("bubble-raft-seas", Bests())
-
-// It's what was last left in the box, spaces and all.
-live name = storage.slot("bubble-raft-name", Text(""))
+live name = storage.slot<TypedName>("bubble-raft-name", "")
 
 pub live typed_name = @name.value
 pub live sea_bests = @seas.value
@@ -38,6 +37,6 @@ fn Saved.record(edit self, meters: F64) -> Bool {
   is_record
 }
 
-pub fn remember_name(typed: Str) { @name.set(Text(typed)) }
+pub fn remember_name(typed: TypedName) { @name.set(typed) }
 
 pub fn toggle_sound() { @saved.change(it => it.is_muted = not it.is_muted) }

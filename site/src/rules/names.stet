@@ -6,6 +6,9 @@ const most_characters = 24
 
 pub type Name = Text where 1 <= it.char_count() <= most_characters
 
+// What can be left in the box, spaces and all.
+pub type TypedName = Text where it.char_count() <= most_characters
+
 // The name that a text gives, which is none if it's blank or too long.
 pub fn name_in(text: Str) -> Name? {
   claim (result is none) == not (1 <= unicode.trim(text).char_count() <= 24)

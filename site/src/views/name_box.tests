@@ -113,6 +113,16 @@ test "a name that can't be saved still goes in the link" {
   expect tab.stored(:local, "bubble-raft-name") != `"Bo Peep"`
 }
 
+test "a saved name that's damaged or too long leaves the box empty" {
+  set_time_limit(2m)
+  tab = open_title("/?sea=7")
+  tab.store(:local, "bubble-raft-name", each("not json", "\"{"a".repeat(25)}\""))
+  tab.reload()
+  sail(tab, :a)
+  expect tab.value(box) == ""
+  expect challenge_as(tab, "Bo").starts_with("Bo challenges")
+}
+
 test "a full box takes no more, and keeps its caret and the rest of the name" {
   set_time_limit(2m)
   tab = open_chart()
