@@ -45,8 +45,9 @@ of the distance and of every raft along the way.
   opening a challenge never changes it.
 - **The box takes 24 characters,** counted as Unicode code points, spaces included. So "A", "ë", "海"
   and "🐌" are one each. An accent or a vowel sign that's a code point of its own adds one, a flag is
-  usually two, and "👨‍👩‍👧" is five. What you type or paste is cut to the room that's left, and never in
-  the middle of an emoji or between a letter and its marks.
+  usually two, and "👨‍👩‍👧" is five. What you paste is cut to the room that's left, and never in the
+  middle of an emoji or between a letter and its marks. An input method can spell a word at any length,
+  and the word is cut once it's chosen.
 - **A friend's name** is on the title, the gap and the chart for as long as their challenge lasts, and
   only ever as plain text. The title has all of it, and the other two end it with "…" if it's too wide.
 - **A cheat can forge a challenge.** Its checksum only catches accidents, and nothing checks that the
@@ -154,7 +155,18 @@ draws it are only tested. How deep the rival hangs and how it rocks aren't recor
 waves where it's drawn, by the same rules as yours.
 
 **A link fits in 4,000 characters, and shows any damage.** This is only tested. The longest that a
-search of ways to sail found was under 1,900, with 150 seals, and a made-up voyage with 300 still fits.
+search of ways to sail found was under 1,900, with 150 seals, and a made-up voyage with 300 still fits
+with the longest name, which adds 128. A link with no name is just as it was before there were names.
+
+**A name has at most 24 characters, and is only shown as plain text.** It's proved that what the box
+keeps of an entry has at most 24, that an entry that fits is kept whole, and that a name is the text
+without the spaces at its ends, with none just if that's empty or too long. Where an entry is cut, that
+the box shows what's kept, that the name comes out of a link as it went in, and how it's shown are only
+tested. Input methods, and asking for a link while the clipboard is still busy, were only tried by hand.
+
+**Opening a friend's challenge never changes your name.** The compiler checks that only the box's code
+calls the function that saves it. That the box only saves what's entered in it, and the saving itself,
+are only tested. Your tabs share one name. If it can't be saved, it lasts until a reload.
 
 **A rival never changes your voyage, or hides your snail, raft, ring or warnings.** Its code only reads
 your voyage. It's painted before anything of yours, and doesn't show through your bubbles or ring. This
@@ -190,9 +202,9 @@ players.
 
 | In site/src | What's there |
 |-|-|
-| rules/ | The game itself, with no vars or views. Start with raft.stet, foot.stet and voyage.stet. chains.stet and losses.stet are only for proofs. For racing, start with recording.stet, which packing.stet turns into text |
+| rules/ | The game itself, with no vars or views. Start with raft.stet, foot.stet and voyage.stet. chains.stet and losses.stet are only for proofs. For racing, start with recording.stet, which packing.stet turns into text, with a name from names.stet |
 | paint/ | The canvas, which scene.stet paints from back to front. camera.stet keeps the raft clear of the panels, and ghost.stet paints the rival |
-| views/ | The title, the gauges, the pause dialog and the chart |
+| views/ | The title, the gauges, the pause dialog, and the chart with its box for a name |
 | game.stet, keys.stet, app.stet | The page's state, its keyboard, and its pointer and frame loop |
 | coach.stet, words.stet, sound.stet, saved.stet, sharing.stet | Advice, wording, sound, storage and the clipboard |
 
