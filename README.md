@@ -64,73 +64,78 @@ It's written in Stet, whose pages are experimental. It has only been tried in Ch
 
 ## The rules that it keeps
 
-Two bubbles are joined if their rims are within 20 units, which is a few pixels. The proofs say
-nothing about a call that panics. They cover a voyage's `hold`, `release` and `advance`, which are the
-page's only ways to change it. That the page calls those for the right keys and frames is only tested.
+The proofs are about what the game works out, and say nothing about a call that panics. For every rule
+here, it's only tested that your presses and the passing time reach the game, that the canvas, the
+gauges and the chart show what it worked out, and that the browser saves what it's given.
+[REVIEWS.md](REVIEWS.md) lists the cases where a rule is known to fail.
 
-**Only bubbles joined to the snail through other bubbles hold it up.** It's proved that a chain of
-touching bubbles leads from the snail to each bubble of any raft, that the snail is sinking just when
-those bubbles can't bear its weight, that each step works out the raft's trim from those alone, and
-that a bead is only painted for two that touch. That the snail then hangs as the trim says, that the
-canvas shows each bubble and each bead, and that Float falls under 1.0× as it sinks, are only tested.
+### Sailing
 
-**When one pops, exactly those left without a connection drift away.** It's proved, however much time
-passes at once, that every bubble either stays or is named in just one loss, that those that stay have
-a chain to the snail, and that no chain leads to one that drifts. The log names the same bubbles as
-the losses, and the raft loses the lift of just those. That a player sees each of them drift astern
-from where it hung is only tested, by reading pixels.
+**Only bubbles joined to the snail through other bubbles hold it up.** Two bubbles are joined if their
+rims are within a few pixels, and a bead marks the place. It's proved that every bubble of the raft has
+a chain of joins to the snail, that the snail is sinking just when those bubbles can't bear its weight,
+and that a bead is only painted for two that are joined. How high the raft rides, and how it leans and
+sails, are proved to be worked out from those bubbles alone, but the results are only tested.
 
-**A bubble pops just when it's worn out, and small ones last longer.** It's proved that only a worn
-bubble pops, that none is left in the raft once time has passed, and that a smaller bubble has a longer
-lifespan. It's also proved that each wears all the time, at between one and ten times the rate under
-water. Where in that range it is, and so that a small bubble really does last longer, is only tested.
-A small bubble need only outlast a larger one that's equally wet, so a small dry one can pop before a
-larger wet one.
+**When one pops, exactly those left without a connection drift away.** This is proved, however many pop
+at once. So is that no bubble goes in any other way, and that the raft loses the lift of just those
+that went.
 
-**The warnings are on just the bubbles in danger.** It's proved that the red bubbles are those that
-are reckoned to have under seven seconds left, and that the dashed ones are just the others that would
-have no chain to the snail without them. The reckoning itself, and that the canvas marks those bubbles
-and no others, are only tested.
+**A bubble pops just when it's worn out, and small ones last longer.** The first part is proved. So is
+that a smaller bubble can take more wear, and that each wears all the time, at between one and ten
+times the rate under water. Its exact rate, and so that a small one really does last longer, is only
+tested. A small bubble need only outlast a larger one that's equally wet, so a small dry one can pop
+before a larger wet one.
 
-**The coach warns a snail that's about to sink.** It's proved that if the snail is afloat, and the
-bubbles that are neither red nor dashed can't bear its present weight, the coach says so urgently,
-before any other line. That the page shows the line is only tested.
+**A new bubble's size depends on the air that the foot visibly caught.** It's proved that the foot
+fills while it's cupped with its mouth above the water, and otherwise spills, which is judged at least
+every 20 ms. It's also proved that more air never makes a smaller bubble, and that letting go empties
+the foot and adds one bubble, the size of its pocket of air, in the ring's place. A wisp of air makes
+none. That the new bubble touches the raft is checked on every release. Where the mouth and the water
+are is only tested.
 
-**The coach never gives up on a snail that can still seal a bubble.** It says that the air is out of
-reach once a sinking snail has too little in its foot for a bubble, and no gold will come to the foot
-before the voyage ends. A crest ahead may still be gold then, since gold goes by the snail's present
-depth. It's proved that the air is only found to be out of reach of a sinking snail with too little in
-its foot. The search for gold, and that the coach goes by it, are only tested.
+**A snail that's afloat gets a chance at a bubble at least every six seconds.** It's proved only that
+the top of every wave counts as gold for it, however low it rides, so long as its depth and the wave's
+height are numbers. That gold really lifts the foot, often enough and for long enough, is only tested.
+So is that riding high pays: from one crest, a lower raft never catches more air, and a very low one at
+most half as much as one at the surface. A sinking snail has no such help, so its foot can drop back
+the moment that it starts to sink.
 
-**A snail is lost after eight seconds of sinking, which carry over a rescue.** It's proved that this
-time grows just while its bubbles can't bear it, that time afloat pays it back at twice the rate, and
-that a seal leaves it as it was. The snail is lost within 20 ms of its reaching eight seconds, and
-never before. Until then or the dawn, all the time that the page asks for passes, and afterward nothing
-changes.
+**A snail is lost after eight seconds of sinking, which carry over a rescue.** It's proved that those
+seconds add up just while its bubbles can't bear it, that each second afloat pays back two, and that
+sealing a bubble doesn't clear them. It's also proved that the snail is lost within 20 ms of the eighth
+second and never before, that only this or the dawn ends a voyage, and that nothing changes afterward.
 
 **A snail whose joined bubbles can't bear it never rises through the water.** It's proved that its
-depth under the surface never lessens then, whether time passes, a bubble pops or one is sealed. The
-waves still carry it up and down. That it keeps going down, slowly at first whatever its raft, that it
-can be saved, that its depth is always a number and that the canvas draws it there are only tested.
+depth under the surface never lessens then, so long as that depth is a number. The waves still carry it
+up and down. That its depth always is a number, that it keeps going down, slowly at first, and that it
+can be saved are only tested.
 
-**A new bubble's size depends on the air that the foot visibly caught.** It's proved that time passes
-in steps of at most 20 ms, that the foot fills through each step that it begins cupped with its mouth
-above the water, and that it spills through the others. It's also proved that more air never makes a
-smaller bubble, and that a release empties the foot and adds one bubble with the radius of its pocket,
-at the place that was worked out for the ring. A wisp of air makes none. That the place touches the
-raft is checked on every release. Where the mouth and the water are is only tested, and so is that the
-canvas draws the glow, the pocket, the ring and the bubble there, at that size.
+**Only the mouse's main button cups the foot.** It's proved that the game is never told of another
+button's press. No page test can hold another button down, so the proof is the only check of this.
+While another button is also down, the page doesn't hear the main one, so the foot opens when the last
+is let go.
 
-**A snail that's afloat gets a chance at a bubble at least every six seconds.** It's proved that the
-top of every wave would lift the foot of a snail whose bubbles can bear it, at any depth, so long as
-that depth and the wave's height are numbers. That those tops come often enough and last long enough
-for a bubble, and that the canvas gilds them, are only tested. So is that riding high pays: from one
-crest, a lower raft never catches more air, and a very low one at most half as much as one at the
-surface. A sinking snail has no such help, so its foot can drop back the moment that it starts to sink.
+### Warnings and the screen
+
+**The warnings are on just the bubbles in danger.** It's proved that the red bubbles are those that
+are estimated to have under seven seconds left, and that the dashed ones are just the others that would
+be cut off without them. The estimate itself is only tested.
+
+**The coach warns you when the coming pops would sink the snail.** It's proved that if the snail is
+afloat, and the bubbles that are neither red nor dashed can't bear its present weight, the coach says
+so urgently, before any other line. It doesn't allow for the snail's growth, so a snail that outgrows
+its raft can start to sink with no warning.
+
+**The coach never gives up on a snail that can still seal a bubble.** It says that the air is out of
+reach once the snail is sinking, its foot has too little air for a bubble, and no gold will reach the
+foot before the voyage ends. The game is proved to check the first two. The third, and that the coach
+goes by that check, are only tested. A crest ahead may still look gold then, since gold goes by the
+snail's present depth.
 
 **The air in the foot never hides a join or a warning.** Beads, red and dashed rims are painted over
 the pocket and its glow, and the rims there get a dark outline. The pocket's edge stays gold in front
-of a red bubble. This is only tested, by reading pixels back through a whole voyage.
+of a red bubble. This is only tested.
 
 **No gauge, button or coach's line covers the snail, a joined bubble or the ring.** That goes for any
 window from 568 × 320 up on its side, or 320 × 568 up when upright, apart from under a second while the
@@ -138,65 +143,58 @@ view catches up with a change. In a short, wide window the panels go to the side
 keep the snail and its raft clear of them on the highest crest and in the lowest trough, and only
 shrinks if that isn't enough. This is only tested, in a dozen windows and with one machine's fonts.
 
-**The chart has every raft.** It's proved that the log starts at the launch and ends with the present
-raft, that earlier entries are kept, and that each differs from the one before by just the seal or the
-pop that it names. A seal is proved to be logged at the voyage's time and distance. A pop's time and
-distance, how the distance grows, and the drawing are only tested. Each raft is drawn as it would sit
-in flat water when it was logged, and one that can't bear the snail is wholly under the waterline,
-with the snail.
+**The chart has every raft.** It's proved that the game keeps each raft from the launch to the end, in
+order, and that each differs from the one before by just the seal or the pop that it names. A seal is
+proved to be kept with the voyage's time and distance. A pop's time and distance, and how the distance
+grows, are only tested. Each raft is drawn as it would have sat in flat water, and one that can't bear
+the snail is wholly under the waterline, with the snail.
+
+**An unfinished voyage doesn't count, and has no chart.** Start over and a reload drop it at once, and
+leave the best as it was. This is only tested.
+
+### Rivals, bests and names
 
 **The rival is the voyage that was really sailed.** At every moment it has the same bubbles in the same
-places, and its distance within 10 meters, whatever the frame rate of either voyage. A recording holds
-what happened, and not the presses. It's proved that from each entry of the log until the next, the
-recording has just that entry's bubbles, and that a track's straight legs stay within four meters of
-every distance that it was given. That it's given one after each step, that a distance is read back
-within five meters, that a recording comes out of a link or storage as it went in, and that the canvas
-draws it are only tested. How deep the rival hangs and how it rocks aren't recorded. They follow the
-waves where it's drawn, by the same rules as yours.
+places, and its distance within 10 meters, whatever the frame rate of either voyage. It's proved that a
+voyage's recording has the right bubbles at every moment, and keeps each distance that it's given to
+within four meters. That it's given the right distances, that it comes out of a link or storage as it
+went in, and that the rival follows it are only tested. How deep the rival hangs and how it rocks
+aren't recorded. They follow the waves where it's drawn, by the same rules as yours.
+
+**A rival never changes your voyage, or hides your snail, raft, ring or warnings.** It's painted before
+anything of yours, and doesn't show through your bubbles or ring. This is only tested, by comparing a
+race with the same voyage sailed alone. A forged link can break it.
+
+**A kept sea's best only changes when you finish a longer voyage on it.** It's proved that only a
+finished voyage is recorded, and that it replaces no best but a shorter one on its own sea. That sea
+then goes first, the others keep their order, and only the eleventh is dropped. That the voyage is
+yours and not the one that plays behind the title, and that it's kept with its own sea and distance,
+are only tested. If nothing can be saved, bests last until a reload.
 
 **A link fits in 4,000 characters, and shows any damage.** This is only tested. The longest that a
 search of ways to sail found was under 1,900, with 150 seals, and a made-up voyage with 300 still fits
 with the longest name, which adds 128. A link with no name is just as it was before there were names.
 
-**A name has at most 24 characters, and is only shown as plain text.** It's proved that what the box
-keeps of an entry has at most 24, that an entry that fits is kept whole, and that a name is the text
-without the spaces at its ends, with none just if that's empty or too long. Where an entry is cut, that
-the box shows what's kept, that the name comes out of a link as it went in, and how it's shown are only
-tested. Input methods, and asking for a link while the clipboard is still busy, were only tried by hand.
+**A name has at most 24 characters, and is only shown as plain text.** The limit is proved. So is that
+the box keeps whole whatever fits, and that a name loses only the spaces at its ends. Where a longer
+one is cut, that a name comes out of a link as it went in, and the plain text are only tested. Input
+methods, and asking for a link while the clipboard is still busy, were only tried by hand.
 
 **Opening a friend's challenge never changes your name.** The compiler checks that only the box's code
-calls the function that saves it. That the box only saves what's entered in it, and the saving itself,
-are only tested. Your tabs share one name. If it can't be saved, it lasts until a reload.
+calls the function that saves it. That the box only saves what's entered in it is only tested. Your
+tabs share one name. If it can't be saved, it lasts until a reload.
 
-**A rival never changes your voyage, or hides your snail, raft, ring or warnings.** Its code only reads
-your voyage. It's painted before anything of yours, and doesn't show through your bubbles or ring. This
-is only tested, by comparing the pixels and the chart with those of the same voyage with no rival.
+### The rest
 
-**A kept sea's best only changes when you finish a longer voyage on it.** It's proved that bests are
-only recorded from a voyage that has ended, and that recording one changes no sea's best except to that
-longer voyage. Its sea goes first, the others keep their order, and only the eleventh is dropped. That
-the voyage is yours and not the pilot's, that it's kept with its own sea and distance, and the saving
-itself are only tested. If nothing can be saved, bests last until a reload.
+It's also proved that a voyage's sea never changes, that the number which New sea draws is never the
+present sea's, and that no sound is queued while the page is muted. A short tune that was already
+queued plays out.
 
-**An unfinished voyage doesn't count, and has no chart.** Start over and a reload drop it at once, and
-leave the best as it was. This is only tested.
-
-**Only the mouse's main button cups the foot.** It's proved that the game is only told of a pointer's
-press if it's of that button, so `stet prove` fails if the canvas drops its check. No page test can hold
-another button through a crest, since it can only click the right one and can't press the middle one.
-While another button is also down, the page doesn't hear the main one, so the foot opens when the last
-is let go.
-
-It's also proved that holding, letting go and the passing of time never change a voyage's sea, that
-the sea that New sea works out is never the present one, and that no note is queued while the page is
-muted. A short tune that was already queued plays out.
-
-The rest is only tested: how a shape floats, leans and sails, where a bubble rolls, the waves, the
-coach's other lines, the gauges, the other controls, the address, the gap, who won and the best over
-all seas. Page tests read back the canvas's pixels and the chart's figures, and three sail until dawn.
-A refusal to copy is tested with a stand-in for the clipboard. The scenery was only looked at. The
-sounds run in the tests, but nobody has listened to them, and the difficulty was tuned with simulated
-players.
+These are only tested: where a bubble rolls, the waves, the coach's other lines, the other controls,
+the address, the gap, who won and the best over all seas. Page tests read back the canvas's pixels and
+the chart's figures, and three sail until dawn. A refusal to copy is tested with a stand-in for the
+clipboard. The scenery was only looked at. The sounds run in the tests, but nobody has listened to
+them, and the difficulty was tuned with simulated players.
 
 ## The code
 
