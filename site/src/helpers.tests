@@ -1,6 +1,6 @@
 // What the page tests share.
 import json
-import test_tabs { BrowserTab, TestColor, becomes_true, css, open_tab, wait }
+import test_tabs { BoundingBox, BrowserTab, TestColor, becomes_true, css, open_tab, wait }
 import ./rules/bests { Best, Bests }
 import ./rules/pilot { should_seal }
 import ./rules/recording { Recording }
@@ -38,6 +38,11 @@ pub fn pass_frames(edit voyage: Voyage, count: Int) {
 }
 
 pub fn is_gold(color: TestColor) -> Bool { color.r > 225 and color.g > 200 and color.b < 175 }
+
+pub fn is_inside(box: BoundingBox, outer: BoundingBox) -> Bool {
+  outer.x <= box.x <= outer.x + outer.width - box.width
+    and outer.y <= box.y <= outer.y + outer.height - box.height
+}
 
 pub fn raft_size(tab: BrowserTab) -> Int {
   label = tab.attribute(css("canvas"), "aria-label") else panic("the canvas has no label")

@@ -1,6 +1,9 @@
 // What the player sees when nothing can be saved.
 import test_tabs { BrowserTab, css, open_blank_tab, open_tab, wait }
-import ./helpers { after_site, gap, offer, open_title, play_to_chart, raft_size, settle }
+import ./helpers {
+  after_site, gap, is_inside, keep, offer, open_title, play_to_chart, raft_size, settle,
+}
+import ./rules/sailors { Script }
 
 with test_tabs
 
@@ -58,4 +61,65 @@ test "the chart says that saving failed, clear of the news that a link was copie
     .overlaps(tab.bounding_box(css(".toast")))
   reader = open_tab(after_site(tab.copied() else panic("nothing was copied")), browser: "reader")
   expect offer(reader) == ["Ann challenges you to beat 2.4 km on Sea 7."]
+}
+
+// Each way in which the page comes to save something.
+type Saving = mute_on_title | mute_at_sea | mute_in_pause | best | name
+
+// That save is the first to fail. The other browser's storage always works.
+test "whichever save fails, the sea is just as if it had worked, and only the chart tells of it" {
+  set_time_limit(6m)
+  saving = each(Saving.mute_on_title, :mute_at_sea, :mute_in_pause, :best, :name)
+  (failing, working) = (open_title("/?sea=7"), open_title("/?sea=7", browser: "working"))
+  tabs = [failing, working]
+  failing.set_storage_full(saving != :name)
+  if saving == :mute_on_title { press_all(tabs, ["m"]) }
+  for tab in tabs { tab.click("Set sail") }
+  if saving == :mute_at_sea { press_all(tabs, ["m"]) }
+  if saving == :mute_in_pause { press_all(tabs, ["p", "m", "p"]) }
+  expect_same_until_chart(failing, working)
+  expect failing.is_visible(failure) == (saving != :name)
+
+  if saving == :name {
+    failing.set_storage_full(true)
+    for tab in tabs { tab.type("Your name", "Ann") }
+  }
+
+  expect failing.is_visible(failure) and not working.is_visible(failure)
+  for tab in tabs { tab.press_in("Sail again", "enter") }
+  wait(1s)
+  expect failing.screen() == working.screen() and gap(failing) == ["Level", "vs. best"]
+}
+
+fn press_all(tabs: [BrowserTab], keys: [Str]) {
+  for tab in tabs {
+    for key in keys { tab.press(key) }
+  }
+}
+
+fn expect_same_until_chart(failing: BrowserTab, working: BrowserTab) {
+  while working.count(css(".chart")) == 0 {
+    expect failing.screen() == working.screen()
+    wait(1s)
+  }
+}
+
+test "in any window, the failed save can be read whole however many links have been copied" {
+  set_time_limit(2m)
+  tab = open_title("/?sea=7")
+  keep(tab, [Script.c.sail()])
+  tab.set_storage_full(true)
+  sail_to_chart(tab)
+  for (width, height) in [(568, 320), (320, 568), (667, 375), (900, 900), (1600, 320)] {
+    tab.resize(width, height)
+    for _ in 0..3 { tab.press_in("Your name", "enter") }
+    wait(500ms)
+    boxes =
+      tab.bounding_boxes(css("[role=alert]", showing: failure)) + tab.bounding_boxes(css(".toast"))
+    expect boxes.size == 4
+    for at, box in boxes {
+      expect is_inside(box, tab.bounding_box(css("main")))
+      expect not boxes[..at].any(other => other.overlaps(box))
+    }
+  }
 }

@@ -1,6 +1,7 @@
 // These see where the snail, its raft and the ring are on the screen, and what lies over them.
 import test_tabs { BoundingBox, BrowserTab, css, wait }
 import ../coach { advice_for }
+import ../helpers { is_inside }
 import ../rules/circle { grip }
 import ../rules/point { Point }
 import ../rules/names { name_in }
@@ -52,11 +53,6 @@ fn box_around(center: Point, radius: F64, camera: Camera) -> BoundingBox {
     width: 2.0 * radius * camera.scale,
     height: 2.0 * radius * camera.scale,
   }
-}
-
-fn is_inside(box: BoundingBox, outer: BoundingBox) -> Bool {
-  outer.x <= box.x <= outer.x + outer.width - box.width
-    and outer.y <= box.y <= outer.y + outer.height - box.height
 }
 
 const panel_selector = ".readings, .day, .controls button, .coach p"
