@@ -52,6 +52,7 @@ of the distance and of every raft along the way.
   only ever as plain text. The title has all of it, and the other two end it with "…" if it's too wide.
 - **A cheat can forge a challenge.** Its checksum only catches accidents, and nothing checks that the
   voyage could have been sailed, or that the name is the sender's own.
+- **A failed save** is told at the top of the chart, and nowhere else. No notice shows over the sea.
 
 ## Running it
 
@@ -142,6 +143,9 @@ window from 568 × 320 up on its side, or 320 × 568 up when upright, apart from
 view catches up with a change. In a short, wide window the panels go to the sides. The view slides to
 keep the snail and its raft clear of them on the highest crest and in the lowest trough, and only
 shrinks if that isn't enough. This is only tested, in a dozen windows and with one machine's fonts.
+
+**A failed save changes nothing at sea.** This is only tested, for each thing that's saved, beside a
+browser whose storage works. So is that the chart's notice of it is clear of "Link copied".
 
 **The chart has every raft.** It's proved that the game keeps each raft from the launch to the end, in
 order, and that each differs from the one before by just the seal or the pop that it names. A seal is

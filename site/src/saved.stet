@@ -9,16 +9,18 @@ import ./rules/voyage { Voyage }
 data Saved { best_meters: Int = 0, is_muted: Bool = false }
 Saved is Json
 
-live saved = storage.slot("bubble-raft", Saved {})
+// Stet's own notice of a failed save would lie over the sea, so the chart tells of that instead.
+live saved = storage.slot("bubble-raft", Saved {}, shows_notice: false)
 
 // These have slots of their own, which a tab that still has an older page open won't overwrite.
-live seas = storage.slot("bubble-raft-seas", Bests())
-live name = storage.slot<TypedName>("bubble-raft-name", "")
+live seas = storage.slot("bubble-raft-seas", Bests(), shows_notice: false)
+live name = storage.slot<TypedName>("bubble-raft-name", "", shows_notice: false)
 
 pub live typed_name = @name.value
 pub live sea_bests = @seas.value
 pub live best_meters = F64(@saved.value.best_meters)
 pub live is_muted = @saved.value.is_muted
+pub live has_failed = @saved.has_failed or @seas.has_failed or @name.has_failed
 
 // Returns true if this beats an earlier voyage's record over all seas.
 pub fn record_voyage(voyage: Voyage) -> Bool {

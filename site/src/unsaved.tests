@@ -63,45 +63,33 @@ test "the chart says that saving failed, clear of the news that a link was copie
   expect offer(reader) == ["Ann challenges you to beat 2.4 km on Sea 7."]
 }
 
-// Each way in which the page comes to save something.
-type Saving = mute_on_title | mute_at_sea | mute_in_pause | best | name
-
-// That save is the first to fail. The other browser's storage always works.
+// One browser can save nothing, another all but the name, and the third everything.
 test "whichever save fails, the sea is just as if it had worked, and only the chart tells of it" {
-  set_time_limit(6m)
-  saving = each(Saving.mute_on_title, :mute_at_sea, :mute_in_pause, :best, :name)
-  (failing, working) = (open_title("/?sea=7"), open_title("/?sea=7", browser: "working"))
-  tabs = [failing, working]
-  failing.set_storage_full(saving != :name)
-  if saving == :mute_on_title { press_all(tabs, ["m"]) }
-  for tab in tabs { tab.click("Set sail") }
-  if saving == :mute_at_sea { press_all(tabs, ["m"]) }
-  if saving == :mute_in_pause { press_all(tabs, ["p", "m", "p"]) }
-  expect_same_until_chart(failing, working)
-  expect failing.is_visible(failure) == (saving != :name)
-
-  if saving == :name {
-    failing.set_storage_full(true)
-    for tab in tabs { tab.type("Your name", "Ann") }
+  set_time_limit(4m)
+  tabs = ["full", "fills", "working"].map(browser => open_title("/?sea=7", browser: browser))
+  tabs[0].set_storage_full(true)
+  for key in ["m", "enter", "m", "p", "m", "p"] {
+    for tab in tabs { tab.press(key) }
+    expect_same_screens(tabs)
   }
 
-  expect failing.is_visible(failure) and not working.is_visible(failure)
+  while tabs[2].count(css(".chart")) == 0 {
+    expect_same_screens(tabs)
+    wait(5s)
+  }
+
+  expect tabs.map(tab => tab.is_visible(failure)) == [true, false, false]
+  tabs[1].set_storage_full(true)
+  for tab in tabs { tab.type("Your name", "Ann") }
+  expect tabs.map(tab => tab.is_visible(failure)) == [true, true, false]
   for tab in tabs { tab.press_in("Sail again", "enter") }
   wait(1s)
-  expect failing.screen() == working.screen() and gap(failing) == ["Level", "vs. best"]
+  expect gap(tabs[0]) == ["Level", "vs. best"]
+  expect_same_screens(tabs)
 }
 
-fn press_all(tabs: [BrowserTab], keys: [Str]) {
-  for tab in tabs {
-    for key in keys { tab.press(key) }
-  }
-}
-
-fn expect_same_until_chart(failing: BrowserTab, working: BrowserTab) {
-  while working.count(css(".chart")) == 0 {
-    expect failing.screen() == working.screen()
-    wait(1s)
-  }
+fn expect_same_screens(tabs: [BrowserTab]) {
+  for tab in tabs[1..] { expect tab.screen() == tabs[0].screen() }
 }
 
 test "in any window, the failed save can be read whole however many links have been copied" {

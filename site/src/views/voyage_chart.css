@@ -33,6 +33,9 @@ header button { border-radius: 2rem }
 header > .row { column-gap: 0.9rem }
 form { display: flex; flex-wrap: wrap; gap: 0.5rem; align-items: center }
 
+/* Toasts rise from the foot of the window, so this keeps to its top while the buttons are in sight. */
+.alert { position: sticky; top: 0; flex-basis: 100%; padding-block: 0.4rem }
+
 .totals {
   display: flex;
   flex-wrap: wrap;

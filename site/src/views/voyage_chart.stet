@@ -34,6 +34,9 @@ pub view VoyageChart(voyage: Voyage, rival: Rival?) {
   <article class="chart light">
     <div class="sheet">
       <header>
+        if saved.has_failed {
+          <p class="alert warning" role="alert">"Your changes couldn't be saved on this device."</p>
+        }
         <hgroup>
           <p>{words.sea_name(voyage.sea)}</p>
           // The focus starts here, so that a late press of the space bar doesn't leave the chart.
