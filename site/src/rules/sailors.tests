@@ -5,8 +5,9 @@ import ./pilot { should_seal }
 import ./sea { Sea }
 import ./voyage { Voyage }
 
-// Three ways to sail sea 7, which are lost after 2,423, 3,344 and 5,012 meters.
-pub type Script = a | b | c
+// The first three are ways to sail sea 7, which are lost after 2,423, 3,344 and 5,012 meters. The
+// other two are for sea 46, and are the same for 30 seconds.
+pub type Script = a | b | c | d | e
 
 // When each press begins and ends.
 pub fn Script.holds(self) -> List<(Int, Int)> {
@@ -14,6 +15,8 @@ pub fn Script.holds(self) -> List<(Int, Int)> {
     :a => []
     :b => [(400, 1600)]
     :c => [(19_000, 20_500), (22_000, 23_000), (24_800, 25_800)]
+    :d => [(1500, 3500), (6500, 8000), (8500, 10_000), (11_500, 13_000), (14_500, 15_000), (16_000, 18_000)]
+    :e => Script.d.holds() + [(30_000, 31_500)]
   }
 }
 
