@@ -1,6 +1,10 @@
 // These read the chart's lines as a player would, against its own gridlines and watches.
-import test_tabs { BrowserTab, css }
-import ../helpers { open_title, play, play_to_chart }
+import test_tabs { BrowserTab, becomes_true, css }
+import ../helpers { follow_pilot, open_title, play, play_to_chart, seed, set_sail }
+import ../rules/packing { pack }
+import ../rules/pilot { should_seal }
+import ../rules/recording { Recording }
+import ../rules/sailors { sail }
 
 with test_tabs
 
@@ -8,7 +12,7 @@ with test_tabs
 type Line { corners: List<(F64, F64)> }
 
 fn Line.new(tab: BrowserTab, kind: Str) -> Line {
-  (wide_ms, high_meters) = (30_000.0 * F64(tab.count(css(".bands span"))), top_meters(tab))
+  (wide_ms, high_meters) = (wide_ms_of(tab), top_meters(tab))
   points = tab.attribute(css("{kind} polyline"), "points") else panic("the line has no points")
   corners = points.words().list().map(point => {
     [left, top] = point.split(',').list().map(number_in) else panic("{point} isn't a point")
@@ -19,6 +23,8 @@ fn Line.new(tab: BrowserTab, kind: Str) -> Line {
 }
 
 fn number_in(text: Str) -> F64 { text.to_float() else panic("{text} isn't a number") }
+
+fn wide_ms_of(tab: BrowserTab) -> F64 { 30_000.0 * F64(tab.count(css(".bands span"))) }
 
 fn top_meters(tab: BrowserTab) -> F64 {
   labels = tab.texts(css(".gridline span"))
@@ -59,4 +65,58 @@ test "with no rival, my line is where the readings were" {
   expect tab.texts(css(".distance")) == ["1.8 km"]
   play_to_chart(tab, :c, from_ms: 30_000)
   expect words.kilometers(Line(tab, ".course").meters_at(30_000)) == "1.8 km"
+}
+
+// Also returns how far the voyage had gone after each of its frames.
+fn sail_and_note(frames_ms: [Int], is_ready: fn(Voyage) -> Bool) -> (Voyage, List<(Int, F64)>) {
+  var sailed = List<(Int, F64)>()
+  voyage = sail(seed, frames_ms, so_far => {
+    sailed.push((so_far.ms, so_far.meters))
+    is_ready(so_far)
+  })
+
+  (voyage, sailed)
+}
+
+fn expect_line_to_show(tab: BrowserTab, kind: Str, sailed: [(Int, F64)]) {
+  line = Line(tab, kind)
+  pixel = top_meters(tab) / tab.bounding_box(css(".plot")).height
+  for (ms, meters) in sailed { expect line.meters_at(ms).is_near(meters, max(10.0, pixel)) }
+  expect line.corners[line.corners.size - 1].0.is_near(F64(sailed[sailed.size - 1].0), 10.0)
+}
+
+fn expect_dots_on_line(tab: BrowserTab, voyage: Voyage) {
+  (line, plot) = (Line(tab, ".course"), tab.bounding_box(css(".plot")))
+  (wide_ms, high_meters) = (wide_ms_of(tab), top_meters(tab))
+  dots = tab.bounding_boxes(css(".dot"))
+  expect dots.size == voyage.log.size
+  for at, dot in dots {
+    ms = voyage.log[at].ms
+    up = plot.height * line.meters_at(ms) / high_meters
+    expect (dot.x + dot.width / 2.0).is_near(plot.x + plot.width * F64(ms) / wide_ms, 0.5)
+    expect (dot.y + dot.height / 2.0).is_near(plot.y + plot.height - up, 0.5)
+  }
+}
+
+// Short voyages have the finest scale, and long ones have every change of the weather. The rival
+// seals for this long, and then sinks.
+test "at every time, each line is at the distance that was sailed, and the dots are on mine" {
+  set_time_limit(5m)
+  (is_idle, effort_ms, is_friend) =
+    each((true, 0, false), (true, 25_000, true), (false, 180_000, true))
+  (rival, rivals) = sail_and_note([17, 16, 17], it => it.ms < effort_ms and should_seal(it))
+  (voyage, mine) = sail_and_note([100], it => not is_idle and should_seal(it))
+  tab = if is_friend {
+    set_sail(frames_a_second: 10, query: "&challenge={pack(Recording(rival))}")
+  } else {
+    set_sail(frames_a_second: 10, best: rival)
+  }
+
+  tab.resize(200, 200)
+  if not is_idle { _ = follow_pilot(tab, 180_000) }
+  expect becomes_true(60s, () => tab.count(css(".chart")) == 1)
+  tab.resize(1100, 1000)
+  expect_line_to_show(tab, ".course", mine)
+  expect_line_to_show(tab, ".rival-course", rivals)
+  expect_dots_on_line(tab, voyage)
 }
