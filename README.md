@@ -153,6 +153,11 @@ proved to be kept with the voyage's time and distance. A pop's time and distance
 grows, are only tested. Each raft is drawn as it would have sat in flat water, and one that can't bear
 the snail is wholly under the waterline, with the snail.
 
+**The chart's lines show the distances that were really sailed.** At every time, yours and the rival's
+are within 10 meters or a pixel of that, whichever is more, and each raft's dot is on yours. A line is
+drawn from its voyage's track, which is proved to keep each distance that it's given to within four
+meters. That it's given the right ones, and the drawing, are only tested.
+
 **An unfinished voyage doesn't count, and has no chart.** Start over and a reload drop it at once, and
 leave the best as it was. This is only tested.
 

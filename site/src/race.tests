@@ -66,13 +66,13 @@ test "the gap and the rival's raft go by my voyage's clock, and the chart has bo
   expect verdict(tab) == ["You won by 0.9 km.", "Your previous best, 2.4 km"]
 
   // The chart is 60 seconds wide and 5 km high. The rival ends at 53.14 seconds and 2,423 meters.
-  expect line(tab, ".rival-course").size == 5 and line(tab, ".rival-course")[4] == "88.57,51.54"
+  expect line(tab, ".rival-course").size == 8 and line(tab, ".rival-course")[7] == "88.57,51.54"
 
   alone = Script.b.sail()
   expect tab.texts(css(".gallery small")) == alone.log.map(entry => kilometers(entry.meters))
   expect tab.count(css(".gallery .bubble")) == alone.log.sum(entry => entry.circles.size)
   expect tab.texts(css(".totals dd")) == ["0:55", "1", "4", "0", "6", "3.3 km"]
-  expect line(tab, ".course").last() == "92.03,33.11"
+  expect line(tab, ".course").last() == "92.03,33.12"
 }
 
 test "a longer voyage that's given up leaves the rival as it was" {

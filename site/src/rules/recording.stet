@@ -84,14 +84,6 @@ pub fn Recording.meters_at(self, ms: Size) -> F64 { track.meters_at(@corners, ms
 // When the voyage ended, and how far it went in whole meters.
 pub fn Recording.end(self) -> Fix { @corners[@corners.size - 1] }
 
-// Each time at which the raft changed, in order, and then the end.
-pub fn Recording.moments(self) -> List<Int> {
-  changes = @stays.map(stay => stay.sealed_ms) + @stays.filter_map(stay => stay.lost_ms)
-  var moments = Set.of([0] + changes.filter(ms => ms < @end().ms).sorted())
-  moments.add(@end().ms)
-  moments.keys()
-}
-
 spec fn is_held(stays: [Stay], ms: Int, circle: Circle) -> Bool {
   any stay in stays { stay.circle == circle and stay.includes(ms) }
 }

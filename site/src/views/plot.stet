@@ -3,7 +3,7 @@
 import ../rules/axes { Axes, Spot, axes_for, landmarks, nearest_entry }
 import ../rules/logbook { Entry }
 import ../rules/rival { Rival }
-import ../rules/track { Fix }
+import ../rules/track { Fix, meters_at }
 import ../rules/voyage { Voyage }
 import ../rules/weather { Watch }
 import ../words
@@ -12,9 +12,10 @@ import ./portrait { Extent, Portrait }
 pub view Plot(voyage: Voyage, rival: Rival?, extent: Extent, edit chosen: Int) {
   live rival_end = rival.map(raced => raced.recording.end()) else Fix { ms: 0, meters: 0 }
   live axes = axes_for(max(voyage.ms, @rival_end.ms), max(voyage.meters, F64(@rival_end.meters)))
-  live spots = voyage.log.map(entry => @axes.spot(entry.ms, entry.meters))
+  live spots =
+    voyage.log.map(entry => @axes.spot(entry.ms, meters_at(voyage.track.corners, entry.ms)))
   live end = @axes.spot(voyage.ms, voyage.meters)
-  live course = points_of(@spots + [@end])
+  live course = points_of(voyage.track.corners, @axes)
 
   fn choose(event: PointerEvent) {
     ms = (F64(@axes.ms()) * event.x / event.width).to_int_clamped(0, @axes.ms())
@@ -48,16 +49,18 @@ pub view Plot(voyage: Voyage, rival: Rival?, extent: Extent, edit chosen: Int) {
   </div>
 }
 
-fn points_of(spots: [Spot]) -> Text { spots.map(spot => "{spot.left},{spot.top}").join(" ") }
+// A line follows its voyage's track, since the speed also changes between one raft and the next.
+fn points_of(corners: [Fix], axes: Axes) -> Text {
+  spots = corners.map(corner => axes.spot(corner.ms, F64(corner.meters)))
+  spots.map(spot => "{spot.left},{spot.top}").join(" ")
+}
 
-// Like the player's line, it goes straight from raft to raft, so the same voyage has the same line.
 // Its label is in the top left corner, which no line reaches.
 view RivalLine(rival: Rival, axes: Axes) {
   live end = rival.recording.end()
-  live spots = rival.recording.moments().map(ms => axes.spot(ms, rival.recording.meters_at(ms)))
 
   <svg class="rival-course" viewBox="0 0 100 100" preserveAspectRatio="none">
-    <polyline points={points_of(@spots)}/>
+    <polyline points={points_of(rival.recording.corners, axes)}/>
   </svg>
   <Pin spot={axes.spot(@end.ms, F64(@end.meters))} class="rival-end"/>
   <p class="rival-label">

@@ -91,7 +91,7 @@ test "a snail that's lost with its foot held says Sunk, and the next one's first
   expect raft_size(tab) == 6
 }
 
-test "the line passes through each raft's time and distance, and a click on it picks the nearest" {
+test "the line follows the voyage's track, and a click on it picks the nearest raft" {
   set_time_limit(2m)
   tab = open_chart()
   expect tab.texts(css(".bands span")) == ["Dawn", "Trade wind"]
@@ -99,7 +99,8 @@ test "the line passes through each raft's time and distance, and a click on it p
 
   // The chart is 60 seconds wide and 5 km high, and is measured in percent from the top left.
   expect tab.attribute(css("polyline"), "points")
-    == "0,100 2.5,98.54 50.23,51.2 62.1,42.7 68.4,39.09 76.53,35.54 89.87,30.74"
+    == "0,100 2.73,98.34 23.73,77.18 45.73,55.56 50.43,51.08 54.57,48.58 60.03,44.36 62.47,42.5 "
+      + "68.97,38.84 77.6,35.16 89.87,30.74"
 
   plot = tab.bounding_box(css(".plot"))
   tab.point_at(css(".plot"), plot.width * 0.67, 20.0)
