@@ -50,8 +50,10 @@ of the distance and of every raft along the way.
   and the word is cut once it's chosen.
 - **A friend's name** is on the title, the gap and the chart for as long as their challenge lasts, and
   only ever as plain text. The title has all of it, and the other two end it with "…" if it's too wide.
-- **A cheat can forge a challenge.** Its checksum only catches accidents, and nothing checks that the
-  voyage could have been sailed, or that the name is the sender's own.
+- **A cheat can forge a challenge.** Its checksum only catches accidents. A link can't be read if it
+  goes past 999 km, or has a bubble that's too small or large for the foot, that had no time to be
+  caught, or that outlives its wear. Nothing else checks that the voyage could have been sailed, or that
+  the name is the sender's own.
 - **A failed save** is told at the top of the chart, and nowhere else. No notice shows over the sea.
 
 ## Running it
@@ -172,7 +174,7 @@ aren't recorded. They follow the waves where it's drawn, by the same rules as yo
 
 **A rival never changes your voyage, or hides your snail, raft, ring or warnings.** It's painted before
 anything of yours, and doesn't show through your bubbles or ring. This is only tested, by comparing a
-race with the same voyage sailed alone. A forged link can break it.
+race with the same voyage sailed alone.
 
 **A kept sea's best only changes when you finish a longer voyage on it.** It's proved that only a
 finished voyage is recorded, and that it replaces no best but a shorter one on its own sea. That sea
@@ -183,6 +185,10 @@ are only tested. If nothing can be saved, bests last until a reload.
 **A link fits in 4,000 characters, and shows any damage.** This is only tested. The longest that a
 search of ways to sail found was under 1,900, with 150 seals, and a made-up voyage with 300 still fits
 with the longest name, which adds 128. A link with no name is just as it was before there were names.
+
+**No link stops the game or spoils its screen.** This is only tested, with links that each push one part
+of a voyage to an extreme, and that have to be unreadable or else be raced to the chart. That a real
+voyage's link or best is never taken for a forgery is only tested too.
 
 **A name has at most 24 characters, and is only shown as plain text.** The limit is proved. So is that
 the box keeps whole whatever fits, and that a name loses only the spaces at its ends. Where a longer

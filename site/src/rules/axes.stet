@@ -14,7 +14,7 @@ pub fn axes_for(ms: Int, meters: F64) -> Axes {
 
   // There's room left above the line for the rafts that ride on it.
   top_km = (meters * 1.2 / 1000.0).ceil().to_int_clamped(1, 100_000)
-  step_km = [1, 2, 5, 10, 20].first_where(step => top_km <= 6 * step) else 50
+  step_km = [1, 2, 5, 10, 20, 50, 100].first_where(step => top_km <= 6 * step) else 200
   Axes { watches, step_km, lines: top_km.ceil_div(step_km) }
 }
 

@@ -13,9 +13,11 @@ test "landmarks keep clear of each other and of the edges" {
 }
 
 type Time = Int where 0 <= it <= 180_000
-type Meters = Int where 0 <= it <= 500_000
+type Meters = Int where 0 <= it <= 999_000
 
-test "the end of any voyage is on the chart" (ms: Time, meters: Meters) {
-  spot = axes_for(ms, F64(meters)).spot(ms, F64(meters))
+test "the end of any voyage is on the chart, which has few gridlines" (ms: Time, meters: Meters) {
+  axes = axes_for(ms, F64(meters))
+  spot = axes.spot(ms, F64(meters))
+  expect axes.lines <= 6
   expect 0.0 <= spot.left <= 100.0 and 16.0 <= spot.top <= 100.0
 }

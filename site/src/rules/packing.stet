@@ -4,10 +4,13 @@ import codec
 import crc
 import cursor/bits { Reader, Writer }
 import ./circle { Circle, Coordinate, Radius }
+import ./foot { least_air, most_air, radius_of }
 import ./names { Name, name_in }
 import ./recording { Recording, Stay }
 import ./sea { Sea }
 import ./track { Fix }
+import ./voyage { first_bubbles, longest_step_ms }
+import ./wear { longest_life_ms }
 import ./weather { voyage_ms }
 
 // A number is written as its lowest `bits`, after a run of zeros that counts the rest. So a usual
@@ -23,6 +26,9 @@ table Field   | bits: Int {
 }
 
 const checksum_size = 4
+
+// This is over ten times as far as the pilot sails, and as much as the gap has room for.
+const most_meters = 999_000
 
 // A link may also say who sent it.
 pub data Signed { recording: Recording, sender: Name? }
@@ -59,9 +65,25 @@ fn read_signed(body: [u8]) -> Signed {
   var reader = bits.reader(body)
   sea = Sea { seed: u16(reader.unsigned(16)) }
   corners = read_corners(edit reader)
-  stays = read_stays(edit reader)
-  sender = read_sender(body[reader.bytes_read().size..])
-  Signed { recording: Recording { sea, stays, corners }, sender }
+  recording = Recording { sea, stays: read_stays(edit reader), corners }
+  if not is_plausible(recording) { fail Forged {} }
+  Signed { recording, sender: read_sender(body[reader.bytes_read().size..]) }
+}
+
+// The canvas, the gap and the chart are only made for what a snail could do. So each bubble has a
+// size that the foot can seal, had time to be caught since the one before, and wears out.
+fn is_plausible(recording: Recording) -> Bool {
+  end = recording.end()
+  var last_ms = 0
+  for at, stay in recording.stays {
+    air = if at < first_bubbles.size { most_air } else { min(stay.sealed_ms - last_ms, most_air) }
+    if not (radius_of(least_air) <= stay.circle.radius <= radius_of(air)) { return false }
+    life_ms = (stay.lost_ms else end.ms) - stay.sealed_ms
+    if not (0 <= life_ms <= longest_life_ms(stay.circle.radius) + longest_step_ms) { return false }
+    last_ms = stay.sealed_ms
+  }
+
+  end.meters <= most_meters
 }
 
 fn read_sender(bytes: [u8]) -> Name? {

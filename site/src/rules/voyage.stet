@@ -22,6 +22,9 @@ pub const longest_step_ms = 20
 const current = 0.03
 const sail_speed = 0.016
 
+// The radius and the heading of each bubble that the snail sets out with.
+pub const first_bubbles = [(190, -1.3), (150, 1.4), (170, 0.1), (215, -1.5), (200, 1.1)]
+
 pub type Ending = sank | saw_dawn
 
 pub type Voyage {
@@ -75,7 +78,6 @@ pub fn Voyage.new(sea: Sea) -> Voyage {
   claim result.ms == 0 and result.sunk_ms == 0 and result.foot.air == 0 and result.log.size == 1
 
   var raft = Raft()
-  first_bubbles = [(190, -1.3), (150, 1.4), (170, 0.1), (215, -1.5), (200, 1.1)]
   for id, (radius, heading) in first_bubbles {
     bubble = Bubble { id, circle: find_berth(raft.circles(), radius, heading) }
     if not raft.attach(bubble) { panic("a berth always touches the raft") }

@@ -4,6 +4,9 @@ import ./circle { Radius }
 // A bubble of radius 100 lasts 90 seconds under water, and one of 300 lasts half as long.
 pub fn lifespan(radius: Radius) -> Int { 1_800_000_000 / (radius + 100) }
 
+// No bubble wears more slowly than it would under water.
+pub fn longest_life_ms(radius: Radius) -> Int { lifespan(radius) / 100 }
+
 pub proof fn smaller_bubbles_last_longer(small: Radius, large: Radius) {
   require small < large
   claim lifespan(small) > lifespan(large)
