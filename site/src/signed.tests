@@ -1,5 +1,5 @@
 // What someone sees who opens a link that has a name.
-import test_tabs { css, open_tab }
+import test_tabs { BrowserTab, css, open_tab, wait }
 import ./game { challenge_address }
 import ./helpers { gap, offer, open_title, play, play_to_chart }
 import ./rules/names { name_in }
@@ -65,6 +65,26 @@ test "the widest name is whole on the title, and stays inside the gap and the ch
   play_to_chart(tab, :a)
   tab.resize(320, 568)
   expect not tab.overflows_horizontally(css(".chart, .rival-label"))
+}
+
+// On a small phone, three seconds into the race.
+fn height_of_readings(tab: BrowserTab) -> F64 {
+  tab.click("Set sail")
+  wait(3s)
+  tab.resize(320, 568)
+  tab.bounding_box(css(".readings")).height
+}
+
+fn height_against_ann() -> F64 {
+  tab = open_title(address_from("Ann"))
+  height = height_of_readings(tab)
+  tab.close()
+  height
+}
+
+test "a link whose name has 22 line feeds makes the readings no taller than Ann's does" {
+  tab = open_title("/?sea=7&challenge=AAeBAHD7JAwBAAEAFLDHYQoKCgoKCgoKCgoKCgoKCgoKCgoKCgpiObesBA")
+  expect height_of_readings(tab) <= height_against_ann()
 }
 
 test "a link whose name is cut off or changed can't be read" {
