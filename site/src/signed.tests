@@ -1,5 +1,6 @@
 // What someone sees who opens a link that has a name.
 import test_tabs { BrowserTab, css, open_tab, wait }
+import unicode
 import ./game { challenge_address }
 import ./helpers { gap, offer, open_title, play, play_to_chart }
 import ./rules/names { name_in }
@@ -85,6 +86,31 @@ fn height_against_ann() -> F64 {
 test "a link whose name has 22 line feeds makes the readings no taller than Ann's does" {
   tab = open_title("/?sea=7&challenge=AAeBAHD7JAwBAAEAFLDHYQoKCgoKCgoKCgoKCgoKCgoKCgoKCgpiObesBA")
   expect height_of_readings(tab) <= height_against_ann()
+}
+
+// Between them, these have every control, separator and space that can be pasted into the box, and
+// some very tall or wide letters.
+fn odd_names() -> List<Text> {
+  letters = List.filled_by(0x3001, code => code).filter_map(code => Char.of(u32(code)))
+  blanks = letters.filter(it => it != '\n' and (it.is_space() or unicode.category(it) == :control))
+  var middles = blanks.chunks(22).map(chunk => chunk.map(it => "{it}").join(""))
+  middles.push("\u{fdfd}\u{a9c5}\u{12219}\u{202e}ก" + "\u{e49}".repeat(17))
+  middles.map(middle => "a{middle}b")
+}
+
+test "any name takes one line in the readings and on the chart" {
+  set_time_limit(4m)
+  names = odd_names()
+  tab = open_title(address_from(names[each(0..names.size)]))
+  height = height_of_readings(tab)
+  expect tab.count(css(".gap bdi")) == 1
+  tab.resize(200, 200)
+  play_to_chart(tab, :a, from_ms: 3000)
+  tab.resize(320, 568)
+  one_line = tab.bounding_boxes(css(".gridline span"))[0].height
+  expect tab.bounding_box(css(".rival-label")).height == one_line
+  tab.close()
+  expect height == height_against_ann()
 }
 
 test "a link whose name is cut off or changed can't be read" {

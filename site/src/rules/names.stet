@@ -14,6 +14,9 @@ pub fn name_in(text: Str) -> Name? {
   claim (result is none) == not (1 <= unicode.trim(text).char_count() <= 24)
   claim if result is some(name) { name == unicode.trim(text) }
 
+  // A line feed would make the readings taller, and push the snail off the screen.
+  claim if result is some(name) { not name.has('\n') }
+
   Name.of(Text(unicode.trim(text)))
 }
 
