@@ -49,7 +49,8 @@ of the distance and of every raft along the way.
   middle of an emoji or between a letter and its marks. An input method can spell a word at any length,
   and the word is cut once it's chosen.
 - **A friend's name** is on the title, the gap and the chart for as long as their challenge lasts, and
-  only ever as plain text. The title has all of it, and the other two end it with "…" if it's too wide.
+  only ever as plain text. The title has all of it, and the other two keep it to one line, and end it
+  with "…" if it's too wide. A link whose name has a line feed in it, which no box can hold, can't be read.
 - **A cheat can forge a challenge.** Its checksum only catches accidents. A link can't be read if it
   goes past 999 km, or has a bubble that's too small or large for the foot, that had no time to be
   caught, or that outlives its wear. Nothing else checks that the voyage could have been sailed, or that
@@ -194,6 +195,9 @@ voyage's link or best is never taken for a forgery is only tested too.
 the box keeps whole whatever fits, and that a name loses only the spaces at its ends. Where a longer
 one is cut, that a name comes out of a link as it went in, and the plain text are only tested. Input
 methods, and asking for a link while the clipboard is still busy, were only tried by hand.
+
+**A friend's name takes one line in the readings and on the chart.** It's proved that no name has a line
+feed. That no other character breaks the line is only tested, in Chromium.
 
 **Opening a friend's challenge never changes your name.** The compiler checks that only the box's code
 calls the function that saves it. That the box only saves what's entered in it is only tested. Your

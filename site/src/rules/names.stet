@@ -4,18 +4,17 @@ import unicode
 
 const most_characters = 24
 
-pub type Name = Text where 1 <= it.char_count() <= most_characters
+// A line feed would make the readings taller, and push the snail off the screen. No box holds one.
+pub type Name = Text where 1 <= it.char_count() <= most_characters and not it.has('\n')
 
 // What can be left in the box, spaces and all.
 pub type TypedName = Text where it.char_count() <= most_characters
 
-// The name that a text gives, which is none if it's blank or too long.
+// The name that a text gives, which is none if it's blank, too long or more than one line.
 pub fn name_in(text: Str) -> Name? {
-  claim (result is none) == not (1 <= unicode.trim(text).char_count() <= 24)
-  claim if result is some(name) { name == unicode.trim(text) }
-
-  // A line feed would make the readings taller, and push the snail off the screen.
-  claim if result is some(name) { not name.has('\n') }
+  spec trimmed = unicode.trim(text)
+  claim (result is none) == (not (1 <= trimmed.char_count() <= 24) or trimmed.has('\n'))
+  claim if result is some(name) { name == trimmed and not name.has('\n') }
 
   Name.of(Text(unicode.trim(text)))
 }

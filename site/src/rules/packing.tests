@@ -138,12 +138,12 @@ test "a voyage with the smallest, largest or quickest bubbles reads back" {
   expect unpack(pack(recording)) == recording
 }
 
-test "a forged name is refused if it's too long, blank or not text" {
+test "a forged name is refused if it's too long, blank, two lines or not text" {
   packed = codec.from_base64_exact(pack(Recording(Script.b.sail())), codec.base64_url_safe)
     else panic("it's base64")
   body = packed[..packed.size - checksum_size]
   expect unpack_signed(with_checksum(concat([body, longest_name])))?.sender == longest_name
-  for name in [concat(["a".repeat(25)]), concat(["  "]), [0x41, 0xff]] {
+  for name in [concat(["a".repeat(25)]), concat(["  "]), concat(["a\nb"]), [0x41, 0xff]] {
     expect unpack_signed(with_checksum(concat([body, name]))) is none
   }
 }
