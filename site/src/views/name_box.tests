@@ -137,6 +137,22 @@ test "a full box takes no more, and keeps its caret and the rest of the name" {
   expect not tab.overflows_horizontally(css(".chart")) and tab.bounding_box(box).width > 150.0
 }
 
+test "a paste in front of an emoji that begins the same way goes in whole, or not at all" {
+  set_time_limit(2m)
+  tab = open_chart()
+  for (held, pasted, added) in [
+    ("🇺🇸 Alexandra Richardson", "🇺🇦", ""),
+    ("👍 Alexandria Richardson", "👍🏽", ""),
+    ("👍 Alexandria Richardson", "🐌🐌", "🐌"),
+    ("🇺🇸 Alexandra Richardso", "🇺🇦", "🇺🇦"),
+  ] {
+    tab.type(box, held)
+    tab.press("home")
+    tab.paste(box, pasted)
+    expect tab.value(box) == added + held
+  }
+}
+
 test "with two charts open, a link has the name that its own box shows" {
   set_time_limit(3m)
   (one, other) = (open_chart(), open_chart())
