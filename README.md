@@ -45,8 +45,8 @@ of the distance and of every raft along the way.
   opening a challenge never changes it.
 - **The box takes 24 characters,** counted as Unicode code points, spaces included. So "A", "ë", "海"
   and "🐌" are one each. An accent or a vowel sign that's a code point of its own adds one, a flag is
-  usually two, and "👨‍👩‍👧" is five. What you paste is cut to the room that's left, and never in the
-  middle of an emoji or between a letter and its marks. An input method can spell a word at any length,
+  usually two, and "👨‍👩‍👧" is five. What you paste takes the place of any selection, and only its
+  whole letters and emoji that fit go in. The rest of the box stays as it was. An input method can spell a word at any length,
   and the word is cut once it's chosen.
 - **A friend's name** is on the title, the gap and the chart for as long as their challenge lasts, and
   only ever as plain text. The title has all of it, and the other two keep it to one line, and end it
@@ -192,8 +192,8 @@ of a voyage to an extreme, and that have to be unreadable or else be raced to th
 voyage's link or best is never taken for a forgery is only tested too.
 
 **A name has at most 24 characters, and is only shown as plain text.** The limit is proved. So is that
-the box keeps whole whatever fits, and that a name loses only the spaces at its ends. Where a longer
-one is cut, that a name comes out of a link as it went in, and the plain text are only tested. Input
+the box keeps whole whatever fits, that a cut leaves the text on each side of what was added, and that a
+name loses only the spaces at its ends. Telling what was added, cutting it between whole letters, that a name comes out of a link as it went in, and the plain text are only tested. Input
 methods, and asking for a link while the clipboard is still busy, were only tried by hand.
 
 **A friend's name takes one line in the readings and on the chart.** It's proved that no name has a line

@@ -22,20 +22,32 @@ pub fn name_in(text: Str) -> Name? {
 // What the box holds on each side of its caret.
 pub data Entry { before: Text, after: Text }
 
-// The box held `previous`, and something has just been put in before its caret. That's cut to the
-// room that's left.
-pub fn Entry.fitted(self, previous: Str) -> Entry {
+// The box held `previous`, and `added` has just been put in before its caret, over any selection.
+// That's cut to the whole letters and emoji that fit.
+pub fn Entry.fitted(self, previous: Str, added: Str) -> Entry {
   claim result.before.char_count() + result.after.char_count() <= 24
   claim if @before.char_count() + @after.char_count() <= 24 { result == self }
   claim @before.starts_with(result.before)
   claim if @after.char_count() <= 24 { result.after == @after }
 
+  // What stood before the new text is never cut.
+  claim if @before.strip_suffix(added) is some(kept)
+      and kept.char_count() + @after.char_count() <= 24 {
+    result.before.starts_with(kept)
+  }
+
   after = @after.first_chars(most_characters)
-  most = @before.first_chars(most_characters - after.char_count())
+  room = most_characters - after.char_count()
+  most = @before.first_chars(room)
   if most.size == @before.size { return Entry { before: most, after } }
 
-  // A mark that has no room doesn't take away a letter that was already there.
-  end = max(unicode.grapheme_start(@before, most.size), most.common_prefix(previous).size)
+  // The new text is cut by itself, since it could run into a letter or half a flag before it.
+  start = (@before.strip_suffix(added) else "").first_chars(room).size
+  cut = start + unicode.grapheme_start(@before[start..], most.size - start)
+
+  // An input method may add a mark by giving its letter again, and that letter stays.
+  stood = previous.strip_suffix(after) else ""
+  end = if most.starts_with(stood) { max(cut, stood.size) } else { cut }
   Entry { before: most[..end], after }
 }
 

@@ -1,6 +1,6 @@
 // What the box keeps when `added` is put between two parts of what it holds, over any selection.
 fn after_adding(start: Str, added: Str, end: Str = "", selected: Str = "") -> Text {
-  entry = Entry { before: start + added, after: end }.fitted(start + selected + end)
+  entry = Entry { before: start + added, after: end }.fitted(start + selected + end, added)
   entry.before + entry.after
 }
 
@@ -19,6 +19,7 @@ test "an emoji or a letter with its marks goes in whole, or not at all" {
 
 test "a mark that's typed into a full box leaves its last letter" {
   expect after_adding("क".repeat(24), "\u{93f}") == "क".repeat(24)
+  expect after_adding("क".repeat(23), "कि", selected: "क") == "क".repeat(24)
 }
 
 // Each is one letter, emoji or run of marks, and several begin with the same code points.

@@ -10,7 +10,8 @@ pub view NameBox() {
 
   fn take_entry(event: Event?) {
     box = event?.target?.as<HTMLInputElement>() else panic("the event is the box's")
-    entry = entry_in(box).fitted(saved.typed_name)
+    entered = entry_in(box)
+    entry = entered.fitted(saved.typed_name, text_added_by(event) else entered.before)
     saved.remember_name(entry.before + entry.after)
     if event?.as<InputEvent>()?.is_composing == true {
       @composing = box.value
@@ -31,6 +32,11 @@ pub view NameBox() {
       on.compositionend={take_entry(browser.event_of(event.handle))}
     />
   </label>
+}
+
+// There's none if the browser fills in the whole box.
+fn text_added_by(event: Event?) -> Text? {
+  event?.as<InputEvent>()?.data else event?.as<CompositionEvent>()?.data
 }
 
 fn entry_in(box: HTMLInputElement) -> Entry {

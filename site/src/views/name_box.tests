@@ -151,6 +151,12 @@ test "a paste in front of an emoji that begins the same way goes in whole, or no
     tab.paste(box, pasted)
     expect tab.value(box) == added + held
   }
+
+  // Only the browser knows that these marks replace the last letter, and aren't part of the others.
+  tab.type(box, "e".repeat(24))
+  tab.press("shift+left")
+  tab.paste(box, "\u{308}\u{301}")
+  expect tab.value(box) == "e".repeat(23)
 }
 
 test "with two charts open, a link has the name that its own box shows" {
