@@ -10,8 +10,9 @@ of the distance and of every raft along the way.
 - Large, high bubbles catch the wind. Small, wet ones last, and small ones fit into gaps. A wide raft
   rides high, so the foot is out of the water for longer. However low a raft that's afloat rides, the
   top of every wave is gold for about half a second.
-- A red bubble has under seven seconds left, if the weather and the raft stay as they are. Those with
-  dashed red rims will then drift off, unless you join them another way.
+- A red bubble has under seven seconds left, if the weather and the raft stay as they are. If those
+  change, it can pop after less than three seconds of red. Those with dashed red rims will then drift
+  off, unless you join them another way.
 - With too little air to bear its weight, the snail's grip goes under, and it goes down from there or
   from wherever it is, slowly at first. A bubble can still save it while the water is gold, but no
   water is gold once it's too deep for any crest to lift its foot. After eight seconds it's lost. It
@@ -20,6 +21,7 @@ of the distance and of every raft along the way.
   again soon has less time.
 - P or Escape pauses or sails on, and M mutes. If a tooltip is showing, Escape only closes that.
   Leaving the window pauses too. A pause seals any air in the foot.
+- While one finger holds the foot, a second can't tap Pause or Mute.
 - Under ten frames a second, the game slows down and skips nothing.
 
 ## Racing
@@ -27,7 +29,7 @@ of the distance and of every raft along the way.
 - **Seas.** A sea has a number, and always the same waves. An address names one by any number or name,
   as `/?sea=42` does, and otherwise one is drawn. You stay on it until you pick another on the title or
   press New sea, which draws a different one and shows its title. Those, and setting sail, put the sea's
-  number in the address.
+  number in the address. Seas that are 710 apart, such as 7 and 717, have nearly the same waves.
 - **Bests.** The browser keeps your best distance over all seas. It also keeps your longest finished
   voyage, sunk or not, on each of the ten seas where you last finished one. Voyages are compared in
   whole meters, rounded down, and a tie keeps the older.
@@ -42,15 +44,19 @@ of the distance and of every raft along the way.
 - **Your name.** A link is signed with what's in the chart's "Your name" box when you ask for it, by
   the button or by Enter in the box. Spaces at either end are dropped, and with nothing left the link
   is from "A friend". The browser remembers what you last left in the box, even if that's nothing, and
-  opening a challenge never changes it.
+  opening a challenge never changes it. A name of invisible characters, such as U+200B, still counts as
+  a name, and shows as a blank.
 - **The box takes 24 characters,** counted as Unicode code points, spaces included. So "A", "ë", "海"
   and "🐌" are one each. An accent or a vowel sign that's a code point of its own adds one, a flag is
   usually two, and "👨‍👩‍👧" is five. What you paste takes the place of any selection, and only its
-  whole letters and emoji that fit go in. The rest of the box stays as it was. An input method can spell a word at any length,
-  and the word is cut once it's chosen.
+  whole letters and emoji that fit go in. The rest of the box stays as it was. Undo doesn't work
+  after a paste that was cut. An input method can spell a word at any length, and the word is cut once
+  it's chosen. If the caret was moved back inside that word, the cut can take the word's start, or
+  letters that were already in the box.
 - **A friend's name** is on the title, the gap and the chart for as long as their challenge lasts, and
   only ever as plain text. The title has all of it, and the other two keep it to one line, and end it
-  with "…" if it's too wide. A link whose name has a line feed in it, which no box can hold, can't be read.
+  with "…" if it's too wide. A link whose name has a line feed in it, which no box can hold, can't be
+  read.
 - **A cheat can forge a challenge.** Its checksum only catches accidents. A link can't be read if it
   goes past 999 km, or has a bubble that's too small or large for the foot, that had no time to be
   caught, or that outlives its wear. Nothing else checks that the voyage could have been sailed, or that
@@ -71,7 +77,7 @@ It's written in Stet, whose pages are experimental. It has only been tried in Ch
 The proofs are about what the game works out, and say nothing about a call that panics. For every rule
 here, it's only tested that your presses and the passing time reach the game, that the canvas, the
 gauges and the chart show what it worked out, and that the browser saves what it's given.
-[REVIEWS.md](REVIEWS.md) lists the cases where a rule is known to fail.
+[REVIEWS.md](REVIEWS.md) has the inputs that show the limits named here.
 
 ### Sailing
 
@@ -146,6 +152,8 @@ window from 568 × 320 up on its side, or 320 × 568 up when upright, apart from
 view catches up with a change. In a short, wide window the panels go to the sides. The view slides to
 keep the snail and its raft clear of them on the highest crest and in the lowest trough, and only
 shrinks if that isn't enough. This is only tested, in a dozen windows and with one machine's fonts.
+The smallest windows don't allow for a large browser font: at 24 px, Pause and the ends of the clock and
+the coach's lines run off a window of 320 × 568.
 
 **A failed save changes nothing at sea.** This is only tested, for each thing that's saved, beside a
 browser whose storage works. So is that the chart's notice of it is clear of "Link copied".
@@ -192,8 +200,9 @@ of a voyage to an extreme, and that have to be unreadable or else be raced to th
 voyage's link or best is never taken for a forgery is only tested too.
 
 **A name has at most 24 characters, and is only shown as plain text.** The limit is proved. So is that
-the box keeps whole whatever fits, that a cut leaves the text on each side of what was added, and that a
-name loses only the spaces at its ends. Telling what was added, cutting it between whole letters, that a name comes out of a link as it went in, and the plain text are only tested. Input
+the box keeps whole whatever fits, that a cut leaves the text around what was added if that text fits,
+and that a name loses only the spaces at its ends. Telling what was added, cutting it between whole
+letters, that a name comes out of a link as it went in, and the plain text are only tested. Input
 methods, and asking for a link while the clipboard is still busy, were only tried by hand.
 
 **A friend's name takes one line in the readings and on the chart.** It's proved that no name has a line
@@ -226,7 +235,9 @@ them, and the difficulty was tuned with simulated players.
 | coach.stet, words.stet, sound.stet, saved.stet, sharing.stet | Advice, wording, sound, storage and the clipboard |
 
 It uses Stet's look, icons, dialog, tooltips and shortcuts, and a toast for a link that's copied. It
-leaves parts that might have fit in three places. The rafts are a gallery of pictures, and the kept
-seas a set of buttons, each in a fixed order with no columns for extra/data_table. The coach's line
-follows the foot from frame to frame, where toasts would pile up and take presses meant for the sea.
-And the chart fits the screen and has an enlarged raft beside it, so it has no extra/zoomable.
+leaves parts that might have fit in four places. A failed save is a line on the chart, since Stet's own
+notice or a lasting toast would lie over the sea or the chart's buttons. The rafts are a gallery of
+pictures, and the kept seas a set of buttons, each in a fixed order with no columns for
+extra/data_table. The coach's line follows the foot from frame to frame, where toasts would pile up and
+take presses meant for the sea. And the chart fits the screen and has an enlarged raft beside it, so it
+has no extra/zoomable.

@@ -1,5 +1,9 @@
 # Reviews
 
+Each review describes the game as it was then. Their bugs have since been fixed, apart from the first
+review's fourth. The owner chose to leave that, and the points that were theirs to decide, as they are.
+README.md gives each as a limit.
+
 ## 2027-01-09, at 00d5f2a
 
 I drove the served page in Chromium with keys, the mouse, two fingers, pastes and an input method. That
