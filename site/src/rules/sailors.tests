@@ -15,7 +15,10 @@ pub fn Script.holds(self) -> List<(Int, Int)> {
     :a => []
     :b => [(400, 1600)]
     :c => [(19_000, 20_500), (22_000, 23_000), (24_800, 25_800)]
-    :d => [(1500, 3500), (6500, 8000), (8500, 10_000), (11_500, 13_000), (14_500, 15_000), (16_000, 18_000)]
+    :d => [
+      (1500, 3500), (6500, 8000), (8500, 10_000), (11_500, 13_000), (14_500, 15_000),
+      (16_000, 18_000),
+    ]
     :e => Script.d.holds() + [(30_000, 31_500)]
   }
 }
