@@ -18,20 +18,20 @@ fn address_of(script: Script) -> Text { "{challenge_address(Recording(script.sai
 test "a challenge holds the voyage just sailed, even if it's neither the best nor the rival" {
   set_time_limit(2m)
   tab = open_title("/?sea=7")
-  keep(tab, [Script.c.sail()])
+  keep(tab, [Script.three_late_holds.sail()])
   tab.click("Set sail")
-  play_to_chart(tab, :b)
+  play_to_chart(tab, :one_early_hold)
   tab.resize(780, 900)
   tab.click("Challenge a friend")
   expect tab.is_visible("Link copied. Send it to a friend.") and tab.count(shown_link) == 0
   link = tab.copied() else panic("nothing was copied")
-  expect link.starts_with("http") and after_site(link) == address_of(:b)
+  expect link.starts_with("http") and after_site(link) == address_of(:one_early_hold)
 
   // The notice would lie over the sea, and isn't true of the next voyage.
   tab.click("Sail again")
   expect not tab.is_visible("Link copied. Send it to a friend.") and tab.address() == "/?sea=7"
   settle(tab)
-  play_to_chart(tab, :a)
+  play_to_chart(tab, :idle)
   expect not tab.is_visible("Link copied. Send it to a friend.")
 }
 
@@ -45,18 +45,18 @@ test "a link that can't be copied is shown" with Sharing = RefusingClipboard {} 
   set_time_limit(2m)
   tab = open_title("/?sea=7")
   tab.click("Set sail")
-  play_to_chart(tab, :a)
+  play_to_chart(tab, :idle)
   tab.resize(320, 568)
   tab.click("Challenge a friend")
   expect tab.copied() is none and not tab.is_visible("Link copied. Send it to a friend.")
-  expect after_site(tab.value(shown_link)) == address_of(:a)
+  expect after_site(tab.value(shown_link)) == address_of(:idle)
   expect tab.is_focused(shown_link) and not tab.overflows_horizontally(css(".chart"))
 
   // It has the name from when it was last asked for.
   tab.type("Your name", "Ann")
-  expect after_site(tab.value(shown_link)) == address_of(:a)
+  expect after_site(tab.value(shown_link)) == address_of(:idle)
   tab.press("enter")
-  signed = challenge_address(Recording(Script.a.sail()), sender: "Ann")
+  signed = challenge_address(Recording(Script.idle.sail()), sender: "Ann")
   expect after_site(tab.value(shown_link)) == "{signed}" and tab.is_focused(shown_link)
 }
 
@@ -64,18 +64,18 @@ test "a friend's voyage is raced in another browser, where only my own becomes a
   set_time_limit(3m)
   sender = open_title("/?sea=7")
   sender.click("Set sail")
-  play_to_chart(sender, :c)
+  play_to_chart(sender, :three_late_holds)
   sender.click("Challenge a friend")
   link = sender.copied() else panic("nothing was copied")
   sender.close()
 
   tab = open_title(after_site(link), browser: "friend")
-  keep(tab, [Script.a.sail()])
+  keep(tab, [Script.idle.sail()])
   expect offer(tab) == ["A friend challenges you to beat 5.0 km on Sea 7."]
   tab.click("Set sail")
-  play(tab, :b, 0, 43_000)
+  play(tab, :one_early_hold, 0, 43_000)
   expect gap(tab) == ["0.9 km behind", "vs. friend"]
-  play_to_chart(tab, :b, from_ms: 43_000)
+  play_to_chart(tab, :one_early_hold, from_ms: 43_000)
   expect tab.texts(css(".verdict, .rival-label")) == ["You lost by 1.7 km.", "Your friend, 5.0 km"]
   tab.click("Sail again")
   expect gap(tab) == ["Level", "vs. friend"]
@@ -91,8 +91,8 @@ test "a friend's voyage is raced in another browser, where only my own becomes a
 
 test "a challenge outranks a longer best through Start over and a reload, until a sea is picked" {
   set_time_limit(2m)
-  tab = open_tab(address_of(:a))
-  keep(tab, [Script.c.sail()])
+  tab = open_tab(address_of(:idle))
+  keep(tab, [Script.three_late_holds.sail()])
   for button in ["Set sail", "Start over"] {
     tab.click(button)
     expect gap(tab) == ["Level", "vs. friend"]
@@ -111,7 +111,7 @@ test "a challenge outranks a longer best through Start over and a reload, until 
 
 test "a link that's cut short or changed can't be read, and the sea can be sailed without it" {
   set_time_limit(2m)
-  address = address_of(:c)
+  address = address_of(:three_late_holds)
   (start, end) = (address[..address.size / 2], address[address.size / 2 + 1..])
   expect address != "{start}x{end}"
   tab = open_tab(
@@ -145,14 +145,14 @@ test "a day of as many bubbles as can be sealed at 60 frames a second is raced a
     expect label.ends_with("a rival with {entry.circles.size}")
   }
 
-  play_to_chart(tab, :a, from_ms: 50_000)
+  play_to_chart(tab, :idle, from_ms: 50_000)
   expect tab.texts(css(".rival-label")) == ["Your friend, {kilometers(friend.meters)}"]
   expect tab.count(css(".bands span")) == 6
 }
 
 test "the longest reading of the gap fits its panel on a small phone" {
   corners = [Fix { ms: 0, meters: 0 }, Fix { ms: 100, meters: 88_800 }]
-  tab = open_title("{challenge_address(Recording { ..Recording(Script.a.sail()), corners })}")
+  tab = open_title("{challenge_address(Recording { ..Recording(Script.idle.sail()), corners })}")
   tab.click("Set sail")
   wait(200ms)
   expect gap(tab) == ["88.8 km behind", "vs. friend"]

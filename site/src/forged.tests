@@ -16,7 +16,7 @@ test "a challenge whose one bubble has a radius of 3 can't be read, and the sea 
   tab = open_title("/?sea=7&challenge=AAeBAHD7JAwBAAEAFLEEK1XEgA")
   said = offer(tab)
   tab.click("Set sail")
-  play_to_chart(tab, :a)
+  play_to_chart(tab, :idle)
   expect said == [unreadable] and tab.texts(css("h1")) == ["2.4 km sailed"]
 }
 
@@ -29,7 +29,7 @@ type Forgery =
   | crowd(every_ms: Int, lasting_ms: Int)
 
 fn Forgery.recording(self) -> Recording {
-  var forged = Recording(Script.a.sail())
+  var forged = Recording(Script.idle.sail())
   match self {
     :radius(radius) => forged.stays[0].circle.radius = radius
     :far_flung => for at, edit stay in forged.stays {
@@ -91,7 +91,7 @@ test "any link either can't be read, or is raced to the chart on a screen that c
   wait(49s)
   expect share_of_sky_hidden(tab) < 0.5
   tab.resize(200, 200)
-  play_to_chart(tab, :a, from_ms: 50_200)
+  play_to_chart(tab, :idle, from_ms: 50_200)
   tab.resize(320, 568)
   expect tab.texts(css("h1")) == ["2.4 km sailed"] and not tab.overflows_horizontally(css(".chart"))
   labels = tab.bounding_boxes(css(".gridline span"))

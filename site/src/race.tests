@@ -33,7 +33,7 @@ test "a first voyage has no rival, and one that's just the same is level with it
   tab.click("Set sail")
   wait(20s)
   expect gap(tab) == [] and rival_bubbles(tab) is none
-  play_to_chart(tab, :a, from_ms: 20_000)
+  play_to_chart(tab, :idle, from_ms: 20_000)
   expect verdict(tab) == [] and tab.count(css("polyline")) == 1
   tab.click("Sail again")
   for _ in 0..106 {
@@ -41,14 +41,14 @@ test "a first voyage has no rival, and one that's just the same is level with it
     expect gap(tab) == ["Level"]
   }
 
-  play_to_chart(tab, :a, from_ms: 53_000)
+  play_to_chart(tab, :idle, from_ms: 53_000)
   expect verdict(tab) == ["It was a dead heat.", "Your previous best, 2.4 km"]
 }
 
 test "the gap and the rival's raft go by my voyage's clock, and the chart has both voyages" {
   set_time_limit(2m)
-  tab = race_against(:a)
-  play(tab, :b, 0, 20_000)
+  tab = race_against(:idle)
+  play(tab, :one_early_hold, 0, 20_000)
   expect gap(tab) == ["0.5 km ahead"] and tab.is_visible("vs. best")
   wait(10s)
   expect gap(tab) == ["0.8 km ahead"] and rival_bubbles(tab) == 5
@@ -62,13 +62,13 @@ test "the gap and the rival's raft go by my voyage's clock, and the chart has bo
   }
 
   // The best is now this voyage, but the chart has the one that was raced.
-  play_to_chart(tab, :b, from_ms: 50_000)
+  play_to_chart(tab, :one_early_hold, from_ms: 50_000)
   expect verdict(tab) == ["You won by 0.9 km.", "Your previous best, 2.4 km"]
 
   // The chart is 60 seconds wide and 5 km high. The rival ends at 53.14 seconds and 2,423 meters.
   expect line(tab, ".rival-course").size == 8 and line(tab, ".rival-course")[7] == "88.57,51.54"
 
-  alone = Script.b.sail()
+  alone = Script.one_early_hold.sail()
   expect tab.texts(css(".gallery small")) == alone.log.map(entry => kilometers(entry.meters))
   expect tab.count(css(".gallery .bubble")) == alone.log.sum(entry => entry.circles.size)
   expect tab.texts(css(".totals dd")) == ["0:55", "1", "4", "0", "6", "3.3 km"]
@@ -77,8 +77,8 @@ test "the gap and the rival's raft go by my voyage's clock, and the chart has bo
 
 test "a longer voyage that's given up leaves the rival as it was" {
   set_time_limit(3m)
-  tab = race_against(:b)
-  play(tab, :c, 0, 45_000)
+  tab = race_against(:one_early_hold)
+  play(tab, :three_late_holds, 0, 45_000)
   expect tab.texts(css(".distance")) == ["4.1 km"]
   tab.resize(780, 900)
   tab.click("Pause")
@@ -88,18 +88,18 @@ test "a longer voyage that's given up leaves the rival as it was" {
   expect seas_listed(tab) == ["Sea 7 3.3 km"]
   settle(tab)
   tab.click("Set sail")
-  play(tab, :c, 0, 20_000)
+  play(tab, :three_late_holds, 0, 20_000)
   expect gap(tab) == ["0.5 km behind"]
-  play(tab, :c, 20_000, 43_000)
+  play(tab, :three_late_holds, 20_000, 43_000)
   expect gap(tab) == ["0.9 km ahead"]
-  play_to_chart(tab, :c, from_ms: 43_000)
+  play_to_chart(tab, :three_late_holds, from_ms: 43_000)
   expect verdict(tab) == ["You won by 1.7 km.", "Your previous best, 3.3 km"]
 }
 
 test "the chart has room for a rival that went on after I was lost" {
   set_time_limit(2m)
-  tab = race_against(:c)
-  play_to_chart(tab, :a)
+  tab = race_against(:three_late_holds)
+  play_to_chart(tab, :idle)
   expect verdict(tab) == ["You lost by 2.6 km.", "Your previous best, 5.0 km"]
   expect tab.texts(css(".bands span")) == ["Dawn", "Trade wind", "Noon calm"]
   expect tab.texts(css(".gridline span")).last() == "8 km"
@@ -110,7 +110,7 @@ test "the chart has room for a rival that went on after I was lost" {
 
 test "the pilot behind the title has no rival, and nor has a sea with no kept voyage" {
   tab = open_title("/?sea=7")
-  keep(tab, [Script.a.sail()])
+  keep(tab, [Script.idle.sail()])
   wait(1s)
   expect rival_bubbles(tab) is none
   tab.visit("/?sea=2")

@@ -56,7 +56,7 @@ test "the chart names its sea, which Sail again keeps and New sea leaves" {
 // A snail that's left alone goes about 2.4 km on any sea, and one that seals a bubble goes further.
 test "the title lists the last ten seas that were finished, each with its longest voyage" {
   set_time_limit(3m)
-  first_ten = List.filled_by(10, at => Script.b.sail(seed: u16(at + 1)))
+  first_ten = List.filled_by(10, at => Script.one_early_hold.sail(seed: u16(at + 1)))
   tab = open_title("/?sea=3")
   keep(tab, first_ten)
   tab.store(:local, "bubble-raft", `{"best_meters": 9000}`)
@@ -66,7 +66,7 @@ test "the title lists the last ten seas that were finished, each with its longes
     tab.visit(address)
     settle(tab)
     tab.click("Set sail")
-    play_to_chart(tab, :a)
+    play_to_chart(tab, :idle)
     expect tab.texts(css("h1")) == ["2.4 km sailed"]
   }
 
@@ -88,7 +88,7 @@ test "on a small phone, every button and all ten seas on the title can be reache
   set_time_limit(2m)
   (width, height) = each((568, 320), (320, 568))
   tab = open_title("/?sea=regatta")
-  keep(tab, List.filled_by(10, at => Script.a.sail(seed: u16(65_535 - at))))
+  keep(tab, List.filled_by(10, at => Script.idle.sail(seed: u16(65_535 - at))))
   tab.resize(width, height)
   expect not tab.overflows_horizontally(css(".title, .title button"))
 

@@ -10,7 +10,7 @@ import ./rules/sailors { Script }
 with test_tabs
 
 fn address_from(name: Str) -> Text {
-  "{challenge_address(Recording(Script.c.sail()), sender: name_in(name))}"
+  "{challenge_address(Recording(Script.three_late_holds.sail()), sender: name_in(name))}"
 }
 
 test "a friend's name is on the title, the gap and the chart, for as long as the challenge lasts" {
@@ -18,9 +18,9 @@ test "a friend's name is on the title, the gap and the chart, for as long as the
   tab = open_title(address_from("Ann"))
   expect offer(tab) == ["Ann challenges you to beat 5.0 km on Sea 7."]
   tab.click("Set sail")
-  play(tab, :b, 0, 43_000)
+  play(tab, :one_early_hold, 0, 43_000)
   expect gap(tab) == ["0.9 km behind", "vs. Ann"]
-  play_to_chart(tab, :b, from_ms: 43_000)
+  play_to_chart(tab, :one_early_hold, from_ms: 43_000)
   expect tab.texts(css(".verdict, .rival-label")) == ["You lost by 1.7 km.", "Ann, 5.0 km"]
   tab.click("Sail again")
   expect gap(tab) == ["Level", "vs. Ann"]
@@ -39,7 +39,7 @@ test "a name is only shown as plain text" {
   expect tab.texts(css(".challenge b")) == ["5.0 km"]
   tab.click("Set sail")
   expect gap(tab) == ["Level", "vs. <b>Al</b>&amp;"] and tab.count(css(".gap b")) == 1
-  play_to_chart(tab, :a)
+  play_to_chart(tab, :idle)
   expect tab.texts(css(".rival-label")) == ["<b>Al</b>&amp;, 5.0 km"]
   expect tab.count(css(".rival-label b")) == 0
 }
@@ -63,7 +63,7 @@ test "the widest name is whole on the title, and stays inside the gap and the ch
   tab.click("Set sail")
   expect not tab.overflows_horizontally(css(".readings, .gap"))
   tab.resize(200, 200)
-  play_to_chart(tab, :a)
+  play_to_chart(tab, :idle)
   tab.resize(320, 568)
   expect not tab.overflows_horizontally(css(".chart, .rival-label"))
 }
@@ -105,7 +105,7 @@ test "any name takes one line in the readings and on the chart" {
   height = height_of_readings(tab)
   expect tab.count(css(".gap bdi")) == 1
   tab.resize(200, 200)
-  play_to_chart(tab, :a, from_ms: 3000)
+  play_to_chart(tab, :idle, from_ms: 3000)
   tab.resize(320, 568)
   one_line = tab.bounding_boxes(css(".gridline span"))[0].height
   expect tab.bounding_box(css(".rival-label")).height == one_line

@@ -12,7 +12,7 @@ const copied = "Link copied. Send it to a friend."
 
 fn sail_to_chart(tab: BrowserTab) {
   tab.click("Set sail")
-  play_to_chart(tab, :a)
+  play_to_chart(tab, :idle)
 }
 
 test "after a save has failed, the next voyage has no notice, and a finger at its foot seals" {
@@ -95,7 +95,7 @@ fn expect_same_screens(tabs: [BrowserTab]) {
 test "in any window, the failed save can be read whole however many links have been copied" {
   set_time_limit(2m)
   tab = open_title("/?sea=7")
-  keep(tab, [Script.c.sail()])
+  keep(tab, [Script.three_late_holds.sail()])
   tab.set_storage_full(true)
   sail_to_chart(tab)
   for (width, height) in [(568, 320), (320, 568), (667, 375), (900, 900), (1600, 320)] {

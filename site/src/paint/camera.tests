@@ -148,9 +148,9 @@ fn expect_panels_to_fit(tab: BrowserTab, width: Int, height: Int) -> Rect {
 test "whatever the coach says, the panels fit around a stage that stays put" with test_tabs {
   set_time_limit(9m)
   (has_best, friend) = each((false, ""), (true, ""), (true, "W".repeat(24)))
-  best = if has_best { Script.a.sail() } else { none }
+  best = if has_best { Script.idle.sail() } else { none }
   query = if name_in(friend) is some(name) {
-    "&challenge={pack(Recording(Script.a.sail()), sender: name)}"
+    "&challenge={pack(Recording(Script.idle.sail()), sender: name)}"
   } else {
     ""
   }

@@ -72,7 +72,7 @@ const shell = Point { x: -300.0, y: -620.0 }
 test "a rival that trails is drawn astern with the raft that it had, and then an arrow points there"
     with test_tabs {
   set_time_limit(3m)
-  var race = Race(:b, :a)
+  var race = Race(:one_early_hold, :idle)
   expect race.arrow_at(18_900) is none
   at_half = race.sail_until(19_000)
   expect race.rival.grip_at().x.is_near(-970.0, 30.0)
@@ -95,21 +95,21 @@ test "a rival that trails is drawn astern with the raft that it had, and then an
 
 test "an arrow points down to a rival that was lost within sight" with test_tabs {
   set_time_limit(3m)
-  var race = Race(:c, :b)
+  var race = Race(:three_late_holds, :one_early_hold)
   expect race.arrow_at(54_000, width: 1280, height: 720) is none
   expect race.arrow_at(58_000, width: 1280, height: 720)?.0 == -pi / 2.0
 }
 
 test "an arrow points ahead to a rival that leads by far" with test_tabs {
   set_time_limit(3m)
-  var race = Race(:a, :c)
+  var race = Race(:idle, :three_late_holds)
   expect race.arrow_at(43_000) == (0.0, 756.0)
 }
 
 test "a rival that's right behind my snail, raft, ring and warnings changes none of them"
     with test_tabs {
   set_time_limit(3m)
-  var race = Race(:c, :b)
+  var race = Race(:three_late_holds, :one_early_hold)
   _ = race.sail_until(32_600)
   race.hold()
   pictures = race.sail_until(33_800)

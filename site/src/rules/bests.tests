@@ -29,7 +29,11 @@ test "a tie keeps the older voyage, and one more meter replaces it" {
 
 test "a sea's best is the voyage that was sailed on it" {
   var bests = Bests()
-  for script in [Script.a, :c, :b] { bests.record(Best(Recording(script.sail()))) }
+  for script in [Script.idle, :three_late_holds, :one_early_hold] {
+    bests.record(Best(Recording(script.sail())))
+  }
+
   expect listed(bests) == [(7, 5012)]
-  expect bests.recording_on(7) == Recording(Script.c.sail()) and bests.recording_on(8) is none
+  expect bests.recording_on(7) == Recording(Script.three_late_holds.sail())
+    and bests.recording_on(8) is none
 }

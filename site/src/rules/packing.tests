@@ -34,7 +34,7 @@ test "any voyage reads back just as it was, and fits in a link" (seed: u16, fram
 
 test "any name reads back with its voyage" (letters: List<Char>) {
   sender = name_in(letters.map(letter => "{letter}").join("").first_chars(24))
-  recording = Recording(each(Script.a, Script.b, Script.c).sail())
+  recording = Recording(each(Script.idle, Script.one_early_hold, Script.three_late_holds).sail())
   expect unpack_signed(pack(recording, sender: sender)) == Signed { recording, sender }
 }
 
@@ -64,7 +64,10 @@ test "a voyage that's twice as busy as any that has been sailed still fits in a 
 }
 
 test "a voyage can't be read if it's cut anywhere, or if any character is changed or added" {
-  packed = pack(Recording(Script.c.sail()), sender: name_in(each("", "Ann", "Zoë & 海 #1 🐌")))
+  packed = pack(
+    Recording(Script.three_late_holds.sail()),
+    sender: name_in(each("", "Ann", "Zoë & 海 #1 🐌")),
+  )
   expect unpack(packed) is not none
   for at in 0..packed.size {
     expect unpack(packed[..at]) is none and unpack(packed[at + 1..]) is none
@@ -86,8 +89,10 @@ test "a forged voyage is refused, or else has a distance at every moment of one 
   changes: List<(u8, u8)>,
   ms: u32,
 ) {
-  var body = codec.from_base64_exact(pack(Recording(Script.b.sail())), codec.base64_url_safe)
-    else panic("it's base64")
+  var body = codec.from_base64_exact(
+    pack(Recording(Script.one_early_hold.sail())),
+    codec.base64_url_safe,
+  ) else panic("it's base64")
   body.truncate(body.size - checksum_size)
   expect unpack(with_checksum(body)) is not none
   for (at, byte) in changes[..min(changes.size, 2)] { body[at % body.size] = byte }
@@ -139,8 +144,10 @@ test "a voyage with the smallest, largest or quickest bubbles reads back" {
 }
 
 test "a forged name is refused if it's too long, blank, two lines or not text" {
-  packed = codec.from_base64_exact(pack(Recording(Script.b.sail())), codec.base64_url_safe)
-    else panic("it's base64")
+  packed = codec.from_base64_exact(
+    pack(Recording(Script.one_early_hold.sail())),
+    codec.base64_url_safe,
+  ) else panic("it's base64")
   body = packed[..packed.size - checksum_size]
   expect unpack_signed(with_checksum(concat([body, longest_name])))?.sender == longest_name
   for name in [concat(["a".repeat(25)]), concat(["  "]), concat(["a\nb"]), [0x41, 0xff]] {

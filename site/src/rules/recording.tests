@@ -1,7 +1,7 @@
 import ./sailors { Script, are_same_bubbles }
 
 test "a snail that's left alone is recorded losing three bubbles, and stops where it's lost" {
-  recording = Recording(Script.a.sail())
+  recording = Recording(Script.idle.sail())
   expect [0, 30_000, 40_000, 43_000, 50_000, 90_000].map(ms => recording.raft_at(ms).size)
     == [5, 5, 4, 3, 2, 2]
   expect recording.end().meters == 2423 and recording.end().ms / 100 == 531

@@ -2,7 +2,7 @@ import ./sailors { Script, are_same_bubbles }
 import ./sea { Sea }
 
 test "a voyage that races itself stays level, has the same raft and hangs just as deep" {
-  script = each(Script.a, Script.b, Script.c)
+  script = each(Script.idle, Script.one_early_hold, Script.three_late_holds)
   var voyage = Voyage(Sea { seed: 7 }), rival = Rival(Recording(script.sail()), :own)
   while voyage.ending() is none {
     script.pass_frame(edit voyage)
@@ -17,10 +17,10 @@ test "a voyage that races itself stays level, has the same raft and hangs just a
 }
 
 test "a rival that sank goes down then, stays where it was lost, and never comes up" {
-  var voyage = Voyage(Sea { seed: 7 }), rival = Rival(Recording(Script.a.sail()), :own)
+  var voyage = Voyage(Sea { seed: 7 }), rival = Rival(Recording(Script.idle.sail()), :own)
   while voyage.ending() is none {
     depth_before = rival.pose.depth
-    Script.c.pass_frame(edit voyage)
+    Script.three_late_holds.pass_frame(edit voyage)
     rival.keep_up_with(voyage)
     if voyage.ms < 45_000 { expect rival.pose.depth < 400.0 }
     if voyage.ms > 45_200 { expect rival.pose.depth > depth_before }

@@ -5,21 +5,21 @@ import ./pilot { should_seal }
 import ./sea { Sea }
 import ./voyage { Voyage }
 
-// The first three are ways to sail sea 7, which are lost after 2,423, 3,344 and 5,012 meters. The
-// other two are for sea 46, and are the same for 30 seconds.
-pub type Script = a | b | c | d | e
+// Ways to sail by the clock. On sea 7 the first three are lost after 2,423, 3,344 and 5,012 meters.
+// The next two are for sea 46, and are the same for 30 seconds.
+pub type Script = idle | one_early_hold | three_late_holds | six_early_holds | six_early_one_late
 
 // When each press begins and ends.
 pub fn Script.holds(self) -> List<(Int, Int)> {
   match self {
-    :a => []
-    :b => [(400, 1600)]
-    :c => [(19_000, 20_500), (22_000, 23_000), (24_800, 25_800)]
-    :d => [
+    :idle => []
+    :one_early_hold => [(400, 1600)]
+    :three_late_holds => [(19_000, 20_500), (22_000, 23_000), (24_800, 25_800)]
+    :six_early_holds => [
       (1500, 3500), (6500, 8000), (8500, 10_000), (11_500, 13_000), (14_500, 15_000),
       (16_000, 18_000),
     ]
-    :e => Script.d.holds() + [(30_000, 31_500)]
+    :six_early_one_late => Script.six_early_holds.holds() + [(30_000, 31_500)]
   }
 }
 

@@ -13,7 +13,7 @@ fn sail(tab: BrowserTab, script: Script) {
   tab.resize(780, 900)
 }
 
-fn open_chart(script: Script = :a) -> BrowserTab {
+fn open_chart(script: Script = :idle) -> BrowserTab {
   tab = open_title("/?sea=7")
   sail(tab, script)
   tab
@@ -39,7 +39,7 @@ fn challenge_as(tab: BrowserTab, name: Str) -> Text {
 
 test "the box starts empty, and a link has what's in it, without spaces at either end" {
   set_time_limit(2m)
-  tab = open_chart(script: :c)
+  tab = open_chart(script: :three_late_holds)
   expect tab.value(box) == "" and tab.is_focused(css("h1"))
   tab.click("Challenge a friend")
   expect offer_at(copied_address(tab)) == "A friend challenges you to beat 5.0 km on Sea 7."
@@ -56,11 +56,11 @@ test "the box starts empty, and a link has what's in it, without spaces at eithe
 
 test "two friends trade challenges, and each keeps their own name" {
   set_time_limit(4m)
-  ann = open_chart(script: :c)
+  ann = open_chart(script: :three_late_holds)
   expect challenge_as(ann, "Ann") == "Ann challenges you to beat 5.0 km on Sea 7."
 
   pam = open_title(copied_address(ann), browser: "pam")
-  sail(pam, :b)
+  sail(pam, :one_early_hold)
   expect pam.texts(css(".rival-label")) == ["Ann, 5.0 km"] and pam.value(box) == ""
   pam.focus(box)
   for key in ["P", "a", "m", "space", "M", "o", "s", "s", "enter"] { pam.press(key) }
@@ -72,7 +72,7 @@ test "two friends trade challenges, and each keeps their own name" {
 
   ann.visit(answer)
   expect offer(ann) == ["Pam Moss challenges you to beat 3.3 km on Sea 7."]
-  sail(ann, :a)
+  sail(ann, :idle)
   expect ann.value(box) == "Ann"
   ann.visit("/?sea=7")
   ann.click("Set sail")
@@ -94,12 +94,12 @@ test "the box is remembered as it was left, even if that's empty, without a link
   tab = open_chart()
   tab.type(box, " Ann")
   tab.reload()
-  sail(tab, :a)
+  sail(tab, :idle)
   expect tab.value(box) == " Ann" and tab.is_focused(css("h1"))
   expect tab.texts(css(".rival-label")) == ["Your previous best, 2.4 km"]
   tab.type(box, "")
   tab.reload()
-  sail(tab, :a)
+  sail(tab, :idle)
   expect tab.value(box) == ""
 }
 
@@ -118,7 +118,7 @@ test "a saved name that's damaged or too long leaves the box empty" {
   tab = open_title("/?sea=7")
   tab.store(:local, "bubble-raft-name", each("not json", "\"{"a".repeat(25)}\""))
   tab.reload()
-  sail(tab, :a)
+  sail(tab, :idle)
   expect tab.value(box) == ""
   expect challenge_as(tab, "Bo").starts_with("Bo challenges")
 }

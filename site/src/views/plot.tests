@@ -41,10 +41,10 @@ test "two voyages that are the same for a while have their lines together until 
   set_time_limit(3m)
   tab = open_title("/?sea=46")
   tab.click("Set sail")
-  play_to_chart(tab, :d)
+  play_to_chart(tab, :six_early_holds)
   expect tab.texts(css("h1")) == ["6.3 km sailed"]
   tab.click("Sail again")
-  play_to_chart(tab, :e)
+  play_to_chart(tab, :six_early_one_late)
   expect tab.texts(css("h1, .verdict")) == ["6.5 km sailed", "You won by 0.3 km."]
   (mine, rivals) = (Line(tab, ".course"), Line(tab, ".rival-course"))
   for ms in 0..=31_500 by 100 {
@@ -61,9 +61,9 @@ test "with no rival, my line is where the readings were" {
   set_time_limit(2m)
   tab = open_title("/?sea=7")
   tab.click("Set sail")
-  play(tab, :c, 0, 30_000)
+  play(tab, :three_late_holds, 0, 30_000)
   expect tab.texts(css(".distance")) == ["1.8 km"]
-  play_to_chart(tab, :c, from_ms: 30_000)
+  play_to_chart(tab, :three_late_holds, from_ms: 30_000)
   expect words.kilometers(Line(tab, ".course").meters_at(30_000)) == "1.8 km"
 }
 
