@@ -7,9 +7,9 @@ import ../rules/point { Point }
 import ../rules/names { name_in }
 import ../rules/packing { pack }
 import ../rules/recording { Recording }
-import ../rules/sailors { Script }
+import ../rules/sailors { Sailor, Script }
 import ../rules/sea { Sea }
-import ./picture { Escort, Picture, Style, rect_of }
+import ./picture { Escort, Picture, rect_of }
 
 fn bare_view(framing: Framing, width: F64, height: F64) -> Camera {
   window = Rect { x: 0.0, y: 0.0, width, height }
@@ -75,7 +75,7 @@ fn expect_clear_view(picture: Picture) {
 
 test "on a phone on its side, a deep snail and both its bubbles are in plain sight" with test_tabs {
   set_time_limit(2m)
-  var escort = Escort(style: :idle)
+  var escort = Escort(sailor: :scripted(:idle))
   while escort.voyage.ms < 52_000 { _ = escort.pass_frame() }
   (width, height) = each((844, 340), (568, 320))
   picture = escort.look(width: width, height: height)
@@ -85,7 +85,7 @@ test "on a phone on its side, a deep snail and both its bubbles are in plain sig
 
 test "on a phone on its side, no gauge covers a tall raft or its ring" with test_tabs {
   set_time_limit(3m)
-  var escort = Escort(sea: 42, style: :whole_crests)
+  var escort = Escort(sea: 42, sailor: :whole_crests)
   while escort.voyage.ms < 45_000 {
     _ = escort.pass_frame()
     if escort.voyage.ms >= 37_000 { expect_clear_view(escort.look(width: 844, height: 340)) }
@@ -110,7 +110,7 @@ const windows = [
 test "from dawn to dawn, nothing covers the snail, a bubble or the ring in any window"
     with test_tabs {
   set_time_limit(6m)
-  var escort = Escort(sea: 42, style: :whole_crests), looks = 0
+  var escort = Escort(sea: 42, sailor: :whole_crests), looks = 0
   while escort.voyage.ending() is none {
     _ = escort.pass_frame()
     if escort.voyage.ms % 1300 == 0 and escort.voyage.ending() is none {
@@ -199,7 +199,7 @@ test "however it's sailed, nothing leaves the stage for as long as a second" (
     }
 
     expect voyage.ms - on_stage_ms < 900
-    if voyage.foot.air >= 150 + 5 * Int(greed) or Style.whole_crests.lets_go(voyage) {
+    if voyage.foot.air >= 150 + 5 * Int(greed) or Sailor.whole_crests.lets_go(voyage) {
       _ = voyage.release()
     }
   }
@@ -207,7 +207,7 @@ test "however it's sailed, nothing leaves the stage for as long as a second" (
 
 test "the view doesn't jump when the panels go at the end of a voyage" with test_tabs {
   set_time_limit(2m)
-  var escort = Escort(style: :idle)
+  var escort = Escort(sailor: :scripted(:idle))
   while escort.voyage.ms < 53_100 { _ = escort.pass_frame() }
   picture = escort.look(width: 1280, height: 720)
   stage = rect_of(picture.tab, ".stage")

@@ -4,7 +4,7 @@ import ../helpers { keep, open_title, play_all }
 import ../rules/lookout { outlook_for }
 import ../rules/pilot { should_seal }
 import ../rules/recording { Recording }
-import ../rules/sailors { Script, sail }
+import ../rules/sailors { Sailor, Script, sail }
 import ../rules/sea { Sea }
 import ../rules/voyage { Voyage }
 import ./camera { Framing }
@@ -40,7 +40,7 @@ fn Race.sail_until(edit self, ms: Int, width: Int = 780, height: Int = 900) -> (
   for tab in tabs { tab.resize(width, height) }
   play_all(tabs, @script, ms - 100, ms)
   while @voyage.ms < ms {
-    @script.pass_frame(edit @voyage)
+    Sailor.scripted(@script).pass_frame(edit @voyage)
     @rival.keep_up_with(@voyage)
     @framing.follow(@voyage, 100)
   }

@@ -4,10 +4,9 @@ import page { Rect }
 import test_tabs { BoundingBox, BrowserTab, TestColor, css, wait }
 import ../helpers { seed, set_sail }
 import ../rules/circle { Circle }
-import ../rules/foot { least_air }
-import ../rules/pilot { should_seal }
 import ../rules/point { Point, center_of }
 import ../rules/raft { Loss }
+import ../rules/sailors { Sailor }
 import ../rules/sea { Sea }
 import ../rules/voyage { Voyage }
 import ./brush { at }
@@ -87,23 +86,12 @@ pub fn beads_of(bodies: [Circle]) -> List<Point> {
   beads
 }
 
-// When to let go: as the pilot would, only once a crest has passed, or with never a press.
-pub type Style = pilot | whole_crests | idle
-
-pub fn Style.lets_go(self, voyage: Voyage) -> Bool {
-  if self == :pilot {
-    should_seal(voyage)
-  } else {
-    voyage.foot.air >= least_air and not voyage.is_foot_exposed()
-  }
-}
-
 // A voyage that the page sails too. The page only catches up with it for a key or a look, and its
 // window is small between looks, since that's quicker to paint.
 pub type Escort {
   pub readonly voyage: Voyage,
   pub readonly framing: Framing,
-  style: Style,
+  sailor: Sailor,
   tab: BrowserTab,
   page_ms: Int,
   is_window_small: Bool,
@@ -111,13 +99,13 @@ pub type Escort {
 
 pub fn Escort.new(
   sea: u16 = seed,
-  style: Style = :pilot,
+  sailor: Sailor = :pilot,
   best: Voyage? = none,
   query: Str = "",
 ) -> Escort {
   Escort {
     voyage: Voyage(Sea { seed: sea }),
-    style,
+    sailor,
     tab: set_sail(frames_a_second: 10, sea: sea, best: best, query: query),
     framing: Framing {},
     page_ms: 0,
@@ -129,13 +117,13 @@ pub fn Escort.new(
 pub fn Escort.pass_frame(edit self) -> List<Loss> {
   if not @is_window_small { @tab.resize(200, 200) }
   @is_window_small = true
-  if @style.lets_go(@voyage) {
+  if @sailor.lets_go(@voyage) {
     @catch_up(@voyage.ms)
     @tab.key_up("space")
     _ = @voyage.release()
   }
 
-  if @style != :idle and not @voyage.foot.is_cupped {
+  if @sailor.presses(@voyage) {
     @tab.key_down("space")
     @voyage.hold()
   }

@@ -1,4 +1,5 @@
 import ./pilot { should_seal }
+import ./sailors { Sailor }
 import ./sea { Sea }
 
 test "a new raft is in no danger" {
@@ -27,12 +28,7 @@ test "if nothing is added, what's lost in the next two seconds has been marked" 
 // This is just before the pilot first loses any bubbles that way.
 test "the stranded bubbles are those that do drift once the thin ones have popped" {
   var voyage = Voyage(Sea { seed: 7 })
-  while voyage.ms < 38_800 {
-    if should_seal(voyage) { _ = voyage.release() }
-    voyage.hold()
-    _ = voyage.advance(100)
-  }
-
+  Sailor.pilot.sail_until(edit voyage, 38_800)
   outlook = outlook_for(voyage)
   var adrift = List<Bubble>()
   while voyage.raft.bubbles.any(bubble => ids(outlook.thin).has(bubble.id)) {

@@ -1,3 +1,6 @@
+import ./pilot { should_seal }
+import ./sailors { sail_and_note }
+
 fn track_of(steps: [(Int, Int)]) -> (Track, List<Fix>) {
   var track = Track(), fixes: List<Fix> = [Fix { ms: 0, meters: 0 }]
   for at, (ms, meters) in steps {
@@ -29,5 +32,15 @@ test "however the speed changes, the legs are near every fix and end on the last
   expect track.corners.last() == fixes.last()
   for fix in fixes {
     expect meters_at(track.corners, fix.ms).is_near(F64(fix.meters), 4.001)
+  }
+}
+
+// Frames of 20 ms are single steps, so this sees every moment at which the speed changes.
+test "a voyage's track is within five meters of it after every step" {
+  (voyage, sailed) = sail_and_note(each(8, 24, 42), [20], should_seal)
+
+  expect voyage.track.corners.size < 150
+  for (ms, meters) in sailed {
+    expect meters_at(voyage.track.corners, ms).is_near(meters, 5.0)
   }
 }

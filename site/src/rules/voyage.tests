@@ -1,3 +1,6 @@
+import ./pilot { should_seal }
+import ./sailors { Sailor, sail }
+
 fn launch(seed: u16 = 7) -> Voyage { Voyage(Sea { seed }) }
 
 fn wait_for_foot(edit voyage: Voyage, is_exposed: Bool) {
@@ -88,13 +91,27 @@ test "a long frame comes to the same as the short ones that it's made of" (seed:
   expect whole.advance(20 * Int(steps)) == losses and whole == parts
 }
 
-// Sails on to `until_ms`, and holds the foot from the first to the second time of each pair.
-fn sail_on(edit voyage: Voyage, until_ms: Int, holds: [(Int, Int)] = []) {
-  while voyage.ms < until_ms and voyage.ending() is none {
-    if holds.any(((from, _)) => from == voyage.ms) { voyage.hold() }
-    if holds.any(((_, to)) => to == voyage.ms) { _ = voyage.release() }
+test "two bubbles that wear out in the same step both pop in it" {
+  var voyage = launch(seed: 29)
+  while voyage.ms < 34_880 {
+    voyage.hold()
     _ = voyage.advance(20)
+    if should_seal(voyage) { _ = voyage.release() }
   }
+
+  expect voyage.advance(20).size == 2
+  expect voyage.raft.bubbles.all(bubble => voyage.ms_left(bubble) > 0)
+}
+
+test "a voyage that's never short of air has the same figures, whatever the rules for sinking" {
+  voyage = sail(8, [40], should_seal)
+  expect voyage.meters.is_near(68_113.826, 0.001) and voyage.log.size == 110
+  expect voyage.pose.depth.is_near(301.640, 0.001)
+}
+
+// Frames of 20 ms are single steps, so these voyages can stop or seal at any of them.
+fn sail_on(edit voyage: Voyage, until_ms: Int, holds: [(Int, Int)] = []) {
+  Sailor.scripted(:holding(holds)).sail_until(edit voyage, until_ms, frame_ms: 20)
 }
 
 fn sink_without_rising(edit voyage: Voyage) {
@@ -148,6 +165,25 @@ test "a snail that's left alone doesn't rise at all after its third pop" {
   expect float_in_tenths(voyage) == 6
   sink_without_rising(edit voyage)
   expect voyage.ms == 53_140 and voyage.meters.is_near(2400.0, 50.0)
+}
+
+test "a snail that's left with a tall raft that's too small goes down slowly at first" {
+  var voyage = launch(seed: 99)
+  Sailor.pilot.sail_until(edit voyage, 69_400)
+  hung_at = voyage.pose.depth
+  expect voyage.is_sinking() and voyage.trim.draft > hung_at + 500.0
+  _ = voyage.advance(1000)
+  expect hung_at < voyage.pose.depth < hung_at + 5.0
+}
+
+test "a bubble that isn't enough to save a snail doesn't push it down" {
+  var sealed = launch(seed: 74)
+  Sailor.pilot.sail_until(edit sealed, 65_600)
+  var idle = copy sealed
+  expect sealed.release() is not none and sealed.is_sinking()
+  _ = sealed.advance(1000)
+  _ = idle.advance(1000)
+  expect sealed.pose.depth <= idle.pose.depth
 }
 
 test "one bubble from the next crest saves that snail" {

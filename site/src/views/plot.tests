@@ -4,7 +4,7 @@ import ../helpers { follow_pilot, open_title, play, play_to_chart, seed, set_sai
 import ../rules/packing { pack }
 import ../rules/pilot { should_seal }
 import ../rules/recording { Recording }
-import ../rules/sailors { sail }
+import ../rules/sailors { sail_and_note }
 
 with test_tabs
 
@@ -67,17 +67,6 @@ test "with no rival, my line is where the readings were" {
   expect words.kilometers(Line(tab, ".course").meters_at(30_000)) == "1.8 km"
 }
 
-// Also returns how far the voyage had gone after each of its frames.
-fn sail_and_note(frames_ms: [Int], is_ready: fn(Voyage) -> Bool) -> (Voyage, List<(Int, F64)>) {
-  var sailed = List<(Int, F64)>()
-  voyage = sail(seed, frames_ms, so_far => {
-    sailed.push((so_far.ms, so_far.meters))
-    is_ready(so_far)
-  })
-
-  (voyage, sailed)
-}
-
 fn expect_line_to_show(tab: BrowserTab, kind: Str, sailed: [(Int, F64)]) {
   line = Line(tab, kind)
   pixel = top_meters(tab) / tab.bounding_box(css(".plot")).height
@@ -104,8 +93,8 @@ test "at every time, each line is at the distance that was sailed, and the dots 
   set_time_limit(5m)
   (is_idle, effort_ms, is_friend) =
     each((true, 0, false), (true, 25_000, true), (false, 180_000, true))
-  (rival, rivals) = sail_and_note([17, 16, 17], it => it.ms < effort_ms and should_seal(it))
-  (voyage, mine) = sail_and_note([100], it => not is_idle and should_seal(it))
+  (rival, rivals) = sail_and_note(seed, [17, 16, 17], it => it.ms < effort_ms and should_seal(it))
+  (voyage, mine) = sail_and_note(seed, [100], it => not is_idle and should_seal(it))
   tab = if is_friend {
     set_sail(frames_a_second: 10, query: "&challenge={pack(Recording(rival))}")
   } else {
