@@ -1,5 +1,5 @@
 import test_tabs { BrowserTab, TestColor, becomes_true, css, open_blank_tab, open_tab, role, wait }
-import ./helpers { raft_size, set_sail, wait_for_first_crest }
+import ./helpers { open_title, raft_size, set_sail, shrink, wait_for_first_crest }
 
 with test_tabs
 
@@ -32,7 +32,7 @@ test "the gauges read the first raft, and follow the day" {
 test "Float warns of a small raft, and falls under 1.0 as the snail starts to sink" {
   set_time_limit(2m)
   tab = set_sail(frames_a_second: 10)
-  tab.resize(200, 200)
+  shrink(tab)
   wait(37s)
   expect tab.texts(css(".gauge b"))[0] == "2.0×" and tab.count(css(".gauge.low")) == 0
   wait(8100ms)
@@ -44,7 +44,7 @@ test "Float warns of a small raft, and falls under 1.0 as the snail starts to si
 test "the coach's line follows a snail that's left alone, from its first lesson to the end" {
   set_time_limit(2m)
   tab = set_sail(frames_a_second: 10)
-  tab.resize(200, 200)
+  shrink(tab)
   wait(20s)
   expect tab.texts(css(".coach p:not(.urgent)"))
     == ["Press and hold as a golden crest reaches you."]
@@ -275,10 +275,7 @@ test "an address with an odd name for its sea still opens" {
 // The colors on a slant across the snail and the waves ahead. Every sea starts much alike, so this
 // looks after a few of them.
 fn waves_at(address: Str) -> List<TestColor> {
-  tab = open_tab(address)
-  tab.resize(200, 200)
-  tab.set_frame_rate(10)
-  wait(200ms)
+  tab = open_title(address)
   tab.click("Set sail")
   wait(4900ms)
   tab.resize(780, 900)

@@ -1,7 +1,8 @@
 import test_tabs { css, open_tab, wait }
 import ./game { challenge_address }
 import ./helpers {
-  after_site, gap, keep, offer, open_title, play, play_to_chart, seas_listed, settle,
+  after_site, copied_address, gap, keep, offer, open_chart, open_title, play, play_to_chart,
+  rival_bubbles, sail_to_chart, seas_listed, settle, verdict,
 }
 import ./rules/recording { Recording }
 import ./rules/sailors { Script, is_greedy_for_seal, sail }
@@ -19,9 +20,7 @@ test "a challenge holds the voyage just sailed, even if it's neither the best no
   set_time_limit(2m)
   tab = open_title("/?sea=7")
   keep(tab, [Script.three_late_holds.sail()])
-  tab.click("Set sail")
-  play_to_chart(tab, :one_early_hold)
-  tab.resize(780, 900)
+  sail_to_chart(tab, :one_early_hold)
   tab.click("Challenge a friend")
   expect tab.is_visible("Link copied. Send it to a friend.") and tab.count(shown_link) == 0
   link = tab.copied() else panic("nothing was copied")
@@ -30,7 +29,6 @@ test "a challenge holds the voyage just sailed, even if it's neither the best no
   // The notice would lie over the sea, and isn't true of the next voyage.
   tab.click("Sail again")
   expect not tab.is_visible("Link copied. Send it to a friend.") and tab.address() == "/?sea=7"
-  settle(tab)
   play_to_chart(tab, :idle)
   expect not tab.is_visible("Link copied. Send it to a friend.")
 }
@@ -43,10 +41,7 @@ RefusingClipboard is Sharing {
 
 test "a link that can't be copied is shown" with Sharing = RefusingClipboard {} {
   set_time_limit(2m)
-  tab = open_title("/?sea=7")
-  tab.click("Set sail")
-  play_to_chart(tab, :idle)
-  tab.resize(320, 568)
+  tab = open_chart(:idle, width: 320, height: 568)
   tab.click("Challenge a friend")
   expect tab.copied() is none and not tab.is_visible("Link copied. Send it to a friend.")
   expect after_site(tab.value(shown_link)) == address_of(:idle)
@@ -62,21 +57,19 @@ test "a link that can't be copied is shown" with Sharing = RefusingClipboard {} 
 
 test "a friend's voyage is raced in another browser, where only my own becomes a best" {
   set_time_limit(3m)
-  sender = open_title("/?sea=7")
-  sender.click("Set sail")
-  play_to_chart(sender, :three_late_holds)
+  sender = open_chart(:three_late_holds)
   sender.click("Challenge a friend")
-  link = sender.copied() else panic("nothing was copied")
+  address = copied_address(sender)
   sender.close()
 
-  tab = open_title(after_site(link), browser: "friend")
+  tab = open_title(address, browser: "friend")
   keep(tab, [Script.idle.sail()])
   expect offer(tab) == ["A friend challenges you to beat 5.0 km on Sea 7."]
   tab.click("Set sail")
   play(tab, :one_early_hold, 0, 43_000)
   expect gap(tab) == ["0.9 km behind", "vs. friend"]
   play_to_chart(tab, :one_early_hold, from_ms: 43_000)
-  expect tab.texts(css(".verdict, .rival-label")) == ["You lost by 1.7 km.", "Your friend, 5.0 km"]
+  expect verdict(tab) == ["You lost by 1.7 km.", "Your friend, 5.0 km"]
   tab.click("Sail again")
   expect gap(tab) == ["Level", "vs. friend"]
 
@@ -141,8 +134,7 @@ test "a day of as many bubbles as can be sealed at 60 frames a second is raced a
   for second in 1..=50 {
     wait(1s)
     entry = friend.log.last_where(it => it.ms <= 1000 * second) else panic("it has a launch")
-    label = tab.attribute(css("canvas"), "aria-label") else panic("the canvas has no label")
-    expect label.ends_with("a rival with {entry.circles.size}")
+    expect rival_bubbles(tab) == entry.circles.size
   }
 
   play_to_chart(tab, :idle, from_ms: 50_000)

@@ -1,7 +1,7 @@
 // What someone sees who opens a link that has the right checksum, but isn't from a voyage.
 import test_tabs { BrowserTab, css, wait }
 import ./game { challenge_address }
-import ./helpers { offer, open_title, play_to_chart }
+import ./helpers { offer, open_title, play_to_chart, sail_to_chart, shrink }
 import ./rules/circle { Circle, Radius }
 import ./rules/recording { Recording, Stay }
 import ./rules/sailors { Script }
@@ -15,8 +15,7 @@ test "a challenge whose one bubble has a radius of 3 can't be read, and the sea 
   set_time_limit(2m)
   tab = open_title("/?sea=7&challenge=AAeBAHD7JAwBAAEAFLEEK1XEgA")
   said = offer(tab)
-  tab.click("Set sail")
-  play_to_chart(tab, :idle)
+  sail_to_chart(tab, :idle)
   expect said == [unreadable] and tab.texts(css("h1")) == ["2.4 km sailed"]
 }
 
@@ -87,10 +86,9 @@ test "any link either can't be read, or is raced to the chart on a screen that c
     expect not tab.overflows_horizontally(css(".readings, .gap"))
   }
 
-  tab.resize(200, 200)
+  shrink(tab)
   wait(49s)
   expect share_of_sky_hidden(tab) < 0.5
-  tab.resize(200, 200)
   play_to_chart(tab, :idle, from_ms: 50_200)
   tab.resize(320, 568)
   expect tab.texts(css("h1")) == ["2.4 km sailed"] and not tab.overflows_horizontally(css(".chart"))

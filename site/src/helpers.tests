@@ -11,6 +11,9 @@ import ./rules/voyage { Voyage }
 // The sea that the page tests sail on.
 pub const seed: u16 = 7
 
+// A small window is quicker to paint, so a test sails in one while it isn't looking.
+pub fn shrink(tab: BrowserTab) { tab.resize(200, 200) }
+
 pub fn set_sail(
   frames_a_second: Int = 20,
   sea: u16 = seed,
@@ -44,28 +47,24 @@ pub fn is_inside(box: BoundingBox, outer: BoundingBox) -> Bool {
     and outer.y <= box.y <= outer.y + outer.height - box.height
 }
 
+fn scene_label(tab: BrowserTab) -> Text {
+  tab.attribute(css("canvas"), "aria-label") else panic("the canvas has no label")
+}
+
 pub fn raft_size(tab: BrowserTab) -> Int {
-  label = tab.attribute(css("canvas"), "aria-label") else panic("the canvas has no label")
-  label.words().list().filter_map(word => word.to_int()).first()
+  scene_label(tab).words().list().filter_map(word => word.to_int()).first()
     else panic("the label has no count")
 }
 
-// Holds the space bar through the first wave, and then leaves the snail to sink. The window is
-// small meanwhile, since that's quicker to paint.
-pub fn sail_to_chart(tab: BrowserTab) {
-  tab.resize(200, 200)
-  tab.key_down("space")
-  wait_for_first_crest()
-  tab.key_up("space")
-  expect becomes_true(90s, () => tab.count(css(".chart")) == 1)
-  tab.resize(1100, 800)
+pub fn rival_bubbles(tab: BrowserTab) -> Int? {
+  (try scene_label(tab).cut_text("a rival with ").1).to_int()
 }
 
 // Works the space bar as the pilot would, by sailing the same voyage alongside the page's. The page
 // has to be at ten frames a second.
 pub fn follow_pilot(tab: BrowserTab, until_ms: Int) -> Voyage {
   var voyage = Voyage(Sea { seed })
-  tab.resize(200, 200)
+  shrink(tab)
   while voyage.ending() is none and voyage.ms < until_ms {
     from_ms = voyage.ms
     tab.key_down("space")
@@ -87,7 +86,7 @@ pub fn keep(tab: BrowserTab, voyages: [Voyage]) {
   tab.store(:local, "bubble-raft-seas", json.encode(bests))
 }
 
-// The window is small, since that's quicker to paint.
+// The page is ready to be sailed by a script, in a small window.
 pub fn open_title(address: Str, browser: Str = "tab") -> BrowserTab {
   tab = open_tab(address, browser: browser)
   settle(tab)
@@ -96,7 +95,7 @@ pub fn open_title(address: Str, browser: Str = "tab") -> BrowserTab {
 
 // A page that has just loaded needs this before it's sailed by a script.
 pub fn settle(tab: BrowserTab) {
-  tab.resize(200, 200)
+  shrink(tab)
   tab.set_frame_rate(10)
   wait(200ms)
 }
@@ -123,9 +122,26 @@ pub fn play_all(tabs: [BrowserTab], script: Script, from_ms: Int, until_ms: Int)
   wait(Duration.from_ms(until_ms - now_ms))
 }
 
+// Plays the rest of a voyage that's under way, and leaves the window small.
 pub fn play_to_chart(tab: BrowserTab, script: Script, from_ms: Int = 0) {
+  shrink(tab)
   play(tab, script, from_ms, max(from_ms, 53_000))
-  while tab.count(css(".chart")) == 0 { wait(1s) }
+  expect becomes_true(35s, () => tab.count(css(".chart")) == 1)
+}
+
+// Plays a whole voyage from the title, and gives its chart a window.
+pub fn sail_to_chart(tab: BrowserTab, script: Script, width: Int = 780, height: Int = 900) {
+  settle(tab)
+  tab.click("Set sail")
+  play_to_chart(tab, script)
+  tab.resize(width, height)
+}
+
+// The chart of a first voyage on the usual sea.
+pub fn open_chart(script: Script, width: Int = 780, height: Int = 900) -> BrowserTab {
+  tab = open_tab("/?sea={seed}")
+  sail_to_chart(tab, script, width: width, height: height)
+  tab
 }
 
 pub fn seas_listed(tab: BrowserTab) -> List<Text> { tab.texts(css(".seas button")) }
@@ -134,6 +150,12 @@ pub fn after_site(link: Str) -> Text {
   "/?{link.cut_text("/?").1 else panic("{link} has no query")}"
 }
 
+pub fn copied_address(tab: BrowserTab) -> Text {
+  after_site(tab.copied() else panic("nothing was copied"))
+}
+
 pub fn offer(tab: BrowserTab) -> List<Text> { tab.texts(css(".challenge")) }
 
 pub fn gap(tab: BrowserTab) -> List<Text> { tab.texts(css(".gap > *")) }
+
+pub fn verdict(tab: BrowserTab) -> List<Text> { tab.texts(css(".verdict, .rival-label")) }

@@ -1,19 +1,12 @@
 // These sail the scripts of rules/sailors.tests against each other.
 import test_tabs { BrowserTab, css, wait }
-import ./helpers { keep, open_title, play, play_to_chart, seas_listed, settle }
+import ./helpers {
+  gap, keep, open_title, play, play_to_chart, rival_bubbles, seas_listed, settle, verdict,
+}
 import ./rules/sailors { Script }
 import ./words { kilometers }
 
 with test_tabs
-
-fn gap(tab: BrowserTab) -> List<Text> { tab.texts(css(".gap b")) }
-
-fn rival_bubbles(tab: BrowserTab) -> Int? {
-  label = tab.attribute(css("canvas"), "aria-label") else panic("the canvas has no label")
-  (try label.cut_text("a rival with ").1).to_int()
-}
-
-fn verdict(tab: BrowserTab) -> List<Text> { tab.texts(css(".verdict, .rival-label")) }
 
 fn line(tab: BrowserTab, kind: Str) -> List<Text> {
   points = tab.attribute(css("{kind} polyline"), "points") else panic("the line has no points")
@@ -38,7 +31,7 @@ test "a first voyage has no rival, and one that's just the same is level with it
   tab.click("Sail again")
   for _ in 0..106 {
     wait(500ms)
-    expect gap(tab) == ["Level"]
+    expect gap(tab) == ["Level", "vs. best"]
   }
 
   play_to_chart(tab, :idle, from_ms: 53_000)
@@ -49,12 +42,12 @@ test "the gap and the rival's raft go by my voyage's clock, and the chart has bo
   set_time_limit(2m)
   tab = race_against(:idle)
   play(tab, :one_early_hold, 0, 20_000)
-  expect gap(tab) == ["0.5 km ahead"] and tab.is_visible("vs. best")
+  expect gap(tab) == ["0.5 km ahead", "vs. best"] and tab.is_visible("vs. best")
   wait(10s)
-  expect gap(tab) == ["0.8 km ahead"] and rival_bubbles(tab) == 5
+  expect gap(tab) == ["0.8 km ahead", "vs. best"] and rival_bubbles(tab) == 5
   tab.press("p")
   wait(20s)
-  expect gap(tab) == ["0.8 km ahead"] and rival_bubbles(tab) == 5
+  expect gap(tab) == ["0.8 km ahead", "vs. best"] and rival_bubbles(tab) == 5
   tab.press("p")
   for (time, bubbles) in [(10s, 4), (3s, 3), (7s, 2)] {
     wait(time)
@@ -83,15 +76,15 @@ test "a longer voyage that's given up leaves the rival as it was" {
   tab.resize(780, 900)
   tab.click("Pause")
   tab.click("Start over")
-  expect gap(tab) == ["Level"]
+  expect gap(tab) == ["Level", "vs. best"]
   tab.reload()
   expect seas_listed(tab) == ["Sea 7 3.3 km"]
   settle(tab)
   tab.click("Set sail")
   play(tab, :three_late_holds, 0, 20_000)
-  expect gap(tab) == ["0.5 km behind"]
+  expect gap(tab) == ["0.5 km behind", "vs. best"]
   play(tab, :three_late_holds, 20_000, 43_000)
-  expect gap(tab) == ["0.9 km ahead"]
+  expect gap(tab) == ["0.9 km ahead", "vs. best"]
   play_to_chart(tab, :three_late_holds, from_ms: 43_000)
   expect verdict(tab) == ["You won by 1.7 km.", "Your previous best, 3.3 km"]
 }

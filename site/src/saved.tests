@@ -1,5 +1,5 @@
 import test_tabs { becomes_true, css, open_tab, wait }
-import ./helpers { open_title, raft_size, sail_to_chart, seas_listed, set_sail }
+import ./helpers { gap, open_title, play_to_chart, raft_size, seas_listed, set_sail, shrink }
 import ./words { kilometers }
 
 with test_tabs
@@ -8,7 +8,7 @@ test "a longer voyage becomes the best, and is remembered" {
   set_time_limit(2m)
   tab = set_sail(frames_a_second: 10)
   tab.store(:local, "bubble-raft", `{"best_meters": 3400}`)
-  sail_to_chart(tab)
+  play_to_chart(tab, :held_from_launch)
   expect tab.texts(css(".best > *")) == ["A new best!", "3.5 km"]
   tab.reload()
   expect tab.is_visible("Your best is 3.5 km.") and seas_listed(tab) == ["Sea 7 3.5 km"]
@@ -18,13 +18,13 @@ test "a shorter voyage leaves the best as it was" {
   set_time_limit(2m)
   tab = set_sail(frames_a_second: 10)
   tab.store(:local, "bubble-raft", `{"best_meters": 41200}`)
-  sail_to_chart(tab)
+  play_to_chart(tab, :held_from_launch)
   expect tab.texts(css(".best > *")) == ["Your best", "41.2 km"]
 }
 
 test "an unfinished voyage sets no best, and has no chart" {
   tab = set_sail(frames_a_second: 10)
-  tab.resize(200, 200)
+  shrink(tab)
   wait(5s)
   expect tab.texts(css(".distance")) == ["0.2 km"]
   if each(false, true) {
@@ -43,7 +43,7 @@ test "an unfinished voyage sets no best, and has no chart" {
 test "a best that has just been set reads the same as its voyage" {
   set_time_limit(2m)
   tab = set_sail(frames_a_second: 10, sea: 42)
-  tab.resize(200, 200)
+  shrink(tab)
   tab.key_down("space")
   wait(1600ms)
   tab.key_up("space")
@@ -67,7 +67,7 @@ test "the pilot's voyage behind the title is never the player's best" {
   set_time_limit(3m)
   tab = open_tab("/?sea=24")
   tab.set_frame_rate(10)
-  tab.resize(200, 200)
+  shrink(tab)
   wait(60s)
   expect becomes_true(30s, () => raft_size(tab) < 3)
   expect becomes_true(30s, () => raft_size(tab) > 5)
@@ -79,10 +79,10 @@ test "the game can be played with damaged or full storage" {
   tab = set_sail(frames_a_second: 10)
   for key in ["bubble-raft", "bubble-raft-seas"] { tab.store(:local, key, "not json") }
   tab.set_storage_full(true)
-  sail_to_chart(tab)
+  play_to_chart(tab, :held_from_launch)
   expect tab.texts(css("h1")) == ["3.5 km sailed"]
   tab.click("Sail again")
-  expect tab.texts(css(".gap b")) == ["Level"]
+  expect gap(tab) == ["Level", "vs. best"]
 }
 
 test "muting is remembered, and the key undoes it" {

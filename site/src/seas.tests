@@ -1,5 +1,5 @@
 import test_tabs { BrowserTab, css, open_tab, wait }
-import ./helpers { keep, open_title, play_to_chart, sail_to_chart, seas_listed, set_sail, settle }
+import ./helpers { keep, open_chart, open_title, sail_to_chart, seas_listed }
 import ./rules/sailors { Script }
 import ./words { kilometers }
 
@@ -35,8 +35,7 @@ test "a sea with a name goes by its number, and New sea draws another" {
 
 test "the chart names its sea, which Sail again keeps and New sea leaves" {
   set_time_limit(2m)
-  tab = set_sail(frames_a_second: 10)
-  sail_to_chart(tab)
+  tab = open_chart(:held_from_launch, width: 1100, height: 800)
   expect tab.is_visible("Sea 7")
   if each(false, true) {
     tab.click("Sail again")
@@ -64,9 +63,7 @@ test "the title lists the last ten seas that were finished, each with its longes
   expect sea_on_title(tab) == "Sea 1" and tab.address() == "/?sea=1"
   for address in ["/?sea=1", "/?sea=11"] {
     tab.visit(address)
-    settle(tab)
-    tab.click("Set sail")
-    play_to_chart(tab, :idle)
+    sail_to_chart(tab, :idle)
     expect tab.texts(css("h1")) == ["2.4 km sailed"]
   }
 

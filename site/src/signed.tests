@@ -2,7 +2,7 @@
 import test_tabs { BrowserTab, css, open_tab, wait }
 import unicode
 import ./game { challenge_address }
-import ./helpers { gap, offer, open_title, play, play_to_chart }
+import ./helpers { gap, offer, open_title, play, play_to_chart, verdict }
 import ./rules/names { name_in }
 import ./rules/recording { Recording }
 import ./rules/sailors { Script }
@@ -21,7 +21,7 @@ test "a friend's name is on the title, the gap and the chart, for as long as the
   play(tab, :one_early_hold, 0, 43_000)
   expect gap(tab) == ["0.9 km behind", "vs. Ann"]
   play_to_chart(tab, :one_early_hold, from_ms: 43_000)
-  expect tab.texts(css(".verdict, .rival-label")) == ["You lost by 1.7 km.", "Ann, 5.0 km"]
+  expect verdict(tab) == ["You lost by 1.7 km.", "Ann, 5.0 km"]
   tab.click("Sail again")
   expect gap(tab) == ["Level", "vs. Ann"]
   tab.reload()
@@ -62,7 +62,6 @@ test "the widest name is whole on the title, and stays inside the gap and the ch
   expect not tab.overflows_horizontally(css(".title, .challenge, .challenge bdi"))
   tab.click("Set sail")
   expect not tab.overflows_horizontally(css(".readings, .gap"))
-  tab.resize(200, 200)
   play_to_chart(tab, :idle)
   tab.resize(320, 568)
   expect not tab.overflows_horizontally(css(".chart, .rival-label"))
@@ -104,7 +103,6 @@ test "any name takes one line in the readings and on the chart" {
   tab = open_title(address_from(names[each(0..names.size)]))
   height = height_of_readings(tab)
   expect tab.count(css(".gap bdi")) == 1
-  tab.resize(200, 200)
   play_to_chart(tab, :idle, from_ms: 3000)
   tab.resize(320, 568)
   one_line = tab.bounding_boxes(css(".gridline span"))[0].height

@@ -1,7 +1,7 @@
 // What the player sees when nothing can be saved.
 import test_tabs { BrowserTab, css, open_blank_tab, open_tab, wait }
 import ./helpers {
-  after_site, gap, is_inside, keep, offer, open_title, play_to_chart, raft_size, settle,
+  copied_address, gap, is_inside, keep, offer, open_title, raft_size, sail_to_chart, shrink,
 }
 import ./rules/sailors { Script }
 
@@ -10,19 +10,13 @@ with test_tabs
 const failure = "Your changes couldn't be saved on this device."
 const copied = "Link copied. Send it to a friend."
 
-fn sail_to_chart(tab: BrowserTab) {
-  tab.click("Set sail")
-  play_to_chart(tab, :idle)
-}
-
 test "after a save has failed, the next voyage has no notice, and a finger at its foot seals" {
   set_time_limit(2m)
   tab = open_blank_tab()
   tab.add_touch_screen()
   tab.visit("/?sea=7")
-  settle(tab)
   tab.set_storage_full(true)
-  sail_to_chart(tab)
+  sail_to_chart(tab, :idle)
   (width, height, x, y) = each((568, 320, 300.0, 280.0), (320, 568, 160.0, 530.0))
   tab.resize(width, height)
   expect tab.is_visible(failure)
@@ -32,7 +26,7 @@ test "after a save has failed, the next voyage has no notice, and a finger at it
   wait(1200ms)
   tab.finger_up()
   expect raft_size(tab) == 6 and gap(tab)[1] == "vs. best"
-  tab.resize(200, 200)
+  shrink(tab)
   wait(50s)
   expect tab.has_text(css(".coach"), "You're sinking") and not tab.is_visible(failure)
 }
@@ -51,7 +45,7 @@ test "the chart says that saving failed, clear of the news that a link was copie
   set_time_limit(2m)
   tab = open_title("/?sea=7")
   tab.set_storage_full(true)
-  sail_to_chart(tab)
+  sail_to_chart(tab, :idle)
   tab.resize(900, 900)
   expect tab.is_visible(failure)
   tab.type("Your name", "Ann")
@@ -59,7 +53,7 @@ test "the chart says that saving failed, clear of the news that a link was copie
   expect tab.is_visible(copied)
   expect not tab.bounding_box(css("[role=alert]", showing: failure))
     .overlaps(tab.bounding_box(css(".toast")))
-  reader = open_tab(after_site(tab.copied() else panic("nothing was copied")), browser: "reader")
+  reader = open_tab(copied_address(tab), browser: "reader")
   expect offer(reader) == ["Ann challenges you to beat 2.4 km on Sea 7."]
 }
 
@@ -97,7 +91,7 @@ test "in any window, the failed save can be read whole however many links have b
   tab = open_title("/?sea=7")
   keep(tab, [Script.three_late_holds.sail()])
   tab.set_storage_full(true)
-  sail_to_chart(tab)
+  sail_to_chart(tab, :idle)
   for (width, height) in [(568, 320), (320, 568), (667, 375), (900, 900), (1600, 320)] {
     tab.resize(width, height)
     for _ in 0..3 { tab.press_in("Your name", "enter") }

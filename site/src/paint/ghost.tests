@@ -1,6 +1,6 @@
 // These compare the canvas with that of a browser that sails the same voyage with no rival.
 import test_tabs { BrowserTab, TestColor }
-import ../helpers { keep, open_title, play_all }
+import ../helpers { keep, open_title, play_all, shrink }
 import ../rules/lookout { outlook_for }
 import ../rules/pilot { should_seal }
 import ../rules/recording { Recording }
@@ -35,7 +35,7 @@ fn Race.hold(edit self) {
 // Returns the pictures with the rival and without. The windows are small until the last frame.
 fn Race.sail_until(edit self, ms: Int, width: Int = 780, height: Int = 900) -> (Picture, Picture) {
   tabs = [@racing, @alone]
-  for tab in tabs { tab.resize(200, 200) }
+  for tab in tabs { shrink(tab) }
   play_all(tabs, @script, @voyage.ms, ms - 100)
   for tab in tabs { tab.resize(width, height) }
   play_all(tabs, @script, ms - 100, ms)

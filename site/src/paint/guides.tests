@@ -1,6 +1,6 @@
 // These read the canvas's pixels back, to see which bubbles are given a warning.
 import test_tabs { css }
-import ../helpers { pass_frames, seed, set_sail }
+import ../helpers { pass_frames, seed, set_sail, shrink }
 import ../rules/circle { Circle }
 import ../rules/lookout { outlook_for }
 import ../rules/sea { Sea }
@@ -59,7 +59,7 @@ test "the dark rim of a red bubble counts down its last seven seconds" {
   set_time_limit(2m)
   tab = set_sail(frames_a_second: 10)
   var voyage = Voyage(Sea { seed })
-  tab.resize(200, 200)
+  shrink(tab)
   pass_frames(edit voyage, 349)
   tab.resize(780, 900)
 

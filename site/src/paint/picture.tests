@@ -2,7 +2,7 @@
 import math { tau }
 import page { Rect }
 import test_tabs { BoundingBox, BrowserTab, TestColor, css, wait }
-import ../helpers { seed, set_sail }
+import ../helpers { seed, set_sail, shrink }
 import ../rules/circle { Circle }
 import ../rules/point { Point, center_of }
 import ../rules/raft { Loss }
@@ -115,7 +115,7 @@ pub fn Escort.new(
 
 // Sails for one frame, and returns what popped in it.
 pub fn Escort.pass_frame(edit self) -> List<Loss> {
-  if not @is_window_small { @tab.resize(200, 200) }
+  if not @is_window_small { shrink(@tab) }
   @is_window_small = true
   if @sailor.lets_go(@voyage) {
     @catch_up(@voyage.ms)

@@ -1,6 +1,6 @@
 // These read the canvas's pixels back.
 import test_tabs { BrowserTab, TestColor, css, wait }
-import ../helpers { is_gold, pass_frames, raft_size, seed, set_sail }
+import ../helpers { is_gold, pass_frames, raft_size, seed, set_sail, shrink }
 import ../rules/point { Point, center_of }
 import ../rules/pose { foot_x }
 import ../rules/raft { Bubble }
@@ -75,7 +75,7 @@ test "a snail that's afloat but low sees gold in the noon calm, and fills its fo
   set_time_limit(2m)
   tab = set_sail(frames_a_second: 10, sea: 2)
   var voyage = Voyage(Sea { seed: 2 })
-  tab.resize(200, 200)
+  shrink(tab)
   for frames in [410, 50] {
     pass_frames(edit voyage, frames)
     tab.key_down("space")
@@ -128,7 +128,7 @@ test "a sinking snail is drawn as far under the surface as it has gone" {
   set_time_limit(2m)
   tab = set_sail(frames_a_second: 10)
   var voyage = Voyage(Sea { seed })
-  tab.resize(200, 200)
+  shrink(tab)
   pass_frames(edit voyage, 450)
   tab.resize(780, 900)
   for frames in [2, 40, 35] {

@@ -6,11 +6,12 @@ import ./sea { Sea }
 import ./voyage { Voyage }
 import ./weather { voyage_ms }
 
-// Ways to sail by the clock. On sea 7 the first three are lost after 2,423, 3,344 and 5,012 meters.
-// The next two are for sea 46, and are the same for 30 seconds.
+// Ways to sail by the clock. On sea 7 the first four are lost after 2,423, 3,344, 3,463 and 5,012
+// meters. The next two are for sea 46, and are the same for 30 seconds.
 pub type Script =
   | idle
   | one_early_hold
+  | held_from_launch
   | three_late_holds
   | six_early_holds
   | six_early_one_late
@@ -21,6 +22,7 @@ pub fn Script.holds(self) -> List<(Int, Int)> {
   match self {
     :idle => []
     :one_early_hold => [(400, 1600)]
+    :held_from_launch => [(0, 1500)]
     :three_late_holds => [(19_000, 20_500), (22_000, 23_000), (24_800, 25_800)]
     :six_early_holds => [
       (1500, 3500), (6500, 8000), (8500, 10_000), (11_500, 13_000), (14_500, 15_000),

@@ -1,27 +1,9 @@
 import test_tabs { BrowserTab, css, open_tab }
-import ../helpers { after_site, gap, offer, open_title, play_to_chart, settle }
-import ../rules/sailors { Script }
+import ../helpers { copied_address, gap, offer, open_chart, open_title, sail_to_chart }
 
 with test_tabs
 
 const box = "Your name"
-
-fn sail(tab: BrowserTab, script: Script) {
-  settle(tab)
-  tab.click("Set sail")
-  play_to_chart(tab, script)
-  tab.resize(780, 900)
-}
-
-fn open_chart(script: Script = :idle) -> BrowserTab {
-  tab = open_title("/?sea=7")
-  sail(tab, script)
-  tab
-}
-
-fn copied_address(tab: BrowserTab) -> Text {
-  after_site(tab.copied() else panic("nothing was copied"))
-}
 
 // What the title says in another browser.
 fn offer_at(address: Str) -> Text {
@@ -39,7 +21,7 @@ fn challenge_as(tab: BrowserTab, name: Str) -> Text {
 
 test "the box starts empty, and a link has what's in it, without spaces at either end" {
   set_time_limit(2m)
-  tab = open_chart(script: :three_late_holds)
+  tab = open_chart(:three_late_holds)
   expect tab.value(box) == "" and tab.is_focused(css("h1"))
   tab.click("Challenge a friend")
   expect offer_at(copied_address(tab)) == "A friend challenges you to beat 5.0 km on Sea 7."
@@ -56,11 +38,11 @@ test "the box starts empty, and a link has what's in it, without spaces at eithe
 
 test "two friends trade challenges, and each keeps their own name" {
   set_time_limit(4m)
-  ann = open_chart(script: :three_late_holds)
+  ann = open_chart(:three_late_holds)
   expect challenge_as(ann, "Ann") == "Ann challenges you to beat 5.0 km on Sea 7."
 
   pam = open_title(copied_address(ann), browser: "pam")
-  sail(pam, :one_early_hold)
+  sail_to_chart(pam, :one_early_hold)
   expect pam.texts(css(".rival-label")) == ["Ann, 5.0 km"] and pam.value(box) == ""
   pam.focus(box)
   for key in ["P", "a", "m", "space", "M", "o", "s", "s", "enter"] { pam.press(key) }
@@ -72,7 +54,7 @@ test "two friends trade challenges, and each keeps their own name" {
 
   ann.visit(answer)
   expect offer(ann) == ["Pam Moss challenges you to beat 3.3 km on Sea 7."]
-  sail(ann, :idle)
+  sail_to_chart(ann, :idle)
   expect ann.value(box) == "Ann"
   ann.visit("/?sea=7")
   ann.click("Set sail")
@@ -81,7 +63,7 @@ test "two friends trade challenges, and each keeps their own name" {
 
 test "no key that's typed in the box mutes the game or sets sail" {
   set_time_limit(2m)
-  tab = open_chart()
+  tab = open_chart(:idle)
   tab.focus(box)
   for key in ["m", "space", "p", "escape", "enter"] { tab.press(key) }
   expect tab.value(box) == "m p" and tab.is_focused(box)
@@ -91,21 +73,21 @@ test "no key that's typed in the box mutes the game or sets sail" {
 
 test "the box is remembered as it was left, even if that's empty, without a link being copied" {
   set_time_limit(3m)
-  tab = open_chart()
+  tab = open_chart(:idle)
   tab.type(box, " Ann")
   tab.reload()
-  sail(tab, :idle)
+  sail_to_chart(tab, :idle)
   expect tab.value(box) == " Ann" and tab.is_focused(css("h1"))
   expect tab.texts(css(".rival-label")) == ["Your previous best, 2.4 km"]
   tab.type(box, "")
   tab.reload()
-  sail(tab, :idle)
+  sail_to_chart(tab, :idle)
   expect tab.value(box) == ""
 }
 
 test "a name that can't be saved still goes in the link" {
   set_time_limit(2m)
-  tab = open_chart()
+  tab = open_chart(:idle)
   tab.type(box, "Ann")
   tab.set_storage_full(true)
   expect challenge_as(tab, "Bo").starts_with("Bo challenges") and tab.value(box) == "Bo"
@@ -118,14 +100,14 @@ test "a saved name that's damaged or too long leaves the box empty" {
   tab = open_title("/?sea=7")
   tab.store(:local, "bubble-raft-name", each("not json", "\"{"a".repeat(25)}\""))
   tab.reload()
-  sail(tab, :idle)
+  sail_to_chart(tab, :idle)
   expect tab.value(box) == ""
   expect challenge_as(tab, "Bo").starts_with("Bo challenges")
 }
 
 test "a full box takes no more, and keeps its caret and the rest of the name" {
   set_time_limit(2m)
-  tab = open_chart()
+  tab = open_chart(:idle)
   tab.type(box, "🐌bcdefghijklmnopqrstuvwxyz")
   expect tab.value(box) == "🐌bcdefghijklmnopqrstuvwx"
   for key in ["home", "right", "right", "1", "backspace", "2", "3"] { tab.press(key) }
@@ -139,7 +121,7 @@ test "a full box takes no more, and keeps its caret and the rest of the name" {
 
 test "a paste in front of an emoji that begins the same way goes in whole, or not at all" {
   set_time_limit(2m)
-  tab = open_chart()
+  tab = open_chart(:idle)
   for (held, pasted, added) in [
     ("🇺🇸 Alexandra Richardson", "🇺🇦", ""),
     ("👍 Alexandria Richardson", "👍🏽", ""),
@@ -161,7 +143,7 @@ test "a paste in front of an emoji that begins the same way goes in whole, or no
 
 test "with two charts open, a link has the name that its own box shows" {
   set_time_limit(3m)
-  (one, other) = (open_chart(), open_chart())
+  (one, other) = (open_chart(:idle), open_chart(:idle))
   one.type(box, "Ann")
   expect challenge_as(other, "Bo").starts_with("Bo challenges")
   one.click("Challenge a friend")

@@ -1,6 +1,8 @@
 // These read the chart's lines as a player would, against its own gridlines and watches.
 import test_tabs { BrowserTab, becomes_true, css }
-import ../helpers { follow_pilot, open_title, play, play_to_chart, seed, set_sail }
+import ../helpers {
+  follow_pilot, open_title, play, play_to_chart, sail_to_chart, seed, set_sail, shrink,
+}
 import ../rules/packing { pack }
 import ../rules/pilot { should_seal }
 import ../rules/recording { Recording }
@@ -40,8 +42,7 @@ fn Line.meters_at(self, ms: Int) -> F64 {
 test "two voyages that are the same for a while have their lines together until then" {
   set_time_limit(3m)
   tab = open_title("/?sea=46")
-  tab.click("Set sail")
-  play_to_chart(tab, :six_early_holds)
+  sail_to_chart(tab, :six_early_holds)
   expect tab.texts(css("h1")) == ["6.3 km sailed"]
   tab.click("Sail again")
   play_to_chart(tab, :six_early_one_late)
@@ -101,7 +102,7 @@ test "at every time, each line is at the distance that was sailed, and the dots 
     set_sail(frames_a_second: 10, best: rival)
   }
 
-  tab.resize(200, 200)
+  shrink(tab)
   if not is_idle { _ = follow_pilot(tab, 180_000) }
   expect becomes_true(60s, () => tab.count(css(".chart")) == 1)
   tab.resize(1100, 1000)

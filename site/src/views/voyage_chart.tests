@@ -2,7 +2,7 @@
 // set out with follow, and it sinks after 53.9 seconds and 3,463 meters.
 import test_tabs { BrowserTab, becomes_true, css, wait }
 import ../helpers {
-  follow_pilot, pass_frames, raft_size, sail_to_chart, seed, set_sail, wait_for_first_crest,
+  follow_pilot, open_chart, pass_frames, raft_size, seed, set_sail, shrink, wait_for_first_crest,
 }
 import ../rules/circle { Circle }
 import ../rules/hull { lift_of }
@@ -13,17 +13,13 @@ import ../words
 
 with test_tabs
 
-fn open_chart() -> BrowserTab {
-  tab = set_sail(frames_a_second: 10)
-  sail_to_chart(tab)
-  tab
-}
+fn open_wide_chart() -> BrowserTab { open_chart(:held_from_launch, width: 1100, height: 800) }
 
 fn caption(tab: BrowserTab) -> List<Text> { tab.texts(css(".caption h2, .caption p")) }
 
 test "the chart gives the voyage's totals, and draws every raft" {
   set_time_limit(2m)
-  tab = open_chart()
+  tab = open_wide_chart()
   expect tab.texts(css("h1")) == ["3.5 km sailed"]
   expect tab.is_visible("The raft gave out, and the snail sank in the trade wind.")
   expect tab.is_visible("It met nobody. Something is waiting at 6 km.")
@@ -37,7 +33,7 @@ test "the chart gives the voyage's totals, and draws every raft" {
 
 test "a raft can be chosen from the gallery or with the slider" {
   set_time_limit(2m)
-  tab = open_chart()
+  tab = open_wide_chart()
   expect caption(tab) == ["Raft 2 of 6", "0:01 · 0.1 km · 6 bubbles", "A large bubble was sealed."]
   drawn = ["cx", "cy", "r"].map(name => tab.attribute(css(".inspector .new"), name) else "")
   expect drawn == ["158", "-827", "293"]
@@ -53,7 +49,7 @@ test "a raft can be chosen from the gallery or with the slider" {
 
 test "a late press leaves the chart up, and Sail again starts afresh" {
   set_time_limit(2m)
-  tab = open_chart()
+  tab = open_wide_chart()
   tab.press("space")
   tab.press("p")
   expect tab.count(css(".chart")) == 1
@@ -66,7 +62,7 @@ test "a late press leaves the chart up, and Sail again starts afresh" {
 test "a space bar that's still held from the sea doesn't scroll the distance out of sight" {
   set_time_limit(2m)
   tab = set_sail(frames_a_second: 10)
-  tab.resize(200, 200)
+  shrink(tab)
   tab.key_down("space")
   expect becomes_true(90s, () => tab.count(css(".chart")) == 1)
   top = tab.bounding_box(css("h1")).y
@@ -78,7 +74,7 @@ test "a space bar that's still held from the sea doesn't scroll the distance out
 test "a snail that's lost with its foot held says Sunk, and the next one's first press works" {
   set_time_limit(2m)
   tab = set_sail(frames_a_second: 10)
-  tab.resize(200, 200)
+  shrink(tab)
   tab.key_down("space")
   wait(54s)
   expect tab.texts(css(".curtain")) == ["Sunk"]
@@ -93,7 +89,7 @@ test "a snail that's lost with its foot held says Sunk, and the next one's first
 
 test "the line follows the voyage's track, and a click on it picks the nearest raft" {
   set_time_limit(2m)
-  tab = open_chart()
+  tab = open_wide_chart()
   expect tab.texts(css(".bands span")) == ["Dawn", "Trade wind"]
   expect tab.texts(css(".gridline span")) == ["0 km", "1 km", "2 km", "3 km", "4 km", "5 km"]
 
@@ -135,7 +131,7 @@ fn figure(tab: BrowserTab, selector: Str, name: Str) -> F64 {
 test "a snail with no bubbles is charted under water, and its first raft afloat" {
   set_time_limit(2m)
   tab = set_sail(frames_a_second: 10)
-  tab.resize(200, 200)
+  shrink(tab)
   for (idle, held) in [(4s, 1500ms), (33_500ms, 1s)] {
     wait(idle)
     tab.key_down("space")
@@ -155,7 +151,7 @@ test "just the rafts that can't bear the snail are charted wholly under water" {
   set_time_limit(2m)
   (hold_ms, rest_ms) = each((1000, 11_000), (2000, 13_000))
   tab = set_sail(frames_a_second: 10)
-  tab.resize(200, 200)
+  shrink(tab)
   var voyage = Voyage(Sea { seed })
   while voyage.ending() is none {
     tab.key_down("space")
