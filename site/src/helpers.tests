@@ -1,11 +1,9 @@
-// What the page tests share.
+// What the page tests share. One that also needs the voyage itself sails with an Escort.
 import json
 import test_tabs { BoundingBox, BrowserTab, TestColor, becomes_true, css, open_tab, wait }
 import ./rules/bests { Best, Bests }
-import ./rules/pilot { should_seal }
 import ./rules/recording { Recording }
 import ./rules/sailors { Script }
-import ./rules/sea { Sea }
 import ./rules/voyage { Voyage }
 
 // The sea that the page tests sail on.
@@ -34,12 +32,6 @@ pub fn set_sail(
 // In every sea, the first wave has lifted the foot for a good while by now.
 pub fn wait_for_first_crest() { wait(1500ms) }
 
-// Lets the page and a voyage of the test's own run side by side, a frame at a time.
-pub fn pass_frames(edit voyage: Voyage, count: Int) {
-  for _ in 0..count { _ = voyage.advance(100) }
-  wait(100ms * count)
-}
-
 pub fn is_gold(color: TestColor) -> Bool { color.r > 225 and color.g > 200 and color.b < 175 }
 
 pub fn is_inside(box: BoundingBox, outer: BoundingBox) -> Bool {
@@ -58,25 +50,6 @@ pub fn raft_size(tab: BrowserTab) -> Int {
 
 pub fn rival_bubbles(tab: BrowserTab) -> Int? {
   (try scene_label(tab).cut_text("a rival with ").1).to_int()
-}
-
-// Works the space bar as the pilot would, by sailing the same voyage alongside the page's. The page
-// has to be at ten frames a second.
-pub fn follow_pilot(tab: BrowserTab, until_ms: Int) -> Voyage {
-  var voyage = Voyage(Sea { seed })
-  shrink(tab)
-  while voyage.ending() is none and voyage.ms < until_ms {
-    from_ms = voyage.ms
-    tab.key_down("space")
-    voyage.hold()
-    while voyage.ending() is none and not should_seal(voyage) { _ = voyage.advance(100) }
-    wait(Duration.from_ms(voyage.ms - from_ms))
-    tab.key_up("space")
-    _ = voyage.release()
-  }
-
-  tab.resize(1100, 800)
-  voyage
 }
 
 // Saves these voyages as the bests of their seas, as another tab would.
@@ -102,19 +75,12 @@ pub fn settle(tab: BrowserTab) {
 
 // Works the space bar by a script, between two of the voyage's times.
 pub fn play(tab: BrowserTab, script: Script, from_ms: Int, until_ms: Int) {
-  play_all([tab], script, from_ms, until_ms)
-}
-
-pub fn play_all(tabs: [BrowserTab], script: Script, from_ms: Int, until_ms: Int) {
   var now_ms = from_ms
   for (down_ms, up_ms) in script.holds() {
     for at_ms in [down_ms, up_ms] {
       if not (from_ms <= at_ms < until_ms) { continue }
       wait(Duration.from_ms(at_ms - now_ms))
-      for tab in tabs {
-        if at_ms == down_ms { tab.key_down("space") } else { tab.key_up("space") }
-      }
-
+      if at_ms == down_ms { tab.key_down("space") } else { tab.key_up("space") }
       now_ms = at_ms
     }
   }

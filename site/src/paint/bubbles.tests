@@ -1,10 +1,8 @@
 // These read the canvas's pixels back, to see that the raft on the screen is the one in the rules.
 import test_tabs
-import ../helpers { pass_frames, seed, set_sail }
+import ../escort { Escort }
 import ../rules/lookout { outlook_for }
-import ../rules/sea { Sea }
-import ../rules/voyage { Voyage }
-import ./picture { Escort, Picture, beads_of }
+import ./picture { Picture, beads_of }
 
 with test_tabs
 
@@ -20,16 +18,13 @@ fn expect_raft(picture: Picture) {
 }
 
 test "the first raft is drawn with a bead at each join, while the foot is empty" {
-  tab = set_sail(frames_a_second: 10)
-  var voyage = Voyage(Sea { seed })
-  pass_frames(edit voyage, 2)
-  expect_raft(Picture(tab, voyage))
+  var escort = Escort()
+  expect_raft(escort.look_at(200))
 }
 
 test "a large raft is drawn whole, with a bead at each join" {
   set_time_limit(3m)
-  var escort = Escort()
-  while escort.voyage.ms < 35_000 { _ = escort.pass_frame() }
+  var escort = Escort(sailor: :pilot)
+  expect_raft(escort.look_at(35_000))
   expect escort.voyage.raft.bubbles.size > 15
-  expect_raft(escort.look())
 }

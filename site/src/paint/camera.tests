@@ -1,7 +1,8 @@
 // These see where the snail, its raft and the ring are on the screen, and what lies over them.
 import test_tabs { BoundingBox, BrowserTab, css, wait }
 import ../coach { advice_for }
-import ../helpers { is_inside }
+import ../escort { Escort }
+import ../helpers { is_inside, set_sail }
 import ../rules/circle { grip }
 import ../rules/point { Point }
 import ../rules/names { name_in }
@@ -9,7 +10,7 @@ import ../rules/packing { pack }
 import ../rules/recording { Recording }
 import ../rules/sailors { Sailor, Script }
 import ../rules/sea { Sea }
-import ./picture { Escort, Picture, rect_of }
+import ./picture { Picture, rect_of }
 
 fn bare_view(framing: Framing, width: F64, height: F64) -> Camera {
   window = Rect { x: 0.0, y: 0.0, width, height }
@@ -75,20 +76,18 @@ fn expect_clear_view(picture: Picture) {
 
 test "on a phone on its side, a deep snail and both its bubbles are in plain sight" with test_tabs {
   set_time_limit(2m)
-  var escort = Escort(sailor: :scripted(:idle))
-  while escort.voyage.ms < 52_000 { _ = escort.pass_frame() }
+  var escort = Escort()
   (width, height) = each((844, 340), (568, 320))
-  picture = escort.look(width: width, height: height)
+  picture = escort.look_at(52_000, width: width, height: height)
   expect picture.voyage.raft.bubbles.size == 2 and picture.tab.count(css(".coach p")) == 1
   expect_clear_view(picture)
 }
 
 test "on a phone on its side, no gauge covers a tall raft or its ring" with test_tabs {
   set_time_limit(3m)
-  var escort = Escort(sea: 42, sailor: :whole_crests)
-  while escort.voyage.ms < 45_000 {
-    _ = escort.pass_frame()
-    if escort.voyage.ms >= 37_000 { expect_clear_view(escort.look(width: 844, height: 340)) }
+  var escort = Escort(sailor: :whole_crests, sea: 42)
+  for ms in 37_000..=45_000 by 100 {
+    expect_clear_view(escort.look_at(ms, width: 844, height: 340))
   }
 }
 
@@ -110,7 +109,7 @@ const windows = [
 test "from dawn to dawn, nothing covers the snail, a bubble or the ring in any window"
     with test_tabs {
   set_time_limit(6m)
-  var escort = Escort(sea: 42, sailor: :whole_crests), looks = 0
+  var escort = Escort(sailor: :whole_crests, sea: 42), looks = 0
   while escort.voyage.ending() is none {
     _ = escort.pass_frame()
     if escort.voyage.ms % 1300 == 0 and escort.voyage.ending() is none {
@@ -155,7 +154,8 @@ test "whatever the coach says, the panels fit around a stage that stays put" wit
     ""
   }
 
-  var escort = Escort(best: best, query: query)
+  tab = set_sail(frames_a_second: 10, best: best, query: query)
+  var escort = Escort.beside([tab], sailor: :pilot)
   var heard = Set<Text>()
   var stages = Map<(Int, Int), Rect>()
   while escort.voyage.ms < 96_000 {
@@ -163,7 +163,7 @@ test "whatever the coach says, the panels fit around a stage that stays put" wit
     line = advice_for(escort.voyage)?.text else ""
     if heard.has(line) { continue }
     heard.add(line)
-    tab = escort.look().tab
+    _ = escort.look()
     expect tab.count(css(".readings .gap")) == if best is none { 0 } else { 1 }
     for (width, height) in windows {
       stage = expect_panels_to_fit(tab, width, height)
@@ -207,9 +207,8 @@ test "however it's sailed, nothing leaves the stage for as long as a second" (
 
 test "the view doesn't jump when the panels go at the end of a voyage" with test_tabs {
   set_time_limit(2m)
-  var escort = Escort(sailor: :scripted(:idle))
-  while escort.voyage.ms < 53_100 { _ = escort.pass_frame() }
-  picture = escort.look(width: 1280, height: 720)
+  var escort = Escort()
+  picture = escort.look_at(53_100, width: 1280, height: 720)
   stage = rect_of(picture.tab, ".stage")
   _ = escort.pass_frame()
   picture.tab.resize(1280, 720)

@@ -1,54 +1,37 @@
 // These compare the canvas with that of a browser that sails the same voyage with no rival.
-import test_tabs { BrowserTab, TestColor }
-import ../helpers { keep, open_title, play_all, shrink }
+import test_tabs { TestColor }
+import ../escort { Escort }
+import ../helpers { keep, open_title }
 import ../rules/lookout { outlook_for }
 import ../rules/pilot { should_seal }
 import ../rules/recording { Recording }
-import ../rules/sailors { Sailor, Script, sail }
+import ../rules/sailors { Script, sail }
 import ../rules/sea { Sea }
 import ../rules/voyage { Voyage }
 import ./camera { Framing }
 import ./picture { Picture, on_rim, rect_of }
 
-type Race {
-  racing: BrowserTab,
-  alone: BrowserTab,
-  script: Script,
-  voyage: Voyage,
-  rival: Rival,
-  framing: Framing,
-}
-
-fn Race.new(script: Script, best: Script) -> Race {
+// The player sails by `script`, against a best that was sailed by `best`.
+fn start_race(script: Script, best: Script) -> Escort {
   (racing, alone) = (open_title("/?sea=7"), open_title("/?sea=7", browser: "alone"))
   keep(racing, [best.sail()])
   for tab in [racing, alone] { tab.click("Set sail") }
   rival = Rival(Recording(best.sail()), :own)
-  Race { racing, alone, script, voyage: Voyage(Sea { seed: 7 }), rival, framing: Framing {} }
+  Escort.beside([racing, alone], sailor: :scripted(script), rival: rival)
 }
 
-fn Race.hold(edit self) {
-  for tab in [@racing, @alone] { tab.key_down("space") }
-  @voyage.hold()
+fn rival_in(race: Escort) -> Rival { race.rival else panic("a race has a rival") }
+
+// Returns the pictures with the rival and without.
+fn both_at(edit race: Escort, ms: Int, width: Int = 780, height: Int = 900) -> (Picture, Picture) {
+  racing = race.look_at(ms, width: width, height: height)
+  (racing, Picture(race.tabs[1], race.voyage, race.framing))
 }
 
-// Returns the pictures with the rival and without. The windows are small until the last frame.
-fn Race.sail_until(edit self, ms: Int, width: Int = 780, height: Int = 900) -> (Picture, Picture) {
-  tabs = [@racing, @alone]
-  for tab in tabs { shrink(tab) }
-  play_all(tabs, @script, @voyage.ms, ms - 100)
-  for tab in tabs { tab.resize(width, height) }
-  play_all(tabs, @script, ms - 100, ms)
-  while @voyage.ms < ms {
-    Sailor.scripted(@script).pass_frame(edit @voyage)
-    @rival.keep_up_with(@voyage)
-    @framing.follow(@voyage, 100)
-  }
-
-  (Picture(@racing, @voyage, framing: @framing), Picture(@alone, @voyage, framing: @framing))
+fn on_rival(race: Escort, place: Point) -> Point {
+  rival = rival_in(race)
+  rival.grip_at() + place.turned(rival.pose.tilt)
 }
-
-fn Race.on_rival(self, place: Point) -> Point { @rival.grip_at() + place.turned(@rival.pose.tilt) }
 
 fn difference(pictures: (Picture, Picture), place: Point) -> Int {
   (one, other) = (pictures.0.color_in_world(place), pictures.1.color_in_world(place))
@@ -58,10 +41,10 @@ fn difference(pictures: (Picture, Picture), place: Point) -> Int {
 fn is_pale(color: TestColor) -> Bool { color.r > 120 and color.g > 160 and color.g > color.r }
 
 // Returns the arrow's angle, and how far across the window it is.
-fn Race.arrow_at(edit self, ms: Int, width: Int = 780, height: Int = 900) -> (F64, F64)? {
-  pictures = @sail_until(ms, width: width, height: height)
+fn arrow_at(edit race: Escort, ms: Int, width: Int = 780, height: Int = 900) -> (F64, F64)? {
+  pictures = both_at(edit race, ms, width: width, height: height)
   camera = pictures.0.camera
-  arrow = try arrow_to(@rival, camera, rect_of(@racing, ".stage"))
+  arrow = try arrow_to(rival_in(race), camera, rect_of(race.tabs[0], ".stage"))
   expect is_pale(pictures.0.color_in_world(arrow.place))
   expect not is_pale(pictures.1.color_in_world(arrow.place))
   (arrow.angle, ((arrow.place.x - camera.left) * camera.scale).round())
@@ -72,49 +55,49 @@ const shell = Point { x: -300.0, y: -620.0 }
 test "a rival that trails is drawn astern with the raft that it had, and then an arrow points there"
     with test_tabs {
   set_time_limit(3m)
-  var race = Race(:one_early_hold, :idle)
-  expect race.arrow_at(18_900) is none
-  at_half = race.sail_until(19_000)
-  expect race.rival.grip_at().x.is_near(-970.0, 30.0)
-  expect is_pale(at_half.0.color_in_world(race.on_rival(shell)))
+  var race = start_race(:one_early_hold, :idle)
+  expect arrow_at(edit race, 18_900) is none
+  at_half = both_at(edit race, 19_000)
+  expect rival_in(race).grip_at().x.is_near(-970.0, 30.0)
+  expect is_pale(at_half.0.color_in_world(on_rival(race, shell)))
 
   // Its bubble of radius 200 pops at 37.7 seconds.
-  before = race.sail_until(37_600, width: 1280, height: 720)
-  circles = race.rival.raft()
+  before = both_at(edit race, 37_600, width: 1280, height: 720)
+  circles = rival_in(race).raft()
   expect circles.size == 5
   for circle in circles {
-    expect difference(before, race.on_rival(center_of(circle))) > 25
+    expect difference(before, on_rival(race, center_of(circle))) > 25
   }
 
-  after = race.sail_until(37_800, width: 1280, height: 720)
-  expect circles.filter(it => difference(after, race.on_rival(center_of(it))) < 12) == [circles[4]]
+  after = both_at(edit race, 37_800, width: 1280, height: 720)
+  expect circles.filter(it => difference(after, on_rival(race, center_of(it))) < 12) == [circles[4]]
 
-  expect race.arrow_at(44_000, width: 320, height: 568) == (pi, 24.0)
-  expect race.arrow_at(44_100, width: 568, height: 320) == (pi, 216.0)
+  expect arrow_at(edit race, 44_000, width: 320, height: 568) == (pi, 24.0)
+  expect arrow_at(edit race, 44_100, width: 568, height: 320) == (pi, 216.0)
 }
 
 test "an arrow points down to a rival that was lost within sight" with test_tabs {
   set_time_limit(3m)
-  var race = Race(:three_late_holds, :one_early_hold)
-  expect race.arrow_at(54_000, width: 1280, height: 720) is none
-  expect race.arrow_at(58_000, width: 1280, height: 720)?.0 == -pi / 2.0
+  var race = start_race(:three_late_holds, :one_early_hold)
+  expect arrow_at(edit race, 54_000, width: 1280, height: 720) is none
+  expect arrow_at(edit race, 58_000, width: 1280, height: 720)?.0 == -pi / 2.0
 }
 
 test "an arrow points ahead to a rival that leads by far" with test_tabs {
   set_time_limit(3m)
-  var race = Race(:idle, :three_late_holds)
-  expect race.arrow_at(43_000) == (0.0, 756.0)
+  var race = start_race(:idle, :three_late_holds)
+  expect arrow_at(edit race, 43_000) == (0.0, 756.0)
 }
 
 test "a rival that's right behind my snail, raft, ring and warnings changes none of them"
     with test_tabs {
   set_time_limit(3m)
-  var race = Race(:three_late_holds, :one_early_hold)
-  _ = race.sail_until(32_600)
+  var race = start_race(:three_late_holds, :one_early_hold)
+  race.sail_until(32_600)
   race.hold()
-  pictures = race.sail_until(33_800)
+  pictures = both_at(edit race, 33_800)
   ring = race.voyage.next_berth() else panic("the foot has air")
-  expect race.rival.lead.abs() < 200.0 and not outlook_for(race.voyage).thin.is_empty()
+  expect rival_in(race).lead.abs() < 200.0 and not outlook_for(race.voyage).thin.is_empty()
 
   var places: List<Point> = [Point {}, shell, Point { x: 250.0, y: -480.0 }]
   for circle in race.voyage.raft.circles() + [ring] {
@@ -125,7 +108,7 @@ test "a rival that's right behind my snail, raft, ring and warnings changes none
   }
 
   for place in places { expect difference(pictures, pictures.0.in_world(place)) <= 6 }
-  expect race.rival.raft().any(it => difference(pictures, race.on_rival(center_of(it))) > 25)
+  expect rival_in(race).raft().any(it => difference(pictures, on_rival(race, center_of(it))) > 25)
 }
 
 // The stage is anywhere in the window, and may be much smaller than any real one.

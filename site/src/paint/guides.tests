@@ -1,10 +1,9 @@
 // These read the canvas's pixels back, to see which bubbles are given a warning.
 import test_tabs { css }
-import ../helpers { pass_frames, seed, set_sail, shrink }
+import ../escort { Escort }
 import ../rules/circle { Circle }
 import ../rules/lookout { outlook_for }
-import ../rules/sea { Sea }
-import ./picture { Escort, Picture, on_rim }
+import ./picture { Picture, on_rim }
 
 with test_tabs
 
@@ -28,10 +27,10 @@ fn is_dashed(picture: Picture, circle: Circle) -> Bool {
 // These frames have the trade wind's blue sky, since the dawn's would pass for red.
 test "just the thin bubbles are red, and just those that they would strand have dashed rims" {
   set_time_limit(3m)
-  var escort = Escort(), seen = List<Look>()
+  var escort = Escort(sailor: :pilot), seen = List<Look>()
   for ms in [35_000, 36_500, 38_000, 38_800, 39_400, 41_000] {
-    while escort.voyage.ms < ms { _ = escort.pass_frame() }
-    (picture, outlook) = (escort.look(), outlook_for(escort.voyage))
+    picture = escort.look_at(ms)
+    outlook = outlook_for(escort.voyage)
     expect not outlook.stranded.is_empty()
     for bubble in escort.voyage.raft.bubbles {
       (red, dashed) = (outlook.thin.has(bubble), outlook.stranded.has(bubble))
@@ -57,16 +56,12 @@ test "just the thin bubbles are red, and just those that they would strand have 
 
 test "the dark rim of a red bubble counts down its last seven seconds" {
   set_time_limit(2m)
-  tab = set_sail(frames_a_second: 10)
-  var voyage = Voyage(Sea { seed })
-  shrink(tab)
-  pass_frames(edit voyage, 349)
-  tab.resize(780, 900)
+  var escort = Escort()
 
   // It pops at 37.7 seconds. The rim runs from the top, around by the stern.
-  for (frames, share_left) in [(1, 2.7 / 7.0), (17, 1.0 / 7.0)] {
-    pass_frames(edit voyage, frames)
-    (picture, circle) = (Picture(tab, voyage), voyage.raft.bubbles[4].circle)
+  for (ms, share_left) in [(35_000, 2.7 / 7.0), (36_700, 1.0 / 7.0)] {
+    picture = escort.look_at(ms)
+    circle = picture.voyage.raft.bubbles[4].circle
     end = pi / 2.0 + tau * share_left
     expect picture.color(on_rim(circle, end - 0.15, -14.0)).g < 60
     expect picture.color(on_rim(circle, end + 0.15, -14.0)).g > 100

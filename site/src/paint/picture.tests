@@ -1,13 +1,9 @@
 // What the tests that read the canvas's pixels share.
 import math { tau }
 import page { Rect }
-import test_tabs { BoundingBox, BrowserTab, TestColor, css, wait }
-import ../helpers { seed, set_sail, shrink }
+import test_tabs { BoundingBox, BrowserTab, TestColor, css }
 import ../rules/circle { Circle }
 import ../rules/point { Point, center_of }
-import ../rules/raft { Loss }
-import ../rules/sailors { Sailor }
-import ../rules/sea { Sea }
 import ../rules/voyage { Voyage }
 import ./brush { at }
 import ./camera { Camera, Framing }
@@ -16,7 +12,7 @@ import ./camera { Camera, Framing }
 // not.
 pub data Picture { tab: BrowserTab, voyage: Voyage, camera: Camera }
 
-pub fn Picture.new(tab: BrowserTab, voyage: Voyage, framing: Framing = Framing {}) -> Picture {
+pub fn Picture.new(tab: BrowserTab, voyage: Voyage, framing: Framing) -> Picture {
   camera = framing.camera(voyage, rect_of(tab, "canvas"), rect_of(tab, ".stage"))
   Picture { tab, voyage, camera }
 }
@@ -84,65 +80,4 @@ pub fn beads_of(bodies: [Circle]) -> List<Point> {
   }
 
   beads
-}
-
-// A voyage that the page sails too. The page only catches up with it for a key or a look, and its
-// window is small between looks, since that's quicker to paint.
-pub type Escort {
-  pub readonly voyage: Voyage,
-  pub readonly framing: Framing,
-  sailor: Sailor,
-  tab: BrowserTab,
-  page_ms: Int,
-  is_window_small: Bool,
-}
-
-pub fn Escort.new(
-  sea: u16 = seed,
-  sailor: Sailor = :pilot,
-  best: Voyage? = none,
-  query: Str = "",
-) -> Escort {
-  Escort {
-    voyage: Voyage(Sea { seed: sea }),
-    sailor,
-    tab: set_sail(frames_a_second: 10, sea: sea, best: best, query: query),
-    framing: Framing {},
-    page_ms: 0,
-    is_window_small: false,
-  }
-}
-
-// Sails for one frame, and returns what popped in it.
-pub fn Escort.pass_frame(edit self) -> List<Loss> {
-  if not @is_window_small { shrink(@tab) }
-  @is_window_small = true
-  if @sailor.lets_go(@voyage) {
-    @catch_up(@voyage.ms)
-    @tab.key_up("space")
-    _ = @voyage.release()
-  }
-
-  if @sailor.presses(@voyage) {
-    @tab.key_down("space")
-    @voyage.hold()
-  }
-
-  losses = @voyage.advance(100)
-  @framing.follow(@voyage, 100)
-  losses
-}
-
-// Has the page paint the frame that has just passed, at full size.
-pub fn Escort.look(edit self, width: Int = 780, height: Int = 900) -> Picture {
-  @catch_up(@voyage.ms - 100)
-  @tab.resize(width, height)
-  @is_window_small = false
-  @catch_up(@voyage.ms)
-  Picture(@tab, @voyage, framing: @framing)
-}
-
-fn Escort.catch_up(edit self, until_ms: Int) {
-  wait(Duration.from_ms(until_ms - @page_ms))
-  @page_ms = until_ms
 }

@@ -1,26 +1,24 @@
 // These read the canvas's pixels back, to see what shows through the air in the foot.
 import test_tabs
-import ../helpers { is_gold, pass_frames, raft_size, set_sail }
+import ../escort { Escort }
+import ../helpers { is_gold, raft_size }
 import ../rules/circle { Circle }
 import ../rules/foot { least_air }
 import ../rules/lookout { Outlook, outlook_for, warning_ms }
 import ../rules/point { center_of }
 import ../rules/raft { Bubble }
-import ../rules/sea { Sea }
-import ./picture { Escort, Picture, bead_between, beads_of, on_rim }
+import ./picture { Picture, bead_between, beads_of, on_rim }
 
 with test_tabs
 
 test "two bubbles, their bead and the upper one's red show through a pocket that lies over them" {
   set_time_limit(2m)
-  tab = set_sail(frames_a_second: 10, sea: 42)
-  var voyage = Voyage(Sea { seed: 42 })
-  pass_frames(edit voyage, 320)
-  tab.key_down("space")
-  voyage.hold()
-  pass_frames(edit voyage, 15)
+  var escort = Escort(sea: 42)
+  escort.sail_until(32_000)
+  escort.hold()
+  picture = escort.look_at(33_500)
 
-  picture = Picture(tab, voyage)
+  voyage = picture.voyage
   (lower, upper) = (voyage.raft.bubbles[1].circle, voyage.raft.bubbles[4].circle)
   (bead, red) = (bead_between(lower, upper), on_rim(upper, -0.8, out: -100.0))
   (mouth, pocket) = (voyage.cup_from_grip(), voyage.foot.pocket_radius())
@@ -35,8 +33,7 @@ test "two bubbles, their bead and the upper one's red show through a pocket that
   // The first dash of the gold ring starts straight ahead of its center.
   ring = voyage.next_berth() else panic("the foot has air")
   expect ring.radius == pocket and is_gold(picture.color(on_rim(ring, 18.0 / F64(ring.radius))))
-  tab.key_up("space")
-  expect voyage.release()?.circle == ring and raft_size(tab) == 6
+  expect escort.release()?.circle == ring and raft_size(picture.tab) == 6
 }
 
 type Mark = rim | bead | red | countdown | dash | pocket
@@ -121,7 +118,7 @@ fn spots_on(bubble: Bubble, outlook: Outlook, voyage: Voyage) -> List<(Mark, F64
 
 test "from dawn to dawn, the raft's marks show through the foot's air, and the pocket is gold" {
   set_time_limit(6m)
-  var escort = Escort(), seen = List<Mark>()
+  var escort = Escort(sailor: :pilot), seen = List<Mark>()
   while escort.voyage.ending() is none {
     _ = escort.pass_frame()
     if escort.voyage.ms % 1700 == 0 and escort.voyage.foot.air >= least_air {

@@ -1,8 +1,7 @@
 // These read the chart's lines as a player would, against its own gridlines and watches.
-import test_tabs { BrowserTab, becomes_true, css }
-import ../helpers {
-  follow_pilot, open_title, play, play_to_chart, sail_to_chart, seed, set_sail, shrink,
-}
+import test_tabs { BrowserTab, css }
+import ../escort { Escort }
+import ../helpers { open_title, play, play_to_chart, sail_to_chart, seed, set_sail }
 import ../rules/packing { pack }
 import ../rules/pilot { should_seal }
 import ../rules/recording { Recording }
@@ -102,9 +101,8 @@ test "at every time, each line is at the distance that was sailed, and the dots 
     set_sail(frames_a_second: 10, best: rival)
   }
 
-  shrink(tab)
-  if not is_idle { _ = follow_pilot(tab, 180_000) }
-  expect becomes_true(60s, () => tab.count(css(".chart")) == 1)
+  var escort = Escort.beside([tab], sailor: if is_idle { :scripted(:idle) } else { :pilot })
+  escort.finish()
   tab.resize(1100, 1000)
   expect_line_to_show(tab, ".course", mine)
   expect_line_to_show(tab, ".rival-course", rivals)

@@ -1,13 +1,11 @@
 // On this sea, the snail seals one bubble of radius 293. That pops first, three of the five that it
 // set out with follow, and it sinks after 53.9 seconds and 3,463 meters.
 import test_tabs { BrowserTab, becomes_true, css, wait }
-import ../helpers {
-  follow_pilot, open_chart, pass_frames, raft_size, seed, set_sail, shrink, wait_for_first_crest,
-}
+import ../escort { Escort }
+import ../helpers { open_chart, raft_size, set_sail, shrink, wait_for_first_crest }
 import ../rules/circle { Circle }
 import ../rules/hull { lift_of }
 import ../rules/point { Point }
-import ../rules/sea { Sea }
 import ../rules/voyage { weight_at }
 import ../words
 
@@ -150,19 +148,16 @@ test "a snail with no bubbles is charted under water, and its first raft afloat"
 test "just the rafts that can't bear the snail are charted wholly under water" {
   set_time_limit(2m)
   (hold_ms, rest_ms) = each((1000, 11_000), (2000, 13_000))
-  tab = set_sail(frames_a_second: 10)
-  shrink(tab)
-  var voyage = Voyage(Sea { seed })
-  while voyage.ending() is none {
-    tab.key_down("space")
-    voyage.hold()
-    pass_frames(edit voyage, hold_ms / 100)
-    tab.key_up("space")
-    _ = voyage.release()
-    pass_frames(edit voyage, rest_ms / 100)
+  var escort = Escort()
+  while escort.voyage.ending() is none {
+    escort.hold()
+    escort.sail_until(escort.voyage.ms + hold_ms)
+    _ = escort.release()
+    escort.sail_until(escort.voyage.ms + rest_ms)
   }
 
-  wait(2s)
+  escort.finish()
+  (tab, voyage) = (escort.tabs[0], escort.voyage)
   are_too_small = voyage.log.map(entry => entry.circles.sum(lift_of) < weight_at(entry.ms))
   expect are_too_small.count(is_too_small => is_too_small) == 2
   for at, is_too_small in are_too_small {
@@ -173,9 +168,10 @@ test "just the rafts that can't bear the snail are charted wholly under water" {
 
 test "a voyage that lasts until dawn is charted in full, and fits a phone" {
   set_time_limit(4m)
-  tab = set_sail(frames_a_second: 10)
-  voyage = follow_pilot(tab, 180_000)
-  wait(2s)
+  var escort = Escort(sailor: :pilot)
+  escort.finish()
+  (tab, voyage) = (escort.tabs[0], escort.voyage)
+  tab.resize(1100, 800)
   expect tab.is_visible("The snail sailed a day and a night, and saw the dawn.")
   expect tab.texts(css("h1")) == ["{words.kilometers(voyage.meters)} sailed"]
   expect tab.count(css(".gallery li")) == voyage.log.size
