@@ -1,5 +1,8 @@
 import test_tabs { BrowserTab, TestColor, becomes_true, css, open_blank_tab, open_tab, role, wait }
-import ./helpers { open_title, raft_size, set_sail, shrink, wait_for_first_crest }
+import ./helpers {
+  open_title, play, play_to_chart, raft_size, set_sail, shrink, wait_for_first_crest,
+}
+import ./rules/sailors { Script }
 
 with test_tabs
 
@@ -58,6 +61,21 @@ test "the coach's line follows a snail that's left alone, from its first lesson 
 
   wait(2s)
   expect tab.texts(css(".urgent")) == ["You're sinking, and the air is out of reach."]
+}
+
+test "a snail that outgrows its raft starts to sink with no warning from the coach" {
+  set_time_limit(2m)
+  script = Script.holding([(35_000, 36_000)])
+  tab = open_title("/?sea=7")
+  tab.click("Set sail")
+  play(tab, script, 0, 45_500)
+  expect tab.texts(css(".gauge b"))[0] == "1.0×"
+  expect tab.texts(css(".coach p")) == ["Press and hold as a golden crest reaches you."]
+  wait(500ms)
+  expect tab.texts(css(".gauge b"))[0] == "0.9×"
+  expect tab.texts(css(".coach p")) == ["You're sinking! Catch all the air that you can."]
+  play_to_chart(tab, script, from_ms: 46_000)
+  expect tab.texts(css("h1")) == ["2.6 km sailed"]
 }
 
 test "slow frames slow the game, and don't skip its waves" {

@@ -1,7 +1,8 @@
 // These sail the scripts of rules/sailors.tests against each other.
 import test_tabs { BrowserTab, css, wait }
 import ./helpers {
-  gap, keep, open_title, play, play_to_chart, rival_bubbles, seas_listed, settle, verdict,
+  gap, keep, open_chart, open_title, play, play_to_chart, rival_bubbles, seas_listed, settle,
+  verdict,
 }
 import ./rules/sailors { Script }
 import ./words { kilometers }
@@ -66,6 +67,18 @@ test "the gap and the rival's raft go by my voyage's clock, and the chart has bo
   expect tab.count(css(".gallery .bubble")) == alone.log.sum(entry => entry.circles.size)
   expect tab.texts(css(".totals dd")) == ["0:55", "1", "4", "0", "6", "3.3 km"]
   expect line(tab, ".course").last() == "92.03,33.12"
+}
+
+test "a win by a few meters is a new best, and is then the rival" {
+  set_time_limit(3m)
+  tab = open_chart(:idle)
+  tab.click("Sail again")
+  play_to_chart(tab, :holding([(30_000, 31_000)]))
+  expect tab.texts(css("h1, .verdict, .best dt"))
+    == ["2.5 km sailed", "You won by 67 m.", "A new best!"]
+  tab.click("Sail again")
+  play_to_chart(tab, :idle)
+  expect verdict(tab) == ["You lost by 67 m.", "Your previous best, 2.5 km"]
 }
 
 test "a longer voyage that's given up leaves the rival as it was" {

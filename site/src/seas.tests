@@ -1,5 +1,5 @@
 import test_tabs { BrowserTab, css, open_tab, wait }
-import ./helpers { keep, open_chart, open_title, sail_to_chart, seas_listed }
+import ./helpers { keep, open_chart, open_title, sail_to_chart, seas_listed, verdict }
 import ./rules/sailors { Script }
 import ./words { kilometers }
 
@@ -31,6 +31,21 @@ test "a sea with a name goes by its number, and New sea draws another" {
   expect name.starts_with("Sea ") and name != "Sea 38430"
   tab.reload()
   expect sea_on_title(tab) == name
+}
+
+test "a sea's number may have zeros in front, and one that's too large is taken as a name" {
+  (name, title) = each(("007", "Sea 7"), ("65536", "Sea 25978"))
+  expect sea_on_title(open_tab("/?sea={name}")) == title
+}
+
+test "seas with nearly the same waves each keep their own best" {
+  set_time_limit(2m)
+  tab = open_chart(:idle)
+  tab.visit("/?sea=717")
+  sail_to_chart(tab, :three_late_holds)
+  expect verdict(tab) == [] and tab.texts(css("h1")) == ["5.0 km sailed"]
+  tab.click("New sea")
+  expect seas_listed(tab) == ["Sea 717 5.0 km", "Sea 7 2.4 km"]
 }
 
 test "the chart names its sea, which Sail again keeps and New sea leaves" {

@@ -2,7 +2,9 @@
 import test_tabs { BrowserTab, css, open_tab, wait }
 import unicode
 import ./game { challenge_address }
-import ./helpers { gap, offer, open_title, play, play_to_chart, verdict }
+import ./helpers {
+  copied_address, gap, offer, open_chart, open_title, play, play_to_chart, verdict,
+}
 import ./rules/names { name_in }
 import ./rules/recording { Recording }
 import ./rules/sailors { Script }
@@ -30,6 +32,28 @@ test "a friend's name is on the title, the gap and the chart, for as long as the
   expect offer(tab) == []
   tab.click("Set sail")
   expect gap(tab) == ["Level", "vs. best"]
+}
+
+const idle_from_ann =
+  "/?sea=7&challenge=AAeHAADAYk4ABoM3BJfBDif8F09KE38yAlX3IWAIAAsNjaXsAQABWlD4lYAU"
+    + "DzCdYAqYAWCrxbIk1oASbbZRZUxwQW5u0UdFXA"
+
+test "a signed link is written just as it always has been" {
+  set_time_limit(2m)
+  tab = open_chart(:idle)
+  tab.type("Your name", "Ann")
+  tab.click("Challenge a friend")
+  expect copied_address(tab) == idle_from_ann
+}
+
+test "a signed link that has already been sent is still raced" {
+  set_time_limit(2m)
+  tab = open_title(idle_from_ann)
+  tab.click("Set sail")
+  play(tab, :three_late_holds, 0, 30_000)
+  expect gap(tab) == ["0.4 km ahead", "vs. Ann"]
+  play_to_chart(tab, :three_late_holds, from_ms: 30_000)
+  expect verdict(tab) == ["You won by 2.6 km.", "Ann, 2.4 km"]
 }
 
 test "a name is only shown as plain text" {

@@ -1,7 +1,8 @@
 // What the player sees when nothing can be saved.
 import test_tabs { BrowserTab, css, open_blank_tab, open_tab, wait }
 import ./helpers {
-  copied_address, gap, is_inside, keep, offer, open_title, raft_size, sail_to_chart, shrink,
+  copied_address, gap, is_inside, keep, offer, open_title, play_to_chart, raft_size, sail_to_chart,
+  seas_listed, shrink, verdict,
 }
 import ./rules/sailors { Script }
 
@@ -55,6 +56,20 @@ test "the chart says that saving failed, clear of the news that a link was copie
     .overlaps(tab.bounding_box(css(".toast")))
   reader = open_tab(copied_address(tab), browser: "reader")
   expect offer(reader) == ["Ann challenges you to beat 2.4 km on Sea 7."]
+}
+
+test "once there's room again, the next best is saved and the chart says nothing of a failure" {
+  set_time_limit(2m)
+  tab = open_title("/?sea=7")
+  tab.set_storage_full(true)
+  sail_to_chart(tab, :idle)
+  expect tab.is_visible(failure)
+  tab.set_storage_full(false)
+  tab.click("Sail again")
+  play_to_chart(tab, :one_early_hold)
+  expect verdict(tab)[0] == "You won by 0.9 km." and not tab.is_visible(failure)
+  tab.reload()
+  expect seas_listed(tab) == ["Sea 7 3.3 km"]
 }
 
 // One browser can save nothing, another all but the name, and the third everything.

@@ -1,8 +1,8 @@
 // On this sea, the snail seals one bubble of radius 293. That pops first, three of the five that it
 // set out with follow, and it sinks after 53.9 seconds and 3,463 meters.
-import test_tabs { BrowserTab, becomes_true, css, wait }
+import test_tabs { BrowserTab, becomes_true, css, open_tab, wait }
 import ../escort { Escort }
-import ../helpers { open_chart, raft_size, set_sail, shrink, wait_for_first_crest }
+import ../helpers { open_chart, raft_size, sail_to_chart, set_sail, shrink, wait_for_first_crest }
 import ../rules/circle { Circle }
 import ../rules/hull { lift_of }
 import ../rules/point { Point }
@@ -27,6 +27,21 @@ test "the chart gives the voyage's totals, and draws every raft" {
   sizes = List.filled_by(6, at => tab.count(css(".gallery li:nth-child({at + 1}) .bubble")))
   expect sizes == [5, 6, 5, 4, 3, 2]
   expect tab.count(css(".gallery .new")) == 1 and tab.count(css(".gallery .popped")) == 4
+}
+
+test "a voyage whose raft broke is charted with what drifted off, and what it met" {
+  set_time_limit(2m)
+  tab = open_tab("/?sea=46")
+  sail_to_chart(tab, :six_early_one_late)
+  expect tab.texts(css(".totals dd"))[1..4] == ["5", "5", "3"]
+  expect tab.is_visible("It met by-the-wind sailors. Something is waiting at 18 km.")
+  expect caption(tab)[..2] == ["Raft 6 of 11", "0:31 · 3.4 km · 10 bubbles"]
+  tab.click("Raft 11")
+  expect caption(tab) == [
+    "Raft 11 of 11",
+    "0:46 · 6.3 km · 2 bubbles",
+    "A middling bubble popped, and 2 drifted off.",
+  ]
 }
 
 test "a raft can be chosen from the gallery or with the slider" {
