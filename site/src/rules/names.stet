@@ -20,11 +20,11 @@ pub fn name_in(text: Str) -> Name? {
 }
 
 // What the box holds on each side of its caret.
-pub data Entry { before: Text, after: Text }
+pub data BoxText { before: Text, after: Text }
 
 // The box held `previous`, and `added` has just been put in before its caret, over any selection.
-// That's cut to the whole letters and emoji that fit.
-pub fn Entry.fitted(self, previous: Str, added: Str) -> Entry {
+// The text on each side of that stays, and what was added gets the room that's left.
+pub fn BoxText.fitted(self, previous: Str, added: Str) -> BoxText {
   claim result.before.char_count() + result.after.char_count() <= 24
   claim if @before.char_count() + @after.char_count() <= 24 { result == self }
   claim @before.starts_with(result.before)
@@ -36,19 +36,26 @@ pub fn Entry.fitted(self, previous: Str, added: Str) -> Entry {
     result.before.starts_with(kept)
   }
 
-  after = @after.first_chars(most_characters)
-  room = most_characters - after.char_count()
-  most = @before.first_chars(room)
-  if most.size == @before.size { return Entry { before: most, after } }
+  if @before.char_count() + @after.char_count() <= most_characters { return self }
 
-  // The new text is cut by itself, since it could run into a letter or half a flag before it.
-  start = (@before.strip_suffix(added) else "").first_chars(room).size
-  cut = start + unicode.grapheme_start(@before[start..], most.size - start)
+  // If the caret isn't at the end of what was added, all that's before it is taken to be new.
+  after = @after.first_chars(most_characters)
+  before = (@before.strip_suffix(added) else "").first_chars(most_characters - after.char_count())
+  replaced = previous.strip_prefix(before)?.strip_suffix(after) else ""
+  room = most_characters - before.char_count() - after.char_count()
+  BoxText { before: before + part_that_fits(@before[before.size..], replaced, room), after }
+}
+
+// The whole letters and emoji of `added` that fit in `room` characters. It's cut by itself, since
+// it could run into a letter or half a flag before it.
+fn part_that_fits(added: Str, replaced: Str, room: Int) -> Str {
+  claim added.starts_with(result) and result.char_count() <= max(room, 0)
+
+  fitting = added.first_chars(room)
+  whole = added[..unicode.grapheme_start(added, fitting.size)]
 
   // An input method may add a mark by giving its letter again, and that letter stays.
-  stood = previous.strip_suffix(after) else ""
-  end = if most.starts_with(stood) { max(cut, stood.size) } else { cut }
-  Entry { before: most[..end], after }
+  if fitting.starts_with(replaced) and replaced.size > whole.size { replaced } else { whole }
 }
 
 expect name_in(" Bo ") == "Bo" and name_in("\u{3000}Pam  Moss\u{a0}") == "Pam  Moss"

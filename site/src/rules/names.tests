@@ -1,7 +1,7 @@
 // What the box keeps when `added` is put between two parts of what it holds, over any selection.
 fn after_adding(start: Str, added: Str, end: Str = "", selected: Str = "") -> Text {
-  entry = Entry { before: start + added, after: end }.fitted(start + selected + end, added)
-  entry.before + entry.after
+  box = BoxText { before: start + added, after: end }.fitted(start + selected + end, added)
+  box.before + box.after
 }
 
 test "the box takes 24 characters of any size" {
