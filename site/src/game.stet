@@ -4,7 +4,7 @@ import router
 import ./paint/camera { Framing }
 import ./paint/wake { Wake }
 import ./rules/names { Name }
-import ./rules/packing { Signed, pack, unpack_signed }
+import ./rules/packing { Signed, pack, unpack }
 import ./rules/pilot
 import ./rules/recording { Recording }
 import ./rules/rival { Rival }
@@ -53,16 +53,14 @@ fn seed_named(name: Str) -> u16 {
 
 fn challenge_in_address(sea: Sea) -> Challenge? {
   packed = try router.query("challenge")
-  if unpack_signed(packed) is some(friend) and friend.recording.sea == sea {
-    return :offered(friend)
-  }
+  if unpack(packed) is some(friend) and friend.recording.sea == sea { return :offered(friend) }
 
   :unreadable
 }
 
 // The sea is also named outside the voyage, so that a link that's damaged still leads to it.
 pub fn challenge_address(recording: Recording, sender: Name? = none) -> Href {
-  "/?sea={recording.sea.seed}&challenge={pack(recording, sender: sender)}"
+  "/?sea={recording.sea.seed}&challenge={pack(Signed { recording, sender })}"
 }
 
 fn launch(sea: Sea) {

@@ -6,7 +6,7 @@ import ../helpers { is_inside, set_sail }
 import ../rules/circle { grip }
 import ../rules/point { Point }
 import ../rules/names { name_in }
-import ../rules/packing { pack }
+import ../rules/packing { Signed, pack }
 import ../rules/recording { Recording }
 import ../rules/sailors { Sailor, Script }
 import ../rules/sea { Sea }
@@ -149,7 +149,7 @@ test "whatever the coach says, the panels fit around a stage that stays put" wit
   (has_best, friend) = each((false, ""), (true, ""), (true, "W".repeat(24)))
   best = if has_best { Script.idle.sail() } else { none }
   query = if name_in(friend) is some(name) {
-    "&challenge={pack(Recording(Script.idle.sail()), sender: name)}"
+    "&challenge={pack(Signed { recording: Recording(Script.idle.sail()), sender: name })}"
   } else {
     ""
   }

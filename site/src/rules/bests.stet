@@ -1,6 +1,6 @@
 // The longest voyage on each of the seas where one was last finished.
 import json { Json }
-import ./packing { pack, unpack }
+import ./packing { Signed, pack, unpack }
 import ./recording { Recording }
 
 const most_seas = 10
@@ -10,7 +10,11 @@ pub data Best { key seed: u16, meters: Size, packed: Text }
 pub Best is Json
 
 pub fn Best.new(recording: Recording) -> Best {
-  Best { seed: recording.sea.seed, meters: recording.end().meters, packed: pack(recording) }
+  Best {
+    seed: recording.sea.seed,
+    meters: recording.end().meters,
+    packed: pack(Signed { recording }),
+  }
 }
 
 pub type Bests { pub readonly latest_first: List<Best> }
@@ -28,7 +32,9 @@ pub fn Bests.new() -> Bests { Bests { latest_first: [] } }
 
 pub fn Bests.on(self, seed: u16) -> Best? { @latest_first.first_where(best => best.seed == seed) }
 
-pub fn Bests.recording_on(self, seed: u16) -> Recording? { unpack((try @on(seed)).packed) }
+pub fn Bests.recording_on(self, seed: u16) -> Recording? {
+  unpack((try @on(seed)).packed)?.recording
+}
 
 // The sea becomes the latest even if its best stays.
 pub fn Bests.record(edit self, finished: Best) {

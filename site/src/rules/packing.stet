@@ -4,14 +4,11 @@ import codec
 import crc
 import cursor/bits { Reader, Writer }
 import ./circle { Circle, Coordinate, Radius }
-import ./foot { least_air, most_air, radius_of }
 import ./names { Name, name_in }
+import ./plausible { is_plausible }
 import ./recording { Recording, Stay }
 import ./sea { Sea }
 import ./track { Fix }
-import ./voyage { first_bubbles, longest_step_ms }
-import ./wear { longest_life_ms }
-import ./weather { voyage_ms }
 
 // A number is written as its lowest `bits`, after a run of zeros that counts the rest. So a usual
 // one is short, and any can be written.
@@ -27,15 +24,13 @@ table Field   | bits: Int {
 
 const checksum_size = 4
 
-// This is over ten times as far as the pilot sails, and as much as the gap has room for.
-const most_meters = 999_000
-
-// A link may also say who sent it.
-pub data Signed { recording: Recording, sender: Name? }
+// A link may also say who sent it. A saved best never does.
+pub data Signed { recording: Recording, sender: Name? = none }
 
 // A name is the bytes between the recording and the checksum, so that it can't be cut off or
 // changed unnoticed.
-pub fn pack(recording: Recording, sender: Name? = none) -> Text {
+pub fn pack(signed: Signed) -> Text {
+  Signed { recording, sender } = signed
   var writer = Writer()
   writer.put(recording.sea.seed, 16)
   put_corners(edit writer, recording.corners)
@@ -46,11 +41,9 @@ pub fn pack(recording: Recording, sender: Name? = none) -> Text {
   codec.base64_url(bytes)
 }
 
-pub fn unpack(packed: Str) -> Recording? { unpack_signed(packed)?.recording }
-
 // The checksum catches any one character that's changed, and all but one in four billion cuts in a
 // name. The counts catch any cut before that.
-pub fn unpack_signed(packed: Str) -> Signed? {
+pub fn unpack(packed: Str) -> Signed? {
   bytes = try codec.from_base64_exact(packed, codec.base64_url_safe)
   if bytes.size < checksum_size { return none }
   body = bytes[..bytes.size - checksum_size]
@@ -68,22 +61,6 @@ fn read_signed(body: [u8]) -> Signed {
   recording = Recording { sea, stays: read_stays(edit reader), corners }
   if not is_plausible(recording) { fail Forged {} }
   Signed { recording, sender: read_sender(body[reader.bytes_read().size..]) }
-}
-
-// The canvas, the gap and the chart are only made for what a snail could do. So each bubble has a
-// size that the foot can seal, had time to be caught since the one before, and wears out.
-fn is_plausible(recording: Recording) -> Bool {
-  end = recording.end()
-  var last_ms = 0
-  for at, stay in recording.stays {
-    air = if at < first_bubbles.size { most_air } else { min(stay.sealed_ms - last_ms, most_air) }
-    if not (radius_of(least_air) <= stay.circle.radius <= radius_of(air)) { return false }
-    life_ms = (stay.lost_ms else end.ms) - stay.sealed_ms
-    if not (0 <= life_ms <= longest_life_ms(stay.circle.radius) + longest_step_ms) { return false }
-    last_ms = stay.sealed_ms
-  }
-
-  end.meters <= most_meters
 }
 
 fn read_sender(bytes: [u8]) -> Name? {
@@ -105,7 +82,6 @@ fn read_corners(edit reader: Reader) -> List<Fix> {
   var corners: List<Fix> = [Fix { ms: 0, meters: 0 }]
   for at in 0..read_number(edit reader, :count) {
     ms = corners[at].ms + read_number(edit reader, :leg_ms) + 1
-    if ms > voyage_ms { fail Forged {} }
     corners.push(Fix { ms, meters: corners[at].meters + read_number(edit reader, :leg_meters) })
   }
 

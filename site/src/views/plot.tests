@@ -2,7 +2,7 @@
 import test_tabs { BrowserTab, css }
 import ../escort { Escort }
 import ../helpers { open_title, play, play_to_chart, sail_to_chart, seed, set_sail }
-import ../rules/packing { pack }
+import ../rules/packing { Signed, pack }
 import ../rules/pilot { should_seal }
 import ../rules/recording { Recording }
 import ../rules/sailors { sail_and_note }
@@ -96,7 +96,10 @@ test "at every time, each line is at the distance that was sailed, and the dots 
   (rival, rivals) = sail_and_note(seed, [17, 16, 17], it => it.ms < effort_ms and should_seal(it))
   (voyage, mine) = sail_and_note(seed, [100], it => not is_idle and should_seal(it))
   tab = if is_friend {
-    set_sail(frames_a_second: 10, query: "&challenge={pack(Recording(rival))}")
+    set_sail(
+      frames_a_second: 10,
+      query: "&challenge={pack(Signed { recording: Recording(rival) })}",
+    )
   } else {
     set_sail(frames_a_second: 10, best: rival)
   }
