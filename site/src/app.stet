@@ -3,13 +3,13 @@ import browser
 import icons { Icon }
 import page { Rect }
 import widgets/tooltips
+import ./challenge { BrowserSharing, Sharing }
 import ./coach
 import ./game
 import ./keys { key_down, key_up }
 import ./paint/scene
 import ./rules/bests { Bests }
 import ./saved
-import ./sharing { BrowserSharing, Sharing }
 import ./sound
 import ./views/gauges { Gauges }
 import ./views/name_box { NameBox }

@@ -1,20 +1,18 @@
 import test_tabs { css, open_tab, wait }
-import ./game { challenge_address }
 import ./helpers {
-  after_site, copied_address, gap, keep, offer, open_chart, open_title, play, play_to_chart,
-  rival_bubbles, sail_to_chart, seas_listed, settle, verdict,
+  address_of, after_site, copied_address, gap, keep, offer, open_chart, open_title, play,
+  play_to_chart, rival_bubbles, sail_to_chart, seas_listed, settle, verdict,
 }
 import ./rules/recording { Recording }
 import ./rules/sailors { Script, is_greedy_for_seal, sail }
 import ./rules/track { Fix }
-import ./sharing { Sharing }
 import ./words { kilometers }
 
 with test_tabs
 
 const shown_link = css("input[readonly]")
 
-fn address_of(script: Script) -> Text { "{challenge_address(Recording(script.sail()))}" }
+fn address_after(script: Script) -> Text { address_of(Recording(script.sail())) }
 
 test "a challenge holds the voyage just sailed, even if it's neither the best nor the rival" {
   set_time_limit(2m)
@@ -24,7 +22,7 @@ test "a challenge holds the voyage just sailed, even if it's neither the best no
   tab.click("Challenge a friend")
   expect tab.is_visible("Link copied. Send it to a friend.") and tab.count(shown_link) == 0
   link = tab.copied() else panic("nothing was copied")
-  expect link.starts_with("http") and after_site(link) == address_of(:one_early_hold)
+  expect link.starts_with("http") and after_site(link) == address_after(:one_early_hold)
 
   // The notice would lie over the sea, and isn't true of the next voyage.
   tab.click("Sail again")
@@ -44,15 +42,15 @@ test "a link that can't be copied is shown" with Sharing = RefusingClipboard {} 
   tab = open_chart(:idle, width: 320, height: 568)
   tab.click("Challenge a friend")
   expect tab.copied() is none and not tab.is_visible("Link copied. Send it to a friend.")
-  expect after_site(tab.value(shown_link)) == address_of(:idle)
+  expect after_site(tab.value(shown_link)) == address_after(:idle)
   expect tab.is_focused(shown_link) and not tab.overflows_horizontally(css(".chart"))
 
   // It has the name from when it was last asked for.
   tab.type("Your name", "Ann")
-  expect after_site(tab.value(shown_link)) == address_of(:idle)
+  expect after_site(tab.value(shown_link)) == address_after(:idle)
   tab.press("enter")
-  signed = challenge_address(Recording(Script.idle.sail()), sender: "Ann")
-  expect after_site(tab.value(shown_link)) == "{signed}" and tab.is_focused(shown_link)
+  signed = address_of(Recording(Script.idle.sail()), name: "Ann")
+  expect after_site(tab.value(shown_link)) == signed and tab.is_focused(shown_link)
 }
 
 test "a friend's voyage is raced in another browser, where only my own becomes a best" {
@@ -84,7 +82,7 @@ test "a friend's voyage is raced in another browser, where only my own becomes a
 
 test "a challenge outranks a longer best through Start over and a reload, until a sea is picked" {
   set_time_limit(2m)
-  tab = open_tab(address_of(:idle))
+  tab = open_tab(address_after(:idle))
   keep(tab, [Script.three_late_holds.sail()])
   for button in ["Set sail", "Start over"] {
     tab.click(button)
@@ -104,7 +102,7 @@ test "a challenge outranks a longer best through Start over and a reload, until 
 
 test "a link that's cut short or changed can't be read, and the sea can be sailed without it" {
   set_time_limit(2m)
-  address = address_of(:three_late_holds)
+  address = address_after(:three_late_holds)
   (start, end) = (address[..address.size / 2], address[address.size / 2 + 1..])
   expect address != "{start}x{end}"
   tab = open_tab(
@@ -127,7 +125,7 @@ test "a link that's cut short or changed can't be read, and the sea can be saile
 test "a day of as many bubbles as can be sealed at 60 frames a second is raced at 10" {
   set_time_limit(4m)
   friend = sail(42, [17, 16, 17], is_greedy_for_seal)
-  address = "{challenge_address(Recording(friend))}"
+  address = address_of(Recording(friend))
   expect friend.ending() == :saw_dawn and address.size <= 4000
   tab = open_title(address)
   tab.click("Set sail")
@@ -144,7 +142,7 @@ test "a day of as many bubbles as can be sealed at 60 frames a second is raced a
 
 test "the longest reading of the gap fits its panel on a small phone" {
   corners = [Fix { ms: 0, meters: 0 }, Fix { ms: 100, meters: 88_800 }]
-  tab = open_title("{challenge_address(Recording { ..Recording(Script.idle.sail()), corners })}")
+  tab = open_title(address_of(Recording { ..Recording(Script.idle.sail()), corners }))
   tab.click("Set sail")
   wait(200ms)
   expect gap(tab) == ["88.8 km behind", "vs. friend"]

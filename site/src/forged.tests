@@ -1,7 +1,6 @@
 // What someone sees who opens a link that has the right checksum, but isn't from a voyage.
 import test_tabs { BrowserTab, css, wait }
-import ./game { challenge_address }
-import ./helpers { offer, open_title, play_to_chart, sail_to_chart, shrink }
+import ./helpers { address_of, offer, open_title, play_to_chart, sail_to_chart, shrink }
 import ./rules/circle { Circle, Radius }
 import ./rules/recording { Recording, Stay }
 import ./rules/sailors { Script }
@@ -76,7 +75,7 @@ fn share_of_sky_hidden(tab: BrowserTab) -> F64 {
 test "any link either can't be read, or is raced to the chart on a screen that can be read" {
   set_time_limit(5m)
   forgery = forgeries[each(0..forgeries.size)]
-  tab = open_title("{challenge_address(forgery.recording())}")
+  tab = open_title(address_of(forgery.recording()))
   if offer(tab) == [unreadable] { return }
   tab.click("Set sail")
   wait(1s)

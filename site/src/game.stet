@@ -1,12 +1,9 @@
 // The page's state: the voyage that's under way, and what the player is holding.
-import crc
-import router
+import ./address { name_sea_in_address, sea_in_address }
+import ./challenge { Challenge, challenge_in_address }
 import ./paint/camera { Framing }
 import ./paint/wake { Wake }
-import ./rules/names { Name }
-import ./rules/packing { Signed, pack, unpack }
 import ./rules/pilot
-import ./rules/recording { Recording }
 import ./rules/rival { Rival }
 import ./rules/sea { Sea, other_seas }
 import ./rules/voyage { Ending, Voyage }
@@ -21,9 +18,6 @@ pub type Phase = title | sailing | paused | ending | charted
 
 // Something that can hold the foot cupped.
 pub type Holder = space_bar | pointer(id: Int)
-
-// A friend's voyage that the address holds.
-pub type Challenge = offered(Signed) | unreadable
 
 pub var phase = Phase.title
 pub var voyage = Voyage(sea_in_address())
@@ -40,29 +34,6 @@ pub var is_record = false
 // The foot stays cupped until the last of these lets go.
 var holders = List<Holder>()
 
-// An address such as /?sea=42 gives everyone who opens it the same waves.
-fn sea_in_address() -> Sea {
-  Sea { seed: router.query("sea").map(name => seed_named(name)) else u16(Random.below(65_536)) }
-}
-
-// A name that isn't itself a seed still stands for one sea.
-fn seed_named(name: Str) -> u16 {
-  if name.to_int() is some(number) and u16.of(number) is some(seed) { return seed }
-  u16.wrap(crc.crc32(0, name))
-}
-
-fn challenge_in_address(sea: Sea) -> Challenge? {
-  packed = try router.query("challenge")
-  if unpack(packed) is some(friend) and friend.recording.sea == sea { return :offered(friend) }
-
-  :unreadable
-}
-
-// The sea is also named outside the voyage, so that a link that's damaged still leads to it.
-pub fn challenge_address(recording: Recording, sender: Name? = none) -> Href {
-  "/?sea={recording.sea.seed}&challenge={pack(Signed { recording, sender })}"
-}
-
 fn launch(sea: Sea) {
   @voyage = Voyage(sea)
   @wake = Wake()
@@ -78,7 +49,7 @@ pub fn set_sail() {
     @rival = Rival(friend.recording, :friend(friend.sender))
   } else {
     @rival = saved.sea_bests.recording_on(@voyage.sea.seed).map(best => Rival(best, :own))
-    name_sea_in_address()
+    name_sea_in_address(@voyage.sea)
   }
 
   @phase = :sailing
@@ -87,13 +58,11 @@ pub fn set_sail() {
 pub fn pick_sea(sea: Sea) {
   launch(sea)
   @challenge = none
-  name_sea_in_address()
+  name_sea_in_address(sea)
   @phase = :title
 }
 
 pub fn draw_new_sea() { pick_sea(@voyage.sea.other(Random.below(other_seas))) }
-
-fn name_sea_in_address() { router.replace("/?sea={@voyage.sea.seed}") }
 
 pub fn press_space_bar() { press(:space_bar) }
 

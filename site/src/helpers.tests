@@ -1,7 +1,10 @@
 // What the page tests share. One that also needs the voyage itself sails with an Escort.
 import json
 import test_tabs { BoundingBox, BrowserTab, TestColor, becomes_true, css, open_tab, wait }
+import ./challenge { challenge_address }
 import ./rules/bests { Best, Bests }
+import ./rules/names { name_in }
+import ./rules/packing { Signed }
 import ./rules/recording { Recording }
 import ./rules/sailors { Script }
 import ./rules/voyage { Voyage }
@@ -111,6 +114,11 @@ pub fn open_chart(script: Script, width: Int = 780, height: Int = 900) -> Browse
 }
 
 pub fn seas_listed(tab: BrowserTab) -> List<Text> { tab.texts(css(".seas button")) }
+
+// The address of a challenge. With no name, it's from "A friend".
+pub fn address_of(recording: Recording, name: Str = "") -> Text {
+  "{challenge_address(Signed { recording, sender: name_in(name) })}"
+}
 
 pub fn after_site(link: Str) -> Text {
   "/?{link.cut_text("/?").1 else panic("{link} has no query")}"

@@ -1,18 +1,16 @@
 // What someone sees who opens a link that has a name.
 import test_tabs { BrowserTab, css, open_tab, wait }
 import unicode
-import ./game { challenge_address }
 import ./helpers {
-  copied_address, gap, offer, open_chart, open_title, play, play_to_chart, verdict,
+  address_of, copied_address, gap, offer, open_chart, open_title, play, play_to_chart, verdict,
 }
-import ./rules/names { name_in }
 import ./rules/recording { Recording }
 import ./rules/sailors { Script }
 
 with test_tabs
 
 fn address_from(name: Str) -> Text {
-  "{challenge_address(Recording(Script.three_late_holds.sail()), sender: name_in(name))}"
+  address_of(Recording(Script.three_late_holds.sail()), name: name)
 }
 
 test "a friend's name is on the title, the gap and the chart, for as long as the challenge lasts" {

@@ -1,14 +1,15 @@
 // The last screen: how far the snail sailed, and every raft that it had.
 import browser
 import widgets/toasts
+import ../challenge { Sharing, challenge_link }
 import ../game
 import ../rules/logbook { Entry, totals_of }
 import ../rules/names { name_in }
+import ../rules/packing { Signed }
 import ../rules/recording { Recording }
 import ../rules/rival { Rival }
 import ../rules/voyage { Voyage }
 import ../saved
-import ../sharing { Sharing }
 import ../words
 import ./name_box { NameBox }
 import ./plot { Plot }
@@ -22,8 +23,8 @@ pub view VoyageChart(voyage: Voyage, rival: Rival?) {
   action challenge_friend() {
     restart if running
 
-    address = game.challenge_address(Recording(voyage), sender: name_in(saved.typed_name))
-    link = "{window.origin}{address}"
+    link =
+      challenge_link(Signed { recording: Recording(voyage), sender: name_in(saved.typed_name) })
     is_copied = (await Sharing.copy_link(link)) is :copied
     @uncopied_link = if is_copied { none } else { link }
     if is_copied {
