@@ -1,7 +1,6 @@
 // How the page writes its figures, and tells what happened.
 import ./rules/circle { Circle }
 import ./rules/logbook { Entry }
-import ./rules/rival { Whose }
 import ./rules/sea { Sea }
 import ./rules/sightings { met_by, next_after }
 import ./rules/voyage { Voyage }
@@ -16,11 +15,6 @@ pub fn gap(lead: F64) -> Text {
   distance = kilometers(lead.abs())
   if distance == kilometers(0.0) { return "Level" }
   if lead > 0.0 { "{distance} ahead" } else { "{distance} behind" }
-}
-
-pub table rival_label(whose: Whose) -> Str {
-  :own       => "Your previous best"
-  :friend(_) => "Your friend"
 }
 
 // `margin` is how many whole meters further the player went.

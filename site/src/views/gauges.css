@@ -33,8 +33,8 @@ p { margin: 0 }
 .gap small { color: inherit; font-size: 0.75rem }
 
 /* A name has no room beside the longest reading, so it gets a line of its own. */
-.gap:has(bdi) { flex-direction: column; align-items: stretch; line-height: 1.2 }
-.gap bdi { max-width: calc(100% - 2em) }
+.gap:has(:global(bdi)) { flex-direction: column; align-items: stretch; line-height: 1.2 }
+.gap :global(bdi) { max-width: calc(100% - 2em) }
 
 .bar { height: 0.4rem; border-radius: 1rem; background: rgb(255 255 255 / 0.22); overflow: hidden }
 .bar > span { display: block; height: 100%; background: var(--lilac) }

@@ -3,6 +3,7 @@ import ../game
 import ../rules/voyage { weight_at }
 import ../rules/weather { Watch, voyage_ms, watch_at, watch_ms }
 import ../words
+import ./rival_name { RivalName }
 
 // The float gauge is full at this many times the snail's weight, and the sail gauge at this sail.
 const fullest_float = 8.0
@@ -28,13 +29,7 @@ pub view Gauges() {
     if game.rival is some(rival) {
       <p class="gap">
         <b>{words.gap(rival.lead)}</b>
-        <small>
-          match rival.whose {
-            :own => "vs. best"
-            :friend(none) => "vs. friend"
-            :friend(some(name)) => { "vs. "<bdi>{name}</bdi> }
-          }
-        </small>
+        <small><RivalName whose={rival.whose} mention={:gap}/></small>
       </p>
     }
   </div>

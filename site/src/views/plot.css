@@ -52,7 +52,7 @@ polyline {
 .rival-label { top: 0.4rem; left: 0.5rem; margin: 0; color: var(--rival-ink); font-weight: 700 }
 
 .rival-label { right: 0; white-space: nowrap }
-.rival-label bdi { max-width: calc(100% - 6rem) }
+.rival-label :global(bdi) { max-width: calc(100% - 6rem) }
 
 .rival-label::before {
   content: "";

@@ -8,6 +8,7 @@ import ../rules/voyage { Voyage }
 import ../rules/weather { Watch }
 import ../words
 import ./portrait { Extent, Portrait }
+import ./rival_name { RivalName }
 
 pub view Plot(voyage: Voyage, rival: Rival?, extent: Extent, edit chosen: Int) {
   live rival_end = rival.map(raced => raced.recording.end()) else Fix { ms: 0, meters: 0 }
@@ -64,11 +65,7 @@ view RivalLine(rival: Rival, axes: Axes) {
   </svg>
   <Pin spot={axes.spot(@end.ms, F64(@end.meters))} class="rival-end"/>
   <p class="rival-label">
-    if rival.whose is :friend(some(name)) {
-      <bdi>{name}</bdi>
-    } else {
-      {words.rival_label(rival.whose)}
-    }
+    <RivalName whose={rival.whose} mention={:chart}/>
     ", {words.kilometers(F64(@end.meters))}"
   </p>
 }

@@ -24,7 +24,7 @@ small { color: var(--lilac) }
 
 footer { grid-area: footer; align-self: end; justify-items: end; text-align: end }
 .challenge { padding: 0.4rem 0.9rem; border: 1px solid var(--rival); border-radius: 0.9rem; background: var(--glass) }
-.challenge bdi { max-width: 100%; white-space: pre-wrap; overflow-wrap: anywhere }
+.challenge :global(bdi) { max-width: 100%; white-space: pre-wrap; overflow-wrap: anywhere }
 .row { justify-content: center }
 button:not(.launch) { border-radius: 2rem; background: var(--glass) }
 

@@ -3,6 +3,7 @@ import ../game
 import ../rules/sea { Sea }
 import ../saved
 import ../words
+import ./rival_name { RivalName }
 
 pub view Title() {
   <section class="title">
@@ -18,7 +19,7 @@ pub view Title() {
     <footer>
       match game.challenge {
         some(:offered(friend)) => <p class="challenge">
-          <bdi>{friend.sender else "A friend"}</bdi>
+          <RivalName whose={:friend(friend.sender)} mention={:title}/>
           " challenges you to beat "
           <b>{words.kilometers(F64(friend.recording.end().meters))}</b>
           " on {words.sea_name(friend.recording.sea)}."
