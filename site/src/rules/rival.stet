@@ -3,9 +3,9 @@ import ./circle { Circle }
 import ./hull { can_bear, trim_of }
 import ./names { Name }
 import ./point { Point }
-import ./pose { Pose }
+import ./pose { Buoyancy, Pose }
 import ./recording { Recording }
-import ./voyage { Voyage, settled, sunk_after, weight_at }
+import ./voyage { Voyage, weight_at }
 
 // Half a kilometer is no further from the snail than the camera always keeps in sight.
 const units_a_meter = 2.0
@@ -20,13 +20,11 @@ pub type Rival {
   pub readonly ms: Size,
   pub readonly lead: F64,
   pub readonly pose: Pose,
-  sunk_ms: Size,
 }
 
 pub fn Rival.new(take recording: Recording, whose: Whose) -> Rival {
   trim = trim_of(recording.raft_at(0), weight_at(0))
-  pose = Pose { depth: trim.draft, tilt: trim.lean }
-  Rival { recording, whose, ms: 0, lead: 0.0, pose, sunk_ms: 0 }
+  Rival { recording, whose, ms: 0, lead: 0.0, pose: Pose(trim) }
 }
 
 pub fn Rival.raft(self) -> List<Circle> { @recording.raft_at(@ms) }
@@ -47,11 +45,9 @@ pub fn Rival.keep_up_with(edit self, voyage: Voyage) {
   @ms = voyage.ms
   @lead = voyage.meters - @recording.meters_at(@ms)
 
-  (circles, weight, sunk_before) = (@raft(), weight_at(@ms), @sunk_ms)
-  (trim, is_sinking) = (trim_of(circles, weight), not can_bear(circles, weight))
-  @sunk_ms = sunk_after(@sunk_ms, is_sinking, ms)
-  slope = @recording.sea.slope_at(@x(), @ms)
-  @pose = settled(@pose, trim, is_sinking, (sunk_before, @sunk_ms), slope, ms)
+  (circles, weight) = (@raft(), weight_at(@ms))
+  buoyancy: Buoyancy = if can_bear(circles, weight) { :afloat } else { :sinking }
+  @pose.advance(ms, trim_of(circles, weight), @recording.sea.slope_at(@x(), @ms), buoyancy)
 }
 
 // How many whole meters further a finished voyage went than the rival did in all.

@@ -6,15 +6,12 @@ import ./hull { Trim, trim_of }
 import ./logbook { Change, Entry }
 import ./losses { accounts_for, has_worn_for, is_worn_out, pop_is_accounted_for }
 import ./point { Point }
-import ./pose { Pose, foot_x, least_clearance }
+import ./pose { Buoyancy, Pose, foot_x, least_clearance, sinking_ms }
 import ./raft { Bubble, Loss, Raft, circles_of }
 import ./sea { Sea }
 import ./track { Fix, Track }
 import ./wear { lifespan, wear_rate }
 import ./weather { voyage_ms, weather_at }
-
-// The snail is lost once its raft has been too small for this long.
-pub const sinking_ms = 8000
 
 pub const longest_step_ms = 20
 
@@ -35,7 +32,6 @@ pub type Voyage {
   pub readonly foot: Foot,
   pub readonly pose: Pose,
   pub readonly trim: Trim,
-  pub readonly sunk_ms: Size,
   pub readonly log: List<Entry>,
   pub readonly track: Track,
   next_id: Int,
@@ -53,9 +49,7 @@ pub type Voyage {
   // Only the passing of time moves the snail, or changes its time spent sinking. So a rescue
   // doesn't clear that.
   claim every pub method except [advance] {
-    @ms == old @ms
-      and @sunk_ms == old @sunk_ms
-      and identical((@pose, @meters), old (@pose, @meters))
+    @ms == old @ms and identical((@pose, @meters), old (@pose, @meters))
   }
 
   // Nothing that a player does changes the waves.
@@ -75,7 +69,10 @@ pub type Voyage {
 pub fn weight_at(ms: Int) -> Int { 72_000 + ms * 2 / 5 }
 
 pub fn Voyage.new(sea: Sea) -> Voyage {
-  claim result.ms == 0 and result.sunk_ms == 0 and result.foot.air == 0 and result.log.size == 1
+  claim result.ms == 0
+    and result.pose.sunk_ms == 0
+    and result.foot.air == 0
+    and result.log.size == 1
 
   var raft = Raft()
   for id, (radius, heading) in first_bubbles {
@@ -84,7 +81,6 @@ pub fn Voyage.new(sea: Sea) -> Voyage {
   }
 
   trim = trim_of(raft.circles(), weight_at(0))
-  pose = Pose { depth: trim.draft, tilt: trim.lean }
   next_id = first_bubbles.size
   log: List<Entry> = [Entry { ms: 0, meters: 0.0, change: :launched, circles: raft.circles() }]
   Voyage {
@@ -93,9 +89,8 @@ pub fn Voyage.new(sea: Sea) -> Voyage {
     meters: 0.0,
     raft,
     foot: Foot(),
-    pose,
+    pose: Pose(trim),
     trim,
-    sunk_ms: 0,
     log,
     track: Track(),
     next_id,
@@ -103,10 +98,10 @@ pub fn Voyage.new(sea: Sea) -> Voyage {
 }
 
 pub fn Voyage.ending(self) -> Ending? {
-  claim (result == :sank) == (@sunk_ms >= 8000)
-  claim (result is none) == (@sunk_ms < 8000 and @ms < 180_000)
+  claim (result == :sank) == (@pose.sunk_ms >= 8000)
+  claim (result is none) == (@pose.sunk_ms < 8000 and @ms < 180_000)
 
-  if @sunk_ms >= sinking_ms { return :sank }
+  if @pose.sunk_ms >= sinking_ms { return :sank }
   if @ms >= voyage_ms { :saw_dawn } else { none }
 }
 
@@ -203,10 +198,15 @@ pub fn Voyage.advance(edit self, ms: Size) -> List<Loss> {
 
   // Time spent sinking adds up, and time afloat pays it back at twice the rate. The snail is lost
   // in the step that brings it to eight seconds.
-  claim if is_too_heavy(old self) { @sunk_ms == old @sunk_ms + (@ms - old @ms) }
-  claim if not is_too_heavy(self) { @sunk_ms == max(old @sunk_ms - 2 * (@ms - old @ms), 0) }
-  claim old @sunk_ms - 2 * (@ms - old @ms) <= @sunk_ms <= old @sunk_ms + (@ms - old @ms)
-  claim if @ms > old @ms { @sunk_ms < sinking_ms + longest_step_ms }
+  claim if is_too_heavy(old self) { @pose.sunk_ms == old @pose.sunk_ms + (@ms - old @ms) }
+  claim if not is_too_heavy(self) {
+    @pose.sunk_ms == max(old @pose.sunk_ms - 2 * (@ms - old @ms), 0)
+  }
+
+  claim old @pose.sunk_ms - 2 * (@ms - old @ms)
+    <= @pose.sunk_ms
+    <= old @pose.sunk_ms + (@ms - old @ms)
+  claim if @ms > old @ms { @pose.sunk_ms < sinking_ms + longest_step_ms }
 
   // The foot catches or spills air for all of a short frame.
   claim if ms <= 20 { @foot.air == air_after(old self, @ms - old @ms) }
@@ -238,14 +238,19 @@ pub fn Voyage.advance(edit self, ms: Size) -> List<Loss> {
 
     invariant accounts_for(losses, old @raft.bubbles, @raft.bubbles)
     invariant has_worn_for(@ms - old @ms, losses, old @raft.bubbles, @raft.bubbles)
-    invariant if not is_too_heavy(self) { @sunk_ms == max(old @sunk_ms - 2 * (@ms - old @ms), 0) }
+    invariant if not is_too_heavy(self) {
+      @pose.sunk_ms == max(old @pose.sunk_ms - 2 * (@ms - old @ms), 0)
+    }
+
     invariant is_after_steps(self, old self)
 
     @step(min(until - @ms, longest_step_ms))
     while @pop_worn_bubble() is some(loss) {
       invariant accounts_for(losses, old @raft.bubbles, @raft.bubbles)
       invariant has_worn_for(@ms - old @ms, losses, old @raft.bubbles, @raft.bubbles)
-      invariant if not is_too_heavy(self) { @sunk_ms == max(old @sunk_ms - 2 * (@ms - old @ms), 0) }
+      invariant if not is_too_heavy(self) {
+        @pose.sunk_ms == max(old @pose.sunk_ms - 2 * (@ms - old @ms), 0)
+      }
 
       losses.push(loss)
     }
@@ -258,9 +263,12 @@ fn Voyage.step(edit self, ms: Size) {
   claim @ms == old @ms + ms and @sea == old @sea and identical(@log, old @log)
 
   // The snail's time only runs out while the bubbles that are joined to it can't bear its weight.
-  claim (@sunk_ms > old @sunk_ms) == (ms > 0 and is_too_heavy(old self))
-  claim if is_too_heavy(old self) { is_too_heavy(self) and @sunk_ms == old @sunk_ms + ms }
-  claim if not is_too_heavy(old self) { @sunk_ms == max(old @sunk_ms - 2 * ms, 0) }
+  claim (@pose.sunk_ms > old @pose.sunk_ms) == (ms > 0 and is_too_heavy(old self))
+  claim if is_too_heavy(old self) {
+    is_too_heavy(self) and @pose.sunk_ms == old @pose.sunk_ms + ms
+  }
+
+  claim if not is_too_heavy(old self) { @pose.sunk_ms == max(old @pose.sunk_ms - 2 * ms, 0) }
 
   // It only comes up while they can, which leaves out the step in which it outgrows them.
   claim if has_risen(old @pose, @pose) { not is_too_heavy(self) }
@@ -276,10 +284,9 @@ fn Voyage.step(edit self, ms: Size) {
   claim accounts_for([], old @raft.bubbles, @raft.bubbles)
   claim has_worn_for(ms, [], old @raft.bubbles, @raft.bubbles)
 
-  sunk_before = @sunk_ms
+  was_sinking = @is_sinking()
   is_exposed = @is_foot_exposed()
   @foot.advance(ms, is_exposed)
-  @sunk_ms = sunk_after(@sunk_ms, @is_sinking(), ms)
   @meters += @speed() * F64(ms)
   @ms += ms
   @track.add(Fix { ms: @ms, meters: @meters.floor().to_int_clamped() })
@@ -288,37 +295,16 @@ fn Voyage.step(edit self, ms: Size) {
   harshness = weather_at(@ms).harshness
   @raft.weather(circle => ms * wear_rate(trim.dry_share(circle), harshness))
   @trim = trim
-  @pose = settled(@pose, trim, @is_sinking(), (sunk_before, @sunk_ms), @sea.slope_at(0.0, @ms), ms)
-}
-
-pub fn sunk_after(sunk_ms: Size, is_sinking: Bool, ms: Size) -> Size {
-  if is_sinking { sunk_ms + ms } else { sunk_ms - min(2 * ms, sunk_ms) }
-}
-
-// How a snail hangs after `ms` more. `sunk_ms` is its time spent sinking, before and after that.
-pub fn settled(
-  take pose: Pose,
-  trim: Trim,
-  is_sinking: Bool,
-  sunk_ms: (Size, Size),
-  slope: F64,
-  ms: Size,
-) -> Pose {
-  (depth_before, sunk_before, sunk) = (pose.depth, sunk_depth(sunk_ms.0), sunk_depth(sunk_ms.1))
-
-  // A raft that can't bear the snail neither lifts it to its draft nor drags it there. The grip
-  // goes under, and the snail goes on down from wherever it was.
-  draft = if is_sinking { F64(grip.radius) } else { trim.draft }
-  pose.follow(draft + sunk, trim.lean, slope, ms)
-  if is_sinking {
-    pose.depth = max(pose.depth, depth_before + max(sunk - sunk_before, 0.0))
+  buoyancy: Buoyancy = if was_sinking {
+    :sinking
+  } else if @is_sinking() {
+    :outgrown
+  } else {
+    :afloat
   }
 
-  pose
+  @pose.advance(ms, trim, @sea.slope_at(0.0, @ms), buoyancy)
 }
-
-// The snail goes down slowly at first, which leaves a wave or two in which to save it.
-fn sunk_depth(sunk_ms: Int) -> F64 { 1500.0 * (F64(sunk_ms) / F64(sinking_ms)).powi(3) }
 
 fn Voyage.pop_worn_bubble(edit self) -> Loss? {
   claim is_same_snail(self, old self) and @raft.lift() <= old @raft.lift()
@@ -363,10 +349,7 @@ spec fn is_after_steps(voyage: Voyage, start: Voyage) -> Bool {
 }
 
 spec fn is_same_snail(one: Voyage, other: Voyage) -> Bool {
-  identical(
-    (one.sea, one.ms, one.pose, one.foot, one.sunk_ms),
-    (other.sea, other.ms, other.pose, other.foot, other.sunk_ms),
-  )
+  identical((one.sea, one.ms, one.pose, one.foot), (other.sea, other.ms, other.pose, other.foot))
 }
 
 spec fn names_losses(entries: [Entry], losses: [Loss]) -> Bool {

@@ -192,7 +192,7 @@ test "one bubble from the next crest saves that snail" {
   expect voyage.is_sinking() and voyage.release() is not none
   expect voyage.raft.bubbles.size == 3 and float_in_tenths(voyage) >= 10
   sail_on(edit voyage, 55_000)
-  expect voyage.ending() is none and not voyage.is_sinking() and voyage.sunk_ms == 0
+  expect voyage.ending() is none and not voyage.is_sinking() and voyage.pose.sunk_ms == 0
 }
 
 test "a snail that sinks again soon after a rescue has less than eight seconds" {
@@ -200,12 +200,12 @@ test "a snail that sinks again soon after a rescue has less than eight seconds" 
   sail_on(edit voyage, 58_400, holds: [(45_140, 46_880), (56_260, 58_400)])
 
   // The first spell of sinking has long been paid back, so this is just the second.
-  expect voyage.is_sinking() and voyage.sunk_ms == 58_400 - 56_260
-  expect voyage.release() is not none and not voyage.is_sinking() and voyage.sunk_ms == 2140
+  expect voyage.is_sinking() and voyage.pose.sunk_ms == 58_400 - 56_260
+  expect voyage.release() is not none and not voyage.is_sinking() and voyage.pose.sunk_ms == 2140
 
   // It's afloat for 260 ms before the next pop.
   sail_on(edit voyage, 58_660)
-  expect voyage.is_sinking() and voyage.sunk_ms == 2140 - 2 * 260
+  expect voyage.is_sinking() and voyage.pose.sunk_ms == 2140 - 2 * 260
   sink_without_rising(edit voyage)
   expect voyage.ms == 58_660 + 8000 - 1620
 }
@@ -247,7 +247,7 @@ test "whatever is left of its raft, a sinking snail goes under, and then slowly 
     _ = voyage.advance(100)
     if was_afloat { (hung_at, afloat_ms) = (voyage.pose.depth, voyage.ms) }
     if voyage.is_sinking() {
-      if voyage.sunk_ms <= 2000 { expect voyage.pose.depth < max(hung_at, 220.0) + 25.0 }
+      if voyage.pose.sunk_ms <= 2000 { expect voyage.pose.depth < max(hung_at, 220.0) + 25.0 }
       if voyage.ms - afloat_ms >= 1500 { expect voyage.pose.depth > 220.0 }
     }
 
