@@ -14,6 +14,10 @@
   --ink: #2a1d5c;
   --faded-ink: #655c85;
   --rule: #d9cfc0;
+
+  /* The chart's dots, its pictures of rafts and its key all use these, so that they match. */
+  --bubble-outline: #4a3a8c;
+  --adrift-outline: #d4483b;
 }
 
 /* Each watch has one color, in the day's gauge and on the chart. */

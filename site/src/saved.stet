@@ -4,6 +4,7 @@ import storage
 import ./rules/bests { Best, Bests }
 import ./rules/names { TypedName }
 import ./rules/recording { Recording }
+import ./rules/track { whole_meters }
 import ./rules/voyage { Voyage }
 
 data Saved { best_meters: Int = 0, is_muted: Bool = false }
@@ -32,8 +33,7 @@ pub fn record_voyage(voyage: Voyage) -> Bool {
 }
 
 fn Saved.record(edit self, meters: F64) -> Bool {
-  // Rounding up could make the best read as more than the voyage did.
-  sailed = meters.floor().to_int_clamped()
+  sailed = whole_meters(meters)
   is_record = 0 < @best_meters < sailed
   @best_meters = max(@best_meters, sailed)
   is_record

@@ -6,14 +6,14 @@ import ../rules/sightings { Creature }
 import ../rules/voyage { Voyage }
 import ./brush { Pen, at, fill_circle, fill_oval, scatter, stroke, trace_circle, trace_curve }
 import ./colors { rgb, white }
-import ./frame { Frame, units_a_meter }
+import ./frame { Frame, scenery_units_a_meter }
 
 // No creature reaches further than this from its middle.
 const widest = 3200.0
 
 pub fn paint_creatures(pen: Pen, frame: Frame, voyage: Voyage) {
   for creature in Creature.all {
-    x = creature.meters * units_a_meter - frame.travel
+    x = creature.meters * scenery_units_a_meter - frame.travel
     if not (frame.camera.left - widest < x < frame.camera.right + widest) { continue }
     match creature {
       :sailors => for index in 0..5 { paint_sailor(pen, voyage, x + F64(index - 2) * 620.0, index) }

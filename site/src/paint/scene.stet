@@ -82,8 +82,8 @@ pub fn paint(
 fn see_through_parts(voyage: Voyage, wake: Wake) -> List<(Point, F64)> {
   var parts = voyage.raft.bubbles.map(it => (wake.place_of(it, voyage.ms), it.circle.radius))
   if voyage.next_berth() is some(ring) { parts.push((center_of(ring), ring.radius)) }
-  grip = voyage.grip_at()
-  parts.map(((center, radius)) => (grip + center.turned(voyage.pose.tilt), F64(radius)))
+  placement = voyage.placement()
+  parts.map(((center, radius)) => (placement.in_world(center), F64(radius)))
 }
 
 fn in_raft_frame(pen: Pen, voyage: Voyage, paint_part: fn()) {

@@ -135,7 +135,7 @@ fn cup_radius(voyage: Voyage) -> F64 {
 
 // The foot and its cup are painted in the world's frame.
 pub fn paint_foot(pen: Pen, voyage: Voyage) {
-  root = voyage.grip_at() + at(130.0, -170.0).turned(voyage.pose.tilt)
+  root = voyage.placement().in_world(at(130.0, -170.0))
   tip = voyage.cup_at() - at(0.0, cup_radius(voyage) + 15.0)
   paint_stalk(pen, root, at(tip.x - 40.0, min(root.y, tip.y) - 70.0), tip)
 }

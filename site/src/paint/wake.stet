@@ -33,7 +33,7 @@ pub fn Wake.add_loss(edit self, loss: Loss, voyage: Voyage) {
 }
 
 fn remnant_of(circle: Circle, voyage: Voyage) -> Remnant {
-  center = voyage.grip_at() + center_of(circle).turned(voyage.pose.tilt)
+  center = voyage.placement().in_world(center_of(circle))
   Remnant { center, radius: F64(circle.radius), since_ms: voyage.ms }
 }
 

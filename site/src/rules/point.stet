@@ -15,3 +15,9 @@ pub fn Point.turned(self, angle: F64) -> Point {
 }
 
 pub fn Point.toward(self, other: Point, share: F64) -> Point { self + (other - self) * share }
+
+// Where a raft is in the world: its snail's grip, and how far its front is raised.
+pub data Placement { grip: Point, tilt: F64 }
+
+// `place` is in the raft's frame.
+pub fn Placement.in_world(self, place: Point) -> Point { @grip + place.turned(@tilt) }

@@ -5,10 +5,12 @@ import ./names { Name }
 import ./point { Point }
 import ./pose { Buoyancy, Pose }
 import ./recording { Recording }
+import ./track { whole_meters }
 import ./voyage { Voyage, weight_at }
 
-// Half a kilometer is no further from the snail than the camera always keeps in sight.
-const units_a_meter = 2.0
+// Half a kilometer is no further from the snail than the camera always keeps in sight. That's why
+// this is less than `scenery_units_a_meter` in paint/frame.stet.
+const rival_units_a_meter = 2.0
 
 pub type Whose = own | friend(name: Name?)
 
@@ -34,7 +36,7 @@ pub fn Rival.grip_at(self) -> Point {
   Point { x: @x(), y: @recording.sea.height_at(@x(), @ms) - @pose.depth }
 }
 
-fn Rival.x(self) -> F64 { -@lead * units_a_meter }
+fn Rival.x(self) -> F64 { -@lead * rival_units_a_meter }
 
 // A rival that was lost still has a raft that can't bear it, so it goes on down.
 pub fn Rival.keep_up_with(edit self, voyage: Voyage) {
@@ -52,5 +54,5 @@ pub fn Rival.keep_up_with(edit self, voyage: Voyage) {
 
 // How many whole meters further a finished voyage went than the rival did in all.
 pub fn Rival.beaten_by(self, voyage: Voyage) -> Int {
-  voyage.meters.floor().to_int_clamped() - @recording.end().meters
+  whole_meters(voyage.meters) - @recording.end().meters
 }

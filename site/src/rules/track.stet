@@ -9,6 +9,10 @@ const speed_ms = 1_000_000
 // `meters` is rounded down.
 pub data Fix { ms: Size, meters: Size }
 
+// Voyages are recorded, compared and saved in these. Rounding up could make a best read as more
+// than its voyage did.
+pub fn whole_meters(meters: F64) -> Size { meters.floor().to_int_clamped() }
+
 // The legs go from each of the `corners` to the next. At any speed from `slowest` to `fastest`, the
 // last leg would still be near all of its fixes.
 pub type Track { pub readonly corners: List<Fix>, slowest: Int, fastest: Int }

@@ -5,11 +5,11 @@ import ./foot { Foot, least_air, most_air }
 import ./hull { Trim, trim_of }
 import ./logbook { Change, Entry }
 import ./losses { accounts_for, has_worn_for, is_worn_out, pop_is_accounted_for }
-import ./point { Point }
+import ./point { Placement, Point }
 import ./pose { Buoyancy, Pose, foot_x, least_clearance, sinking_ms }
 import ./raft { Bubble, Loss, Raft, circles_of }
 import ./sea { Sea }
-import ./track { Fix, Track }
+import ./track { Fix, Track, whole_meters }
 import ./wear { lifespan, wear_rate }
 import ./weather { voyage_ms, weather_at }
 
@@ -115,6 +115,8 @@ pub fn Voyage.is_sinking(self) -> Bool {
 pub fn Voyage.speed(self) -> F64 { current + sail_speed * weather_at(@ms).wind * @trim.sail }
 
 pub fn Voyage.grip_at(self) -> Point { Point { y: @sea.height_at(0.0, @ms) - @pose.depth } }
+
+pub fn Voyage.placement(self) -> Placement { Placement { grip: @grip_at(), tilt: @pose.tilt } }
 
 // How far the water that's now at x would lift the outstretched foot clear of itself.
 pub fn Voyage.clearance_at(self, x: F64) -> F64 {
@@ -289,7 +291,7 @@ fn Voyage.step(edit self, ms: Size) {
   @foot.advance(ms, is_exposed)
   @meters += @speed() * F64(ms)
   @ms += ms
-  @track.add(Fix { ms: @ms, meters: @meters.floor().to_int_clamped() })
+  @track.add(Fix { ms: @ms, meters: whole_meters(@meters) })
 
   trim = trim_of(@raft.circles(), weight_at(@ms))
   harshness = weather_at(@ms).harshness

@@ -67,7 +67,7 @@ polyline {
 
 .dot, .chosen { border-radius: 50%; translate: -50% -50% }
 .dot { width: clamp(4px, 0.55vw, 7px); aspect-ratio: 1 }
-.grown { background: var(--gold); outline: 1px solid #4a3a8c }
+.grown { background: var(--gold); outline: 1px solid var(--bubble-outline) }
 .popped { background: var(--coral) }
-.broken { z-index: 1; background: var(--coral); outline: 1.5px dashed #d4483b; outline-offset: 3px }
+.broken { z-index: 1; background: var(--coral); outline: 1.5px dashed var(--adrift-outline); outline-offset: 3px }
 .chosen { z-index: 1; width: 20px; height: 20px; border: 3px solid var(--ink) }

@@ -8,7 +8,7 @@ circle { vector-effect: non-scaling-stroke; stroke-width: var(--portrait-line, 1
 .shell { fill: #6534c4 }
 .whorl { fill: none; stroke: #d9c8ff; stroke-width: 40; stroke-linecap: round }
 
-.bubble { fill: rgb(255 255 255 / 0.8); stroke: #4a3a8c }
+.bubble { fill: rgb(255 255 255 / 0.8); stroke: var(--bubble-outline) }
 .new { fill: var(--gold) }
 .popped { fill: rgb(255 111 97 / 0.6); stroke: none }
-.adrift { fill: none; stroke: #d4483b; stroke-dasharray: 3 2.5 }
+.adrift { fill: none; stroke: var(--adrift-outline); stroke-dasharray: 3 2.5 }

@@ -105,9 +105,9 @@ form { display: flex; flex-wrap: wrap; gap: 0.5rem; align-items: center }
   vertical-align: -0.05em;
 }
 
-.key-new::before { background: var(--gold); outline: 1px solid #4a3a8c }
+.key-new::before { background: var(--gold); outline: 1px solid var(--bubble-outline) }
 .key-popped::before { background: var(--coral) }
-.key-adrift::before { outline: 1px dashed #d4483b }
+.key-adrift::before { outline: 1px dashed var(--adrift-outline) }
 
 @media (max-width: 52rem) {
   .panels { display: flex; flex-direction: column; gap: 0.7rem; align-items: stretch }
